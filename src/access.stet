@@ -1,0 +1,38 @@
+// Who is calling. A handler's first parameter is one of the callers below.
+import error
+import server/auth
+import server/config
+import server/http { SignedIn }
+import server/verbs { NoDatabase }
+import ./roles { Role }
+
+// The tokens that the operator gives the server.
+pub type Credentials { administrators: config.Tokens }
+
+pub fn Credentials.from_settings() -> Credentials {
+  Credentials { administrators: config.tokens_from_env("ADMIN_TOKENS") }
+}
+
+pub fn Credentials.sign_in(self, request: http.SignInRequest) -> auth.SignIn<Text> {
+  sign_in_as(:administrator, auth.verify_token(request.bearer(), @administrators))
+}
+
+fn sign_in_as(role: Role, proof: auth.Proof?) -> auth.SignIn<Text> {
+  auth.by_proof_lookup(proof, proved => :found(role.account(proved.id), role.number))
+}
+
+fn check_role(caller: SignedIn<Text>, role: Role) {
+  claim succeeds == (caller.role == role.number)
+
+  if caller.role != role.number { fail error.forbidden(code: "wrong_role") }
+}
+
+pub check Administrator { pub readonly caller: SignedIn<Text> }
+
+pub Administrator is verbs.Caller<Text> {
+  checks = ["administrator"]
+  fn admit(take by: SignedIn<Text>, _given: (), edit _tx: NoDatabase) -> Administrator {
+    check_role(by, :administrator)
+    Administrator { caller: by }
+  }
+}

@@ -1,0 +1,18 @@
+// The administrator's routes.
+import server/http { Request, Response }
+import server/verbs { Verbs }
+import ./access { Administrator }
+import ./id { Id }
+import ./state { database }
+import ./verb { Verb }
+
+pub fn add_routes(edit router: http.Router<Text>) { router.write("PUT /verbs/:name", define_verb) }
+
+// allow(mass-assignment): the administrator sets every field of a verb
+fn define_verb(admin: Administrator, request: Request, name: Id, verb: Verb) -> Response {
+  database.write(request, admin.caller, (state, _) => {
+    status: u16 = if state.verbs.has(name) { 200 } else { 201 }
+    state.verbs.put(name, verb)
+    http.json_of(status, verb)
+  })
+}
