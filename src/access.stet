@@ -7,14 +7,21 @@ import server/verbs { NoDatabase }
 import ./roles { Role }
 
 // The tokens that the operator gives the server.
-pub type Credentials { administrators: config.Tokens }
+pub type Credentials { administrators: config.Tokens, applications: config.Tokens }
 
 pub fn Credentials.from_settings() -> Credentials {
-  Credentials { administrators: config.tokens_from_env("ADMIN_TOKENS") }
+  Credentials {
+    administrators: config.tokens_from_env("ADMIN_TOKENS"),
+    applications: config.tokens_from_env("APP_TOKENS"),
+  }
 }
 
 pub fn Credentials.sign_in(self, request: http.SignInRequest) -> auth.SignIn<Text> {
-  sign_in_as(:administrator, auth.verify_token(request.bearer(), @administrators))
+  if auth.verify_token(request.bearer(), @administrators) is some(proof) {
+    return sign_in_as(:administrator, proof)
+  }
+
+  sign_in_as(:application, auth.verify_token(request.bearer(), @applications))
 }
 
 fn sign_in_as(role: Role, proof: auth.Proof?) -> auth.SignIn<Text> {
@@ -34,5 +41,15 @@ pub Administrator is verbs.Caller<Text> {
   fn admit(take by: SignedIn<Text>, _given: (), edit _tx: NoDatabase) -> Administrator {
     check_role(by, :administrator)
     Administrator { caller: by }
+  }
+}
+
+pub check Application { pub readonly caller: SignedIn<Text> }
+
+pub Application is verbs.Caller<Text> {
+  checks = ["application"]
+  fn admit(take by: SignedIn<Text>, _given: (), edit _tx: NoDatabase) -> Application {
+    check_role(by, :application)
+    Application { caller: by }
   }
 }

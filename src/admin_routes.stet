@@ -6,9 +6,11 @@ import ./id { Id }
 import ./state { database }
 import ./verb { Verb }
 
-pub fn add_routes(edit router: http.Router<Text>) { router.write("PUT /verbs/:name", define_verb) }
+pub fn add_routes(edit router: http.Router<Text>) {
+  // allow(mass-assignment): the administrator sets every field of a verb
+  router.write("PUT /verbs/:name", define_verb)
+}
 
-// allow(mass-assignment): the administrator sets every field of a verb
 fn define_verb(admin: Administrator, request: Request, name: Id, verb: Verb) -> Response {
   database.write(request, admin.caller, (state, _) => {
     status: u16 = if state.verbs.has(name) { 200 } else { 201 }

@@ -1,0 +1,49 @@
+// The application's routes.
+import error
+import json { Json }
+import server/http { Request, Response }
+import server/verbs { Verbs }
+import ./access { Application }
+import ./action { Action }
+import ./bundling
+import ./id { Id }
+import ./state { database, State }
+
+pub fn add_routes(edit router: http.Router<Text>) {
+  // allow(mass-assignment): the application sets every field of an action
+  router.write("PUT /actions/:id", submit_action)
+  router.read("GET /actions/:id", show_action)
+  router.write("DELETE /actions/:id", undo_action)
+}
+
+data ActionReply is Json { action: Action, at: Moment }
+
+fn action_reply(state: State, id: Str) -> ActionReply {
+  standing = error.found(state.actions.get(id))
+  ActionReply { action: standing.action, at: standing.at }
+}
+
+fn submit_action(app: Application, request: Request, id: Id, action: Action) -> Response {
+  database.write(request, app.caller, (state, tx) => {
+    status: u16 = match bundling.submit(edit state, id, action, tx.now) {
+      :added => 201
+      :repeated => 200
+      :unknown_verb => fail error.new(422, "That verb isn't defined.", code: "unknown_verb")
+      :id_taken => fail error.conflict("A different action has that id.", code: "id_taken")
+    }
+
+    http.json_of(status, action_reply(state, id))
+  })
+}
+
+fn show_action(_: Application, request: Request, id: Id) -> ActionReply {
+  database.read(request, state => action_reply(state, id))
+}
+
+fn undo_action(app: Application, request: Request, id: Id) -> Response {
+  database.write(request, app.caller, (state, tx) => {
+    tx.allow_when_full()
+    if not bundling.undo(edit state, id) { fail error.not_found() }
+    http.empty(204)
+  })
+}
