@@ -16,11 +16,12 @@ pub fn add_routes(edit router: http.Router<Text>) {
   router.write("DELETE /actions/:id", undo_action)
 }
 
-data ActionReply is Json { action: Action, at: Moment }
+data ActionReply is Json { action: Action, at: Moment, bundle: Text }
 
 fn action_reply(state: State, id: Str) -> ActionReply {
   standing = error.found(state.actions.get(id))
-  ActionReply { action: standing.action, at: standing.at }
+  bundle = state.entry(standing.entry_key()).bundle
+  ActionReply { action: standing.action, at: standing.at, bundle: bundle.id() }
 }
 
 fn submit_action(app: Application, request: Request, id: Id, action: Action) -> Response {

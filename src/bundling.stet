@@ -1,6 +1,9 @@
-// Submitting and undoing actions.
+// Submitting and undoing actions, and rewriting the bundles to match. Each takes a few lookups,
+// however large the bundle is.
 import ./action { Action }
-import ./state { Standing, State }
+import ./placement { EntryKey, Round, Topic }
+import ./state { Bundle, Entry, Standing, State }
+import ./verb { Grouping, Verb }
 
 pub type Submission = added | repeated | unknown_verb | id_taken
 
@@ -12,8 +15,16 @@ pub fn submit(edit state: State, id: Str, action: Action, now: Moment) -> Submis
     return if standing.action.is_same_as(action) { :repeated } else { :id_taken }
   }
 
-  if not state.verbs.has(action.verb) { return :unknown_verb }
-  state.actions.insert(id, Standing { action, at: now })
+  verb = state.verbs.get(action.verb) else return :unknown_verb
+  number = take_number(edit state, action.recipient)
+  round = join_round(edit state, action, verb, number, now)
+  standing = Standing { action, at: now, number, round }
+  state.actions.insert(id, standing)
+
+  key = standing.entry_key()
+  earlier = if state.entries.has(key) { take_entry(edit state, key).actions } else { 0 }
+  place_entry(edit state, key, round.grouping, actions: earlier + 1, newest: number)
+  regroup(edit state, key.0, round.grouping)
   :added
 }
 
@@ -22,7 +33,78 @@ pub fn undo(edit state: State, id: Str) -> Bool {
   claim result == (old state).actions.has(id)
   claim not state.actions.has(id) and state.actions.differs_only_at((old state).actions, id)
 
-  if not state.actions.has(id) { return false }
+  standing = state.actions.get(id) else return false
   state.actions.remove(id)
+
+  key = standing.entry_key()
+  left = take_entry(edit state, key).actions - 1
+  if left > 0 {
+    newest = state.newest_action(key).number
+    place_entry(edit state, key, standing.round.grouping, actions: left, newest)
+  }
+
+  regroup(edit state, key.0, standing.round.grouping)
   true
+}
+
+fn take_number(edit state: State, reader: Str) -> Int {
+  var inbox = state.inbox(reader)
+  inbox.last_number += 1
+  state.inboxes.put(reader, inbox)
+  inbox.last_number
+}
+
+// Opens a new round if the verb's latest one in this inbox is over.
+fn join_round(edit state: State, action: Action, verb: Verb, number: Int, now: Moment) -> Round {
+  key = (action.recipient, action.verb)
+  if state.rounds.get(key) is some(latest) and latest.is_open(verb, now) { return latest }
+  round = Round { number, opened: now, grouping: verb.grouping }
+  state.rounds.put(key, round)
+  round
+}
+
+// Adds an entry, and counts it in its bundle.
+fn place_entry(edit state: State, key: EntryKey, grouping: Grouping, actions: Int, newest: Int) {
+  people = state.entries.count_under(key.0) + 1
+  bundle_key = placement.bundle_for(key, grouping, people)
+  state.entries.insert(key, Entry { bundle: bundle_key, actions, newest })
+  state.bundles.put(bundle_key, match state.bundles.get(bundle_key) {
+    none => Bundle { entries: 1, actions, newest }
+    some(bundle) => Bundle {
+      entries: bundle.entries + 1,
+      actions: bundle.actions + actions,
+      newest: max(bundle.newest, newest),
+    }
+  })
+}
+
+// Removes an entry, and its bundle too if it was the last.
+fn take_entry(edit state: State, key: EntryKey) -> Entry {
+  entry = state.entry(key)
+  bundle = state.bundle(entry.bundle)
+  state.entries.remove(key)
+  if bundle.entries == 1 {
+    if bundle.actions != entry.actions { panic("a bundle's last entry has all of its actions") }
+    state.bundles.remove(entry.bundle)
+  } else {
+    state.bundles.put(entry.bundle, Bundle {
+      entries: bundle.entries - 1,
+      actions: bundle.actions - entry.actions,
+      newest: state.entry(state.newest_entry(entry.bundle)).newest,
+    })
+  }
+
+  entry
+}
+
+// When a second person comes to a topic, or the last but one leaves it, the other one's entry may
+// belong in a different bundle. With more people than that, nobody moves.
+fn regroup(edit state: State, topic: Topic, grouping: Grouping) {
+  people = state.entries.count_under(topic)
+  if people > 2 { return }
+  for key in state.entries.keys_in(:under(topic)) {
+    if state.entry(key).bundle == placement.bundle_for(key, grouping, people) { continue }
+    entry = take_entry(edit state, key)
+    place_entry(edit state, key, grouping, entry.actions, entry.newest)
+  }
 }

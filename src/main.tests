@@ -1,6 +1,6 @@
 // These tests run the real server on a simulated network, disk and clock.
 import json
-import server/scenarios { Reply, TestClient, anonymous, as_user, kill, start }
+import server/scenarios { Reply, TestClient, anonymous, as_user, kill, move_clock, start }
 
 with scenarios
 
@@ -133,5 +133,51 @@ test "a late retry under its idempotency key doesn't bring back what was undone"
     _ = unlike("ann", "cat")
     _ = client.put("/actions/ann-cat", action_json("ann", "cat"))
     expect app().get("/actions/ann-cat").status() == 404
+  })
+}
+
+// ## Bundling
+
+fn bundle_of(actor: Str, target: Str) -> Text {
+  app().get("/actions/{actor}-{target}").text_at("bundle")
+}
+
+test "a like leaves its actor's bundle when a second person likes the same thing, and goes back" {
+  with_server(() => {
+    _ = define_like()
+    for target in ["cat", "dog"] { expect like("ann", target).text_at("bundle") == "1~ann~" }
+    expect like("bo", "cat").text_at("bundle") == "1~~cat"
+    expect bundle_of("ann", "cat") == "1~~cat" and bundle_of("ann", "dog") == "1~ann~"
+    _ = unlike("bo", "cat")
+    expect bundle_of("ann", "cat") == "1~ann~"
+  })
+}
+
+test "actions are only grouped as their verb allows" {
+  (grouping, expected) = each(
+    ("by_target", ["1~~cat", "1~~dog", "1~~cat"]),
+    ("by_actor", ["1~ann~", "1~ann~", "1~bo~"]),
+    ("separate", ["1~ann~cat", "1~ann~dog", "1~bo~cat"]),
+  )
+
+  with_server(() => {
+    _ = define_like(grouping)
+    _ = [like("ann", "cat"), like("ann", "dog"), like("bo", "cat")]
+    expect [bundle_of("ann", "cat"), bundle_of("ann", "dog"), bundle_of("bo", "cat")] == expected
+  })
+}
+
+test "the end of the window, or a new grouping, starts new bundles and leaves the old ones" {
+  with_server(() => {
+    _ = define_like()
+    _ = like("ann", "cat")
+    move_clock(59m)
+    expect like("bo", "cat").text_at("bundle") == "1~~cat"
+    move_clock(1m)
+    expect like("cy", "cat").text_at("bundle") == "3~cy~"
+    _ = define_like("separate")
+    expect like("di", "cat").text_at("bundle") == "4~di~cat"
+    _ = unlike("bo", "cat")
+    expect bundle_of("ann", "cat") == "1~ann~"
   })
 }

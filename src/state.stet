@@ -2,25 +2,86 @@
 import server/saved_state { Tx }
 import server/store
 import ./action { Action }
+import ./placement { BundleKey, EntryKey, Round, Topic }
 import ./roles { Role }
 import ./verb { Verb }
 
+pub type Count = Int where it >= 1
+
+// An inbox numbers its actions as they arrive. Those numbers order it, whatever the clock does.
+pub data Inbox { last_number: Int = 0 }
+
 // An action that hasn't been undone.
-pub data Standing { action: Action, at: Moment }
+pub data Standing { action: Action, at: Moment, number: Int, round: Round }
+
+pub fn Standing.entry_key(self) -> EntryKey {
+  topic = Topic { reader: @action.recipient, round: @round.number, target: @action.target.id }
+  (topic, @action.actor.id)
+}
+
+// placement.stet says what these are. `newest` is the highest number among their standing actions.
+pub data Entry { bundle: BundleKey, actions: Count, newest: Int }
+pub data Bundle { entries: Count, actions: Count, newest: Int }
+
+pub data ActionIndexes { in_entry: store.Index<(Topic, Text, Int)> }
+pub data EntryIndexes { in_bundle: store.Index<(BundleKey, Int)> }
+
+ActionIndexes is store.Indexes<Text, Standing> {
+  fn add_keys(edit self, _id: Text, standing: Standing) {
+    (topic, actor) = standing.entry_key()
+    @in_entry.add((topic, actor, standing.number))
+  }
+}
+
+EntryIndexes is store.Indexes<EntryKey, Entry> {
+  fn add_keys(edit self, _key: EntryKey, entry: Entry) {
+    @in_bundle.add((entry.bundle, entry.newest))
+  }
+}
 
 pub type State {
-  pub verbs: store.Table<Text, Verb> = store.Table(),        // by name
-  pub actions: store.Table<Text, Standing> = store.Table(),  // by the application's id
+  // By name.
+  pub verbs: store.Table<Text, Verb> = store.Table(),
+  // By reader.
+  pub inboxes: store.Table<Text, Inbox> = store.Table(),
+  // The latest round, by reader and verb.
+  pub rounds: store.Table<(Text, Text), Round> = store.Table(),
+  // By the application's id.
+  pub actions: store.Table<Text, Standing, store.InMemory, ActionIndexes> = store.Table(),
+  pub entries: store.Table<EntryKey, Entry, store.InMemory, EntryIndexes> = store.Table(),
+  pub bundles: store.Table<BundleKey, Bundle> = store.Table(),
 }
 
 pub State is store.Tables
 
 pub const database = saved_state.Database<State>.new()
 
+pub fn State.inbox(self, reader: Str) -> Inbox { @inboxes.get(reader) else Inbox {} }
+
+// These four follow a key that was read from another row, so a miss is a bug.
+
+pub fn State.entry(self, key: EntryKey) -> Entry {
+  @entries.get(key) else panic("every standing action has an entry")
+}
+
+pub fn State.bundle(self, key: BundleKey) -> Bundle {
+  @bundles.get(key) else panic("every entry has a bundle")
+}
+
+pub fn State.newest_action(self, key: EntryKey) -> Standing {
+  newest = @actions.all_by(it => it.in_entry).under(key).reversed().limit(1).values()
+  newest.first() else panic("no entry is empty")
+}
+
+pub fn State.newest_entry(self, key: BundleKey) -> EntryKey {
+  newest = @entries.all_by(it => it.in_bundle).under(key).reversed().limit(1).keys()
+  newest.first() else panic("no bundle is empty")
+}
+
 pub State is saved_state.Stored {
   // If a change breaks one of these, nothing is saved.
   fn rules(before: State, after: State, edit tx: Tx) {
-    State { verbs, actions } = after
+    State { verbs, inboxes: _, rounds: _, actions, entries: _, bundles: _ } = after
 
     // Bundles are worded by their verb, so it has to outlast them.
     verbs_stay = verbs.all_changes(before.verbs, (_, _, verb) => verb is not none)

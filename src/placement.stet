@@ -1,0 +1,50 @@
+// Decides which bundle an action belongs in.
+//
+// Actions are bundled within a *round*, which is a stretch of one verb's actions in one inbox. All
+// that one person did to one target in a round is an *entry*, and a bundle is a group of entries.
+// An entry's bundle depends only on what's standing in its round, and not on the order in which
+// that came, so an undo leaves the bundles that there would have been without the action.
+import ./verb { Grouping, Verb }
+
+// A round has the number of the action that opened it, and keeps the grouping that it began with.
+pub data Round { number: Int, opened: Moment, grouping: Grouping }
+
+// A round that seems to open in the future is over too, or a clock that was once set far ahead
+// would keep it open for years.
+pub fn Round.is_open(self, verb: Verb, now: Moment) -> Bool {
+  @grouping == verb.grouping and 0s <= now - @opened < Duration.from_seconds(verb.window_seconds)
+}
+
+// One target in one round.
+pub data Topic is Ordered { reader: Text, round: Int, target: Text }
+
+// A topic and an actor, so that the people on one topic are next to each other.
+pub type EntryKey = (Topic, Text)
+
+// Stands for a bundle's actor or target if it may have several. No id is empty.
+pub const several = ""
+
+pub data BundleKey is Ordered { reader: Text, round: Int, actor: Text, target: Text }
+
+// Names a bundle within its inbox. No id has a "~".
+pub fn BundleKey.id(self) -> Text { "{@round}~{@actor}~{@target}" }
+
+// `people` is how many acted on the entry's topic, including its own actor.
+pub fn bundle_for(entry: EntryKey, grouping: Grouping, people: Int) -> BundleKey {
+  (Topic { reader, round, target }, actor) = entry
+  match grouping {
+    :by_target => BundleKey { reader, round, actor: several, target }
+    :either if people > 1 => BundleKey { reader, round, actor: several, target }
+    :by_actor | :either => BundleKey { reader, round, actor, target: several }
+    :separate => BundleKey { reader, round, actor, target }
+  }
+}
+
+test "a round is open from its first moment until its window has passed" {
+  verb = Verb { grouping: :either, window_seconds: 60, phrase: "liked", things: "photos" }
+  opened = Moment.epoch() + 1h
+  round = Round { number: 1, opened, grouping: :either }
+  expect round.is_open(verb, opened) and round.is_open(verb, opened + 59999ms)
+  expect not round.is_open(verb, opened + 60s) and not round.is_open(verb, opened - 1ms)
+  expect not round.is_open(Verb { ..verb, grouping: :by_actor }, opened)
+}
