@@ -31,6 +31,10 @@ pub fn BundleKey.id(self) -> Text { "{@round}~{@actor}~{@target}" }
 
 // `people` is how many acted on the entry's topic, including its own actor.
 pub fn bundle_for(entry: EntryKey, grouping: Grouping, people: Int) -> BundleKey {
+  // People are only put together, and so are things, if the verb allows it.
+  claim result.actor == entry.1 or grouping is :by_target | :either
+  claim result.target == entry.0.target or grouping is :by_actor | :either
+
   (Topic { reader, round, target }, actor) = entry
   match grouping {
     :by_target => BundleKey { reader, round, actor: several, target }

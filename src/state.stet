@@ -2,7 +2,7 @@
 import server/saved_state { Tx }
 import server/store
 import ./action { Action }
-import ./placement { BundleKey, EntryKey, Round, Topic }
+import ./placement { several, BundleKey, EntryKey, Round, Topic }
 import ./roles { Role }
 import ./verb { Verb }
 
@@ -81,7 +81,7 @@ pub fn State.newest_entry(self, key: BundleKey) -> EntryKey {
 pub State is saved_state.Stored {
   // If a change breaks one of these, nothing is saved.
   fn rules(before: State, after: State, edit tx: Tx) {
-    State { verbs, inboxes: _, rounds: _, actions, entries: _, bundles: _ } = after
+    State { verbs, inboxes: _, rounds: _, actions, entries, bundles } = after
 
     // Bundles are worded by their verb, so it has to outlast them.
     verbs_stay = verbs.all_changes(before.verbs, (_, _, verb) => verb is not none)
@@ -95,5 +95,56 @@ pub State is saved_state.Stored {
     same_actions = actions.all_changes(before.actions, (_, _, _) => false)
     is_application = tx.role == Role.application.number
     tx.guard_rule("only the application submits and undoes", same_actions or is_application)
+
+    // An action has one entry, and an entry names one bundle. A count is never 0, so the next two
+    // rules also say that those rows exist, and that none is left empty.
+    entries_add_up = actions.totals_match(
+      before.actions,
+      key: standing => standing.entry_key(),
+      amount: _ => 1,
+      totals: entries,
+      totals_before: before.entries,
+      total: entry => entry.actions,
+    )
+    kept_entries = tx.keeps_rule("an entry counts its standing actions", entries_add_up)
+    proved require kept_entries
+
+    bundles_add_up = entries.totals_match(
+      before.entries,
+      key: entry => entry.bundle,
+      amount: _ => 1,
+      totals: bundles,
+      totals_before: before.bundles,
+      total: bundle => bundle.entries,
+    )
+      and entries.totals_match(
+        before.entries,
+        key: entry => entry.bundle,
+        amount: entry => entry.actions,
+        totals: bundles,
+        totals_before: before.bundles,
+        total: bundle => bundle.actions,
+      )
+    kept_bundles = tx.keeps_rule("a bundle counts its entries and their actions", bundles_add_up)
+    proved require kept_bundles
+
+    entries_fit = entries.all_changes(before.entries, (key, _, entry) => {
+      fits(key, (entry else return true).bundle)
+    })
+
+    kept_fit =
+      tx.keeps_rule("a bundle is its recipient's, and has one actor or one target", entries_fit)
+    proved require kept_fit
   }
+}
+
+// Whether the bundle may hold this entry. Two entries that fit one bundle differ only in their
+// actors or only in their targets, so to count its entries is to count distinct people or things.
+fn fits(entry: EntryKey, bundle: BundleKey) -> Bool {
+  (topic, actor) = entry
+  bundle.reader == topic.reader
+    and bundle.round == topic.round
+    and (bundle.actor == actor and bundle.target == topic.target
+      or bundle.actor == actor and bundle.target == several
+      or bundle.actor == several and bundle.target == topic.target)
 }

@@ -47,3 +47,56 @@ test "only the application submits and undoes" {
   expect broken_rule(with_verb(), :administrator, state => submit_like(edit state, "ann", "cat"))
     == "only the application submits and undoes"
 }
+
+const cat = Topic { reader: "rae", round: 1, target: "cat" }
+const cat_bundle = BundleKey { reader: "rae", round: 1, actor: several, target: "cat" }
+
+// Ann and Bo have liked the cat, so they're in `cat_bundle`.
+fn with_two_likes() -> State {
+  var state = with_verb()
+  for actor in ["ann", "bo"] { submit_like(edit state, actor, "cat") }
+  state
+}
+
+test "an entry counts its standing actions" {
+  rule = "an entry counts its standing actions"
+  expect broken_rule(with_two_likes(), :application, state => state.actions.remove("bo-cat"))
+    == rule
+  expect broken_rule(with_two_likes(), :application, state => state.entries.remove((cat, "bo")))
+    == rule
+}
+
+test "a bundle counts its entries and their actions" {
+  bundle = each(
+    none,
+    some(Bundle { entries: 3, actions: 2, newest: 2 }),
+    some(Bundle { entries: 2, actions: 3, newest: 2 }),
+  )
+
+  broken = broken_rule(with_two_likes(), :application, state => match bundle {
+    none => state.bundles.remove(cat_bundle)
+    some(wrong) => state.bundles.put(cat_bundle, wrong)
+  })
+
+  expect broken == "a bundle counts its entries and their actions"
+}
+
+test "a bundle is its recipient's, and has one actor or one target" {
+  wrong = each(
+    BundleKey { ..cat_bundle, reader: "sam" },
+    BundleKey { ..cat_bundle, round: 2 },
+    BundleKey { ..cat_bundle, actor: "ann" },
+    BundleKey { ..cat_bundle, target: "dog" },
+    BundleKey { ..cat_bundle, target: several },
+  )
+
+  broken = broken_rule(with_two_likes(), :application, state => {
+    state.bundles.put(wrong, state.bundle(cat_bundle))
+    state.bundles.remove(cat_bundle)
+    for actor in ["ann", "bo"] {
+      _ = state.entries.update((cat, actor), entry => { entry.bundle = wrong })
+    }
+  })
+
+  expect broken == "a bundle is its recipient's, and has one actor or one target"
+}
