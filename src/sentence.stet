@@ -1,0 +1,47 @@
+// Words a bundle as one line of plain text.
+import unicode
+import ./verb { Verb }
+
+const longest_name = 60  // in the characters that a person sees
+
+// How many of a bundle's people are named. A third name is no longer than "and 1 other".
+pub fn people_to_name(people: Int) -> Int {
+  require people >= 1
+  claim 1 <= result <= min(people, 3)
+  claim people - result != 1
+
+  if people <= 3 { people } else { 2 }
+}
+
+pub type Object = thing(Text) | things(Int)
+
+// `others` is how many people there are besides those in `names`.
+pub fn write(names: [Text], others: Int, verb: Verb, object: Object) -> Text {
+  var subjects = names.map(name => shortened(name))
+  if others > 0 { subjects.push("{others.with_commas()} others") }
+  what = match object {
+    :thing(name) => shortened(name)
+    :things(count) => "{count.with_commas()} {one_line(verb.things)}"
+  }
+
+  "{listed(subjects)} {one_line(verb.phrase)} {what}"
+}
+
+fn listed(items: [Text]) -> Text {
+  require not items.is_empty()
+
+  last = items.size - 1
+  if last == 0 { items[0] } else { "{items[..last].join(", ")} and {items[last]}" }
+}
+
+// People choose their own names, so one mustn't break the line or turn the rest of it around.
+fn one_line(text: Str) -> Text {
+  words = unicode.split_where(text, c => c.is_space() or c.is_unsafe_to_print())
+  words.filter(word => not word.is_empty()).join(" ")
+}
+
+fn shortened(name: Str) -> Text {
+  line = one_line(name)
+  if unicode.grapheme_count(line) <= longest_name { return line }
+  "{unicode.first_graphemes(line, longest_name - 1).trim_end()}…"
+}

@@ -1,0 +1,30 @@
+const like = Verb {
+  grouping: :either,
+  window_seconds: 60,
+  phrase: "liked",
+  things: "of your photos",
+}
+
+fn liked_cat(names: [Text], others: Int = 0) -> Text { write(names, others, like, :thing("Cat")) }
+
+expect liked_cat(["Ann"]) == "Ann liked Cat"
+expect liked_cat(["Ann", "Bo"]) == "Ann and Bo liked Cat"
+expect liked_cat(["Ann", "Bo", "Cy"]) == "Ann, Bo and Cy liked Cat"
+expect liked_cat(["Ann", "Bo"], others: 1238) == "Ann, Bo and 1,238 others liked Cat"
+expect write(["Ann"], 0, like, :things(3)) == "Ann liked 3 of your photos"
+expect [1, 2, 3, 4, 40].map(people => people_to_name(people)) == [1, 2, 3, 2, 2]
+
+test "a name can't break the line or change its direction" {
+  expect liked_cat([" Ann\r\n\u{202e}Lee "]) == "Ann Lee liked Cat"
+}
+
+test "a long name is cut between the characters that a person sees" {
+  family = "👨‍👩‍👧"
+  expect liked_cat([family.repeat(60)]) == "{family.repeat(60)} liked Cat"
+  expect write(["Ann"], 0, like, :thing(family.repeat(61))) == "Ann liked {family.repeat(59)}…"
+}
+
+test "any names make one safe line" (actor: Text, target: Text) {
+  line = write([actor], 0, like, :thing(target))
+  expect line.char_list().all(c => not c.is_unsafe_to_print())
+}
