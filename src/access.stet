@@ -1,10 +1,12 @@
 // Who is calling. A handler's first parameter is one of the callers below.
+import codec
 import error
 import server/auth
 import server/config
 import server/http { SignedIn }
 import server/verbs { NoDatabase }
 import ./roles { Role }
+import ./state { database }
 
 // The tokens that the operator gives the server.
 pub type Credentials { administrators: config.Tokens, applications: config.Tokens }
@@ -21,10 +23,17 @@ pub fn Credentials.sign_in(self, request: http.SignInRequest) -> auth.SignIn<Tex
     return sign_in_as(:administrator, proof)
   }
 
-  sign_in_as(:application, auth.verify_token(request.bearer(), @applications))
+  if auth.verify_token(request.bearer(), @applications) is some(proof) {
+    return sign_in_as(:application, proof)
+  }
+
+  auth.by_hash(request.bearer(), hash => {
+    token = database.state().tokens.get(codec.hex(hash)) else return :unknown
+    :found(Role.reader.account(token.reader), Role.reader.number)
+  })
 }
 
-fn sign_in_as(role: Role, proof: auth.Proof?) -> auth.SignIn<Text> {
+fn sign_in_as(role: Role, proof: auth.Proof) -> auth.SignIn<Text> {
   auth.by_proof_lookup(proof, proved => :found(role.account(proved.id), role.number))
 }
 
@@ -51,5 +60,17 @@ pub Application is verbs.Caller<Text> {
   fn admit(take by: SignedIn<Text>, _given: (), edit _tx: NoDatabase) -> Application {
     check_role(by, :application)
     Application { caller: by }
+  }
+}
+
+// `id` comes from the token alone, so no request can name another reader's inbox.
+pub check Reader { pub readonly caller: SignedIn<Text>, pub readonly id: Text }
+
+pub Reader is verbs.Caller<Text> {
+  checks = ["reader"]
+  fn admit(take by: SignedIn<Text>, _given: (), edit _tx: NoDatabase) -> Reader {
+    check_role(by, :reader)
+    id: Text = by.id.strip_prefix(Role.reader.account("")) else panic("sign_in adds the prefix")
+    Reader { caller: by, id }
   }
 }

@@ -1,19 +1,25 @@
 // The application's routes.
+import codec
 import error
 import json { Json }
+import server/auth
 import server/http { Request, Response }
 import server/verbs { Verbs }
 import ./access { Application }
 import ./action { Action }
 import ./bundling
 import ./id { Id }
-import ./state { database, State }
+import ./state { database, State, Token }
+
+const max_tokens_per_reader = 1000
 
 pub fn add_routes(edit router: http.Router<Text>) {
   // allow(mass-assignment): the application sets every field of an action
   router.write("PUT /actions/:id", submit_action)
   router.read("GET /actions/:id", show_action)
   router.write("DELETE /actions/:id", undo_action)
+  router.write("POST /readers/:reader/tokens", issue_token)
+  router.write("DELETE /readers/:reader/tokens", revoke_tokens)
 }
 
 data ActionReply is Json { action: Action, at: Moment, bundle: Text }
@@ -45,6 +51,29 @@ fn undo_action(app: Application, request: Request, id: Id) -> Response {
   database.write(request, app.caller, (state, tx) => {
     tx.allow_when_full()
     if not bundling.undo(edit state, id) { fail error.not_found() }
+    http.empty(204)
+  })
+}
+
+fn issue_token(app: Application, request: Request, reader: Id) -> Response {
+  database.write(request, app.caller, (state, _) => {
+    if state.tokens.count_by(it => it.reader, reader) >= max_tokens_per_reader {
+      fail error.conflict("Revoke this reader's tokens first.", code: "too_many_tokens")
+    }
+
+    token = auth.new_token()
+    state.tokens.insert(codec.hex(token.hash), Token { reader })
+    http.json(201, json.object().put("reader", reader).finish()).with_token("token", token)
+  })
+}
+
+fn revoke_tokens(app: Application, request: Request, reader: Id) -> Response {
+  database.write(request, app.caller, (state, tx) => {
+    tx.allow_when_full()
+    for hash in state.tokens.all_with_key(it => it.reader, reader).keys() {
+      state.tokens.remove(hash)
+    }
+
     http.empty(204)
   })
 }

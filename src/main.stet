@@ -9,11 +9,13 @@ import server/saved_state
 import ./access { Credentials }
 import ./admin_routes
 import ./app_routes
+import ./reader_routes
 import ./state { database }
 
 fn add_routes(edit router: http.Router<Text>) {
   admin_routes.add_routes(edit router)
   app_routes.add_routes(edit router)
+  reader_routes.add_routes(edit router)
   router.health("/healthz", () => true)
 }
 

@@ -22,6 +22,15 @@ fn with_token(name: Str, token: Str) -> TestClient {
 fn admin() -> TestClient { with_token("admin", admin_token) }
 fn app() -> TestClient { with_token("app", app_token) }
 
+fn reader(id: Str) -> TestClient {
+  as_user(id).with_login(app().post("/readers/{id}/tokens", ""))
+}
+
+fn sentences(client: TestClient) -> List<Text> {
+  page = client.get("/inbox")
+  List.filled_by(page.int_at("bundles.size"), i => page.text_at("bundles.{i}.text"))
+}
+
 fn verb_json(grouping: Str, phrase: Str, things: Str, window_seconds: Int = 3600) -> Text {
   json.object()
     .put("grouping", grouping)
@@ -179,5 +188,119 @@ test "the end of the window, or a new grouping, starts new bundles and leaves th
     expect like("di", "cat").text_at("bundle") == "4~di~cat"
     _ = unlike("bo", "cat")
     expect bundle_of("ann", "cat") == "1~ann~"
+  })
+}
+
+// ## Reading
+
+test "forty likes are one sentence" {
+  with_server(() => {
+    _ = define_like()
+    for i in 1..=40 { _ = like("fan{i}", "cat") }
+    page = reader("rae").get("/inbox")
+    expect page.int_at("bundles.size") == 1
+    expect page.text_at("bundles.0.text") == "FAN40, FAN39 and 38 others liked CAT"
+    expect page.int_at("bundles.0.people") == 40 and page.int_at("bundles.0.things") == 1
+    expect page.text_at("bundles.0.actors.1.id") == "fan39"
+    expect page.text_at("bundles.0.target.id") == "cat"
+  })
+}
+
+test "sentences are rewritten as actions come and go" {
+  with_server(() => {
+    _ = define_like()
+    rae = reader("rae")
+    for target in ["cat", "dog", "owl"] { _ = like("ann", target) }
+    expect sentences(rae) == ["ANN liked 3 of your photos"]
+    _ = like("bo", "cat")
+    expect sentences(rae) == ["BO and ANN liked CAT", "ANN liked 2 of your photos"]
+    _ = unlike("ann", "owl")
+    expect sentences(rae) == ["BO and ANN liked CAT", "ANN liked DOG"]
+    _ = unlike("bo", "cat")
+    expect sentences(rae) == ["ANN liked 2 of your photos"]
+    for target in ["cat", "dog"] { _ = unlike("ann", target) }
+    expect sentences(rae).is_empty()
+  })
+}
+
+test "a person counts once, after liking again or replying twice" {
+  with_server(() => {
+    _ = define_like()
+    _ = admin().put("/verbs/reply", verb_json("by_target", "replied to", "posts"))
+    _ = [like("bo", "cat"), like("ann", "cat"), unlike("ann", "cat"), like("ann", "cat")]
+    for id in 1..=2 {
+      _ = app().put("/actions/{id}", action_json("ann", "cat", verb: "reply"))
+    }
+
+    rae = reader("rae")
+    expect sentences(rae) == ["ANN replied to CAT", "ANN and BO liked CAT"]
+    page = rae.get("/inbox")
+    expect page.int_at("bundles.0.people") == 1 and page.int_at("bundles.0.actions") == 2
+    expect page.int_at("bundles.1.people") == 2 and page.int_at("bundles.1.actions") == 2
+    _ = app().delete("/actions/2")
+    expect sentences(rae) == ["ANN replied to CAT", "ANN and BO liked CAT"]
+  })
+}
+
+test "a sentence has the newest standing names, and the verb's present words" {
+  with_server(() => {
+    _ = define_like()
+    rae = reader("rae")
+    _ = like("ann", "cat")
+    _ = app().put("/actions/1", action_json("bo", "cat").replace("CAT", "Kitten"))
+    expect sentences(rae) == ["BO and ANN liked Kitten"]
+    _ = app().delete("/actions/1")
+    _ = admin().put("/verbs/like", verb_json("either", "loved", "photos"))
+    expect sentences(rae) == ["ANN loved CAT"]
+  })
+}
+
+test "an inbox comes in pages, newest first" {
+  with_server(() => {
+    _ = define_like("separate")
+    for target in ["cat", "dog", "owl"] { _ = like("ann", target) }
+    rae = reader("rae")
+    first = rae.get("/inbox?limit=2")
+    expect first.int_at("bundles.size") == 2 and first.text_at("bundles.0.text") == "ANN liked OWL"
+    second = rae.get("/inbox?limit=2&from={first.text_at("next")}")
+    expect second.text_at("bundles.0.text") == "ANN liked CAT" and second.json_at("next") == "null"
+
+    // Another reader gets nothing from Rae's cursor.
+    expect reader("sam").get("/inbox?from={first.text_at("next")}").int_at("bundles.size") == 0
+  })
+}
+
+// ## Access
+
+test "a reader's token opens their inbox alone, until it's revoked" {
+  with_server(() => {
+    _ = define_like()
+    _ = like("ann", "cat")
+    (phone, laptop, ray) = (reader("rae"), reader("rae"), reader("ra"))
+    expect sentences(phone).size == 1 and sentences(laptop).size == 1 and sentences(ray).is_empty()
+    expect app().delete("/readers/rae/tokens").status() == 204
+    expect phone.get("/inbox").status() == 401 and laptop.get("/inbox").status() == 401
+    expect ray.get("/inbox").status() == 200
+  })
+}
+
+test "each route is for one role" {
+  with_server(() => {
+    // This reader has the same name as the application.
+    clients = [("admin", admin()), ("app", app()), ("reader", reader("photos"))]
+    for (owner, method, path) in [
+      ("admin", "PUT", "/verbs/like"),
+      ("app", "PUT", "/actions/1"),
+      ("app", "GET", "/actions/1"),
+      ("app", "DELETE", "/actions/1"),
+      ("app", "POST", "/readers/rae/tokens"),
+      ("app", "DELETE", "/readers/rae/tokens"),
+      ("reader", "GET", "/inbox"),
+    ] {
+      expect anonymous().call(method, path, "").status() == 401
+      for (role, client) in clients {
+        expect (client.call(method, path, "").status() == 403) == (role != owner)
+      }
+    }
   })
 }

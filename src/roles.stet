@@ -1,6 +1,7 @@
 // The kinds of caller. A role includes no other, so an administrator can't submit actions.
 
 pub table Role  | number: Int {
+  reader        | 1
   application   | 2
   administrator | 3
 }

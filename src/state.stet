@@ -1,4 +1,5 @@
 // The stored data, and the rules that every change to it follows.
+import error
 import server/saved_state { Tx }
 import server/store
 import ./action { Action }
@@ -25,6 +26,7 @@ pub data Bundle { entries: Count, actions: Count, newest: Int }
 
 pub data ActionIndexes { in_entry: store.Index<(Topic, Text, Int)> }
 pub data EntryIndexes { in_bundle: store.Index<(BundleKey, Int)> }
+pub data BundleIndexes { in_inbox: store.Index<(Text, Int)> }
 
 ActionIndexes is store.Indexes<Text, Standing> {
   fn add_keys(edit self, _id: Text, standing: Standing) {
@@ -39,6 +41,19 @@ EntryIndexes is store.Indexes<EntryKey, Entry> {
   }
 }
 
+BundleIndexes is store.Indexes<BundleKey, Bundle> {
+  fn add_keys(edit self, key: BundleKey, bundle: Bundle) {
+    @in_inbox.add((key.reader, bundle.newest))
+  }
+}
+
+pub data Token { reader: Text }
+pub data TokenIndexes { reader: store.Index<Text> }
+
+TokenIndexes is store.Indexes<Text, Token> {
+  fn add_keys(edit self, _hash: Text, token: Token) { @reader.add(token.reader) }
+}
+
 pub type State {
   // By name.
   pub verbs: store.Table<Text, Verb> = store.Table(),
@@ -49,7 +64,9 @@ pub type State {
   // By the application's id.
   pub actions: store.Table<Text, Standing, store.InMemory, ActionIndexes> = store.Table(),
   pub entries: store.Table<EntryKey, Entry, store.InMemory, EntryIndexes> = store.Table(),
-  pub bundles: store.Table<BundleKey, Bundle> = store.Table(),
+  pub bundles: store.Table<BundleKey, Bundle, store.InMemory, BundleIndexes> = store.Table(),
+  // Readers' tokens, by their hash in hex.
+  pub tokens: store.Table<Text, Token, store.InMemory, TokenIndexes> = store.Table(),
 }
 
 pub State is store.Tables
@@ -79,9 +96,15 @@ pub fn State.newest_entry(self, key: BundleKey) -> EntryKey {
 }
 
 pub State is saved_state.Stored {
+  // A token may be revoked while a request that used it is still running.
+  fn check_caller(self, user: saved_state.AppUser, _now: Moment) {
+    hash = user.key_hash else return
+    if not @tokens.has(hash) { fail error.new(401, code: "token_revoked") }
+  }
+
   // If a change breaks one of these, nothing is saved.
   fn rules(before: State, after: State, edit tx: Tx) {
-    State { verbs, inboxes: _, rounds: _, actions, entries, bundles } = after
+    State { verbs, inboxes: _, rounds: _, actions, entries, bundles, tokens } = after
 
     // Bundles are worded by their verb, so it has to outlast them.
     verbs_stay = verbs.all_changes(before.verbs, (_, _, verb) => verb is not none)
@@ -95,6 +118,9 @@ pub State is saved_state.Stored {
     same_actions = actions.all_changes(before.actions, (_, _, _) => false)
     is_application = tx.role == Role.application.number
     tx.guard_rule("only the application submits and undoes", same_actions or is_application)
+
+    same_tokens = tokens.all_changes(before.tokens, (_, _, _) => false)
+    tx.guard_rule("only the application issues and revokes tokens", same_tokens or is_application)
 
     // An action has one entry, and an entry names one bundle. A count is never 0, so the next two
     // rules also say that those rows exist, and that none is left empty.

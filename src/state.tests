@@ -100,3 +100,8 @@ test "a bundle is its recipient's, and has one actor or one target" {
 
   expect broken == "a bundle is its recipient's, and has one actor or one target"
 }
+
+test "only the application issues and revokes tokens" {
+  expect broken_rule(State {}, :reader, state => state.tokens.put("00", Token { reader: "rae" }))
+    == "only the application issues and revokes tokens"
+}
