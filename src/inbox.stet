@@ -15,9 +15,11 @@ pub data Notification {
   things: Int,
   actions: Int,
   at: Moment,  // of the newest action
+  unseen: Bool,
 }
 
-pub data Page { bundles: List<Notification>, next: Text? }
+// `mark` is what to send back, to say that everything up to this moment has been seen.
+pub data Page { badge: Int, mark: Int, bundles: List<Notification>, next: Text? }
 
 pub Notification is Json { writes_null = true }
 pub Page is Json { writes_null = true }
@@ -26,7 +28,12 @@ pub Page is Json { writes_null = true }
 pub fn page(state: State, reader: Str, cursor: Str, limit: Int) -> Page {
   newest_first = state.bundles.all_by(it => it.in_inbox).under(reader).reversed()
   found = newest_first.page(cursor, limit, (key, bundle) => some(describe(state, key, bundle)))
-  Page { bundles: found.items, next: found.next }
+  Page {
+    badge: state.badge(reader),
+    mark: state.inbox(reader).last_number,
+    bundles: found.items,
+    next: found.next,
+  }
 }
 
 fn describe(state: State, key: BundleKey, bundle: Bundle) -> Notification {
@@ -50,5 +57,6 @@ fn describe(state: State, key: BundleKey, bundle: Bundle) -> Notification {
     things,
     actions: bundle.actions,
     at: newest.at,
+    unseen: bundle.newest > state.inbox(key.reader).seen_through,
   }
 }

@@ -270,6 +270,68 @@ test "an inbox comes in pages, newest first" {
   })
 }
 
+// ## The badge
+
+fn badge_of(client: TestClient) -> Int { client.get("/inbox/badge").int_at("badge") }
+
+fn see_through(client: TestClient, mark: Int) -> Reply {
+  client.put("/inbox/seen", json.object().put("mark", mark).finish())
+}
+
+fn see_all(client: TestClient) {
+  expect see_through(client, client.get("/inbox").int_at("mark")).int_at("badge") == 0
+}
+
+test "the badge counts unseen bundles, and a new action lights a seen one" {
+  with_server(() => {
+    _ = define_like()
+    (rae, sam) = (reader("rae"), reader("sam"))
+    _ = [like("ann", "cat"), like("bo", "cat"), like("cy", "dog")]
+    _ = app().put("/actions/1", action_json("ann", "cat", recipient: "sam"))
+    expect badge_of(rae) == 2 and badge_of(sam) == 1
+    see_all(rae)
+    expect like("bo", "cat").status() == 200
+    expect badge_of(rae) == 0 and badge_of(sam) == 1
+    _ = like("di", "cat")
+    page = rae.get("/inbox")
+    expect page.int_at("badge") == 1
+    expect page.json_at("bundles.0.unseen") == "true"
+      and page.json_at("bundles.1.unseen") == "false"
+  })
+}
+
+test "an undo never lights the badge, and can put it out" {
+  with_server(() => {
+    _ = define_like()
+    rae = reader("rae")
+    _ = [like("ann", "cat"), like("bo", "cat"), like("cy", "dog")]
+    see_all(rae)
+    seen = rae.get("/inbox").json_at("bundles")
+    _ = [like("di", "cat"), unlike("di", "cat")]
+    expect badge_of(rae) == 0 and rae.get("/inbox").json_at("bundles") == seen
+
+    // The first of these undos makes a new bundle, for Ann alone.
+    for (actor, target) in [("bo", "cat"), ("ann", "cat"), ("cy", "dog")] {
+      expect unlike(actor, target).status() == 204 and badge_of(rae) == 0
+    }
+  })
+}
+
+test "a mark covers only what had arrived, and never goes back" {
+  with_server(() => {
+    _ = define_like()
+    rae = reader("rae")
+    _ = like("ann", "cat")
+    mark = rae.get("/inbox").int_at("mark")
+    _ = like("bo", "dog")
+    expect see_through(rae, mark).int_at("badge") == 1
+    expect see_through(rae, mark + 2).text_at("error") == "unknown_mark"
+    expect see_through(rae, -1).status() == 400
+    see_all(rae)
+    expect see_through(rae, mark).int_at("badge") == 0
+  })
+}
+
 // ## Access
 
 test "a reader's token opens their inbox alone, until it's revoked" {
@@ -296,6 +358,8 @@ test "each route is for one role" {
       ("app", "POST", "/readers/rae/tokens"),
       ("app", "DELETE", "/readers/rae/tokens"),
       ("reader", "GET", "/inbox"),
+      ("reader", "GET", "/inbox/badge"),
+      ("reader", "PUT", "/inbox/seen"),
     ] {
       expect anonymous().call(method, path, "").status() == 401
       for (role, client) in clients {

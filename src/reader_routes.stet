@@ -1,15 +1,40 @@
 // A reader's routes, which are all about their own inbox.
-import server/http { Request }
+import error
+import json { Json }
+import server/http { Request, Response }
+import server/rules
 import server/verbs { Verbs }
 import ./access { Reader }
+import ./badge
 import ./inbox
 import ./state { database }
 
-pub fn add_routes(edit router: http.Router<Text>) { router.read("GET /inbox", show_inbox) }
+pub fn add_routes(edit router: http.Router<Text>) {
+  router.read("GET /inbox", show_inbox)
+  router.read("GET /inbox/badge", show_badge)
+  router.write("PUT /inbox/seen", mark_seen)
+}
 
 type PageSize = Int where 1 <= it <= 100
 data Wanted is http.Query { from: Text = "", limit: PageSize = 20 }
 
 fn show_inbox(reader: Reader, request: Request, wanted: Wanted) -> inbox.Page {
   database.read(request, state => inbox.page(state, reader.id, wanted.from, wanted.limit))
+}
+
+data Badge is Json { badge: Int }
+
+fn show_badge(reader: Reader) -> Badge { Badge { badge: database.state().badge(reader.id) } }
+
+data Seen is Json { mark: Size }
+
+// A repeat is harmless, so no idempotency key is kept, and a reader can't fill the store with them.
+fn mark_seen(reader: Reader, request: Request, seen: Seen) -> Response {
+  database.write(request, rules.caller(reader.caller).ignore_idempotency_key(), (state, _) => {
+    badge.mark_seen(edit state, reader.id, seen.mark) catch badge.NotYetGiven(_) {
+      fail error.new(422, "This inbox hasn't reached that mark.", code: "unknown_mark")
+    }
+
+    http.json_of(200, Badge { badge: state.badge(reader.id) })
+  })
 }

@@ -10,7 +10,8 @@ import ./verb { Verb }
 pub type Count = Int where it >= 1
 
 // An inbox numbers its actions as they arrive. Those numbers order it, whatever the clock does.
-pub data Inbox { last_number: Int = 0 }
+pub data Inbox { last_number: Int = 0, seen_through: Int = 0 }
+  where 0 <= seen_through <= last_number
 
 // An action that hasn't been undone.
 pub data Standing { action: Action, at: Moment, number: Int, round: Round }
@@ -75,6 +76,12 @@ pub const database = saved_state.Database<State>.new()
 
 pub fn State.inbox(self, reader: Str) -> Inbox { @inboxes.get(reader) else Inbox {} }
 
+// How many of the reader's bundles are unseen. The index counts them without visiting each.
+pub fn State.badge(self, reader: Str) -> Int {
+  bundles = @bundles.all_by(it => it.in_inbox).under(reader)
+  bundles.after((reader, @inbox(reader).seen_through)).count()
+}
+
 // These four follow a key that was read from another row, so a miss is a bug.
 
 pub fn State.entry(self, key: EntryKey) -> Entry {
@@ -104,7 +111,7 @@ pub State is saved_state.Stored {
 
   // If a change breaks one of these, nothing is saved.
   fn rules(before: State, after: State, edit tx: Tx) {
-    State { verbs, inboxes: _, rounds: _, actions, entries, bundles, tokens } = after
+    State { verbs, inboxes, rounds: _, actions, entries, bundles, tokens } = after
 
     // Bundles are worded by their verb, so it has to outlast them.
     verbs_stay = verbs.all_changes(before.verbs, (_, _, verb) => verb is not none)
@@ -161,6 +168,38 @@ pub State is saved_state.Stored {
     kept_fit =
       tx.keeps_rule("a bundle is its recipient's, and has one actor or one target", entries_fit)
     proved require kept_fit
+
+    only_forward = inboxes.all_changes(before.inboxes, (reader, _, _) => {
+      (was, now) = (before.inbox(reader), after.inbox(reader))
+      was.seen_through <= now.seen_through and was.last_number <= now.last_number
+    })
+
+    kept_forward = tx.keeps_rule("an inbox's numbers never go back", only_forward)
+    proved require kept_forward
+
+    arrives_unseen = actions.all_changes(before.actions, (_, was, now) => {
+      standing = now else return true
+      was is none
+        and standing.number > before.inbox(standing.action.recipient).last_number
+        and standing.number > after.inbox(standing.action.recipient).seen_through
+    })
+
+    kept_unseen = tx.keeps_rule("an action arrives unseen, and is never edited", arrives_unseen)
+    proved require kept_unseen
+
+    only_by_reader = inboxes.all_changes(before.inboxes, (reader, _, _) => {
+      before.inbox(reader).seen_through == after.inbox(reader).seen_through
+        or tx.user_id == Role.reader.account(reader)
+    })
+
+    tx.guard_rule("only its reader marks an inbox as seen", only_by_reader)
+
+    no_badge_lit = actions.all_changes(before.actions, (_, was, now) => {
+      reader = (was else return true).action.recipient
+      now is not none or after.badge(reader) <= before.badge(reader)
+    })
+
+    tx.guard_rule("an undo never raises the badge", no_badge_lit)
   }
 }
 

@@ -9,7 +9,7 @@ const like = Verb { grouping: :either, window_seconds: 60, phrase: "liked", thin
 // The rule that this edit breaks first, if any.
 fn broken_rule(before: State, role: Role, make_edit: fn(edit State)) -> Text? {
   var after = copy before
-  var tx = saved_state.fake_tx(role.account("ann"), Moment.epoch(), role.number)
+  var tx = saved_state.fake_tx(role.account("rae"), Moment.epoch(), role.number)
   make_edit(edit after)
   saved_state.run_rules(before, after, edit tx)
   tx.broken_rule.map(broken => "{broken.text()}")
@@ -104,4 +104,50 @@ test "a bundle is its recipient's, and has one actor or one target" {
 test "only the application issues and revokes tokens" {
   expect broken_rule(State {}, :reader, state => state.tokens.put("00", Token { reader: "rae" }))
     == "only the application issues and revokes tokens"
+}
+
+// Rae has seen both likes.
+fn with_seen_likes() -> State {
+  var state = with_two_likes()
+  state.inboxes.put("rae", Inbox { last_number: 2, seen_through: 2 })
+  state
+}
+
+test "an inbox's numbers never go back" {
+  rule = "an inbox's numbers never go back"
+  unseen = Inbox { last_number: 2, seen_through: 1 }
+  expect broken_rule(with_seen_likes(), :reader, state => state.inboxes.put("rae", unseen)) == rule
+  expect broken_rule(with_two_likes(), :reader, state => state.inboxes.remove("rae")) == rule
+}
+
+test "an action arrives unseen, and is never edited" {
+  rule = "an action arrives unseen, and is never edited"
+  arrives_seen = broken_rule(with_two_likes(), :application, state => {
+    submit_like(edit state, "cy", "cat")
+    state.inboxes.put("rae", Inbox { last_number: 3, seen_through: 3 })
+  })
+
+  edited = broken_rule(with_two_likes(), :application, state => {
+    _ = state.actions.update("bo-cat", standing => { standing.number = 9 })
+  })
+
+  expect arrives_seen == rule and edited == rule
+}
+
+test "only its reader marks an inbox as seen" {
+  seen = Inbox { last_number: 2, seen_through: 2 }
+  rule = "only its reader marks an inbox as seen"
+  expect broken_rule(with_two_likes(), :reader, state => state.inboxes.put("rae", seen)) is none
+  expect broken_rule(with_two_likes(), :reader, state => state.inboxes.put("sam", seen)) == rule
+  expect broken_rule(with_two_likes(), :application, state => state.inboxes.put("rae", seen))
+    == rule
+}
+
+test "an undo never raises the badge" {
+  broken = broken_rule(with_seen_likes(), :application, state => {
+    expect bundling.undo(edit state, "bo-cat")
+    _ = state.bundles.update(state.entry((cat, "ann")).bundle, bundle => { bundle.newest = 3 })
+  })
+
+  expect broken == "an undo never raises the badge"
 }
