@@ -9,7 +9,8 @@ import ./access { Application }
 import ./action { Action }
 import ./bundling
 import ./id { Id }
-import ./state { database, State, Token }
+import ./state { database, Closeness, State, Token }
+import ./ties
 
 const max_tokens_per_reader = 1000
 
@@ -18,6 +19,7 @@ pub fn add_routes(edit router: http.Router<Text>) {
   router.write("PUT /actions/:id", submit_action)
   router.read("GET /actions/:id", show_action)
   router.write("DELETE /actions/:id", undo_action)
+  router.write("PUT /readers/:reader/ties/:person", set_tie)
   router.write("POST /readers/:reader/tokens", issue_token)
   router.write("DELETE /readers/:reader/tokens", revoke_tokens)
 }
@@ -51,6 +53,15 @@ fn undo_action(app: Application, request: Request, id: Id) -> Response {
   database.write(request, app.caller, (state, tx) => {
     tx.allow_when_full()
     if not bundling.undo(edit state, id) { fail error.not_found() }
+    http.empty(204)
+  })
+}
+
+data NewTie is Json { closeness: Closeness }
+
+fn set_tie(app: Application, request: Request, reader: Id, person: Id, tie: NewTie) -> Response {
+  database.write(request, app.caller, (state, _) => {
+    ties.set_closeness(edit state, reader, person, tie.closeness)
     http.empty(204)
   })
 }

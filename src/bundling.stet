@@ -3,6 +3,7 @@
 import ./action { Action }
 import ./placement { EntryKey, Round, Topic }
 import ./state { Bundle, Entry, Standing, State }
+import ./ties
 import ./verb { Grouping, Verb }
 
 pub type Submission = added | repeated | unknown_verb | id_taken
@@ -20,6 +21,7 @@ pub fn submit(edit state: State, id: Str, action: Action, now: Moment) -> Submis
   round = join_round(edit state, action, verb, number, now)
   standing = Standing { action, at: now, number, round }
   state.actions.insert(id, standing)
+  ties.count_action(edit state, reader: action.actor.id, person: action.recipient, change: 1)
 
   key = standing.entry_key()
   earlier = if state.entries.has(key) { take_entry(edit state, key).actions } else { 0 }
@@ -35,6 +37,8 @@ pub fn undo(edit state: State, id: Str) -> Bool {
 
   standing = state.actions.get(id) else return false
   state.actions.remove(id)
+  Action { actor, recipient, .. } = standing.action
+  ties.count_action(edit state, reader: actor.id, person: recipient, change: -1)
 
   key = standing.entry_key()
   left = take_entry(edit state, key).actions - 1

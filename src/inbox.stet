@@ -4,6 +4,7 @@ import ./action { Named }
 import ./placement { several, BundleKey }
 import ./sentence
 import ./state { Bundle, State }
+import ./ties
 
 pub data Notification {
   id: Text,
@@ -42,8 +43,7 @@ fn describe(state: State, key: BundleKey, bundle: Bundle) -> Notification {
   people: Int = if key.actor == several { bundle.entries } else { 1 }
   things: Int = if key.target == several { bundle.entries } else { 1 }
 
-  entries = state.entries.all_by(it => it.in_bundle).under(key).reversed()
-  named = entries.limit(sentence.people_to_name(people)).keys()
+  named = ties.best_known(state, key, sentence.people_to_name(people))
   actors = named.map(entry => state.newest_action(entry).action.actor)
   target: Named? = if things == 1 { newest.action.target } else { none }
   object: sentence.Object = if target is some(one) { :thing(one.name) } else { :things(things) }

@@ -270,6 +270,37 @@ test "an inbox comes in pages, newest first" {
   })
 }
 
+// ## Whom a bundle names
+
+fn set_closeness(person: Str, closeness: Int) -> Reply {
+  app().put("/readers/rae/ties/{person}", json.object().put("closeness", closeness).finish())
+}
+
+test "the closest are named, then those whom the reader has acted on, and then the newest" {
+  // With ten more, Rae has more ties than the bundle has people.
+  other_ties = each(0, 10)
+  with_server(() => {
+    _ = define_like()
+    rae = reader("rae")
+    for i in 0..other_ties { _ = set_closeness("friend{i}", 100) }
+    for actor in ["ann", "bo", "cy", "di", "ed"] { _ = like(actor, "cat") }
+    see_all(rae)
+    expect sentences(rae) == ["ED, DI and 3 others liked CAT"]
+
+    // Bo has liked the cat, but it's Rae's own like that shows whom she knows.
+    _ = app().put("/actions/1", action_json("rae", "hat", recipient: "bo"))
+    expect sentences(rae) == ["BO, ED and 3 others liked CAT"]
+    expect set_closeness("ann", 1).status() == 204
+    expect sentences(rae) == ["ANN, BO and 3 others liked CAT"]
+    _ = set_closeness("ed", 2)
+    expect sentences(rae) == ["ED, ANN and 3 others liked CAT"]
+    _ = [set_closeness("ann", 0), app().delete("/actions/1")]
+    expect sentences(rae) == ["ED, DI and 3 others liked CAT"]
+    expect badge_of(rae) == 0
+    expect set_closeness("ann", 101).status() == 400
+  })
+}
+
 // ## The badge
 
 fn badge_of(client: TestClient) -> Int { client.get("/inbox/badge").int_at("badge") }
@@ -355,6 +386,7 @@ test "each route is for one role" {
       ("app", "PUT", "/actions/1"),
       ("app", "GET", "/actions/1"),
       ("app", "DELETE", "/actions/1"),
+      ("app", "PUT", "/readers/rae/ties/ann"),
       ("app", "POST", "/readers/rae/tokens"),
       ("app", "DELETE", "/readers/rae/tokens"),
       ("reader", "GET", "/inbox"),

@@ -48,6 +48,12 @@ BundleIndexes is store.Indexes<BundleKey, Bundle> {
   }
 }
 
+pub type Closeness = Int where 0 <= it <= 100
+
+// How well a reader knows someone. The application gives `closeness`, and `actions` counts the
+// reader's own standing actions in that person's inbox.
+pub data Tie { closeness: Closeness = 0, actions: Size = 0 }
+
 pub data Token { reader: Text }
 pub data TokenIndexes { reader: store.Index<Text> }
 
@@ -66,6 +72,8 @@ pub type State {
   pub actions: store.Table<Text, Standing, store.InMemory, ActionIndexes> = store.Table(),
   pub entries: store.Table<EntryKey, Entry, store.InMemory, EntryIndexes> = store.Table(),
   pub bundles: store.Table<BundleKey, Bundle, store.InMemory, BundleIndexes> = store.Table(),
+  // By reader and person. A stranger has no row.
+  pub ties: store.Table<(Text, Text), Tie> = store.Table(),
   // Readers' tokens, by their hash in hex.
   pub tokens: store.Table<Text, Token, store.InMemory, TokenIndexes> = store.Table(),
 }
@@ -75,6 +83,8 @@ pub State is store.Tables
 pub const database = saved_state.Database<State>.new()
 
 pub fn State.inbox(self, reader: Str) -> Inbox { @inboxes.get(reader) else Inbox {} }
+
+pub fn State.tie(self, reader: Str, person: Str) -> Tie { @ties.get((reader, person)) else Tie {} }
 
 // How many of the reader's bundles are unseen. The index counts them without visiting each.
 pub fn State.badge(self, reader: Str) -> Int {
@@ -111,7 +121,7 @@ pub State is saved_state.Stored {
 
   // If a change breaks one of these, nothing is saved.
   fn rules(before: State, after: State, edit tx: Tx) {
-    State { verbs, inboxes, rounds: _, actions, entries, bundles, tokens } = after
+    State { verbs, inboxes, rounds: _, actions, entries, bundles, ties, tokens } = after
 
     // Bundles are worded by their verb, so it has to outlast them.
     verbs_stay = verbs.all_changes(before.verbs, (_, _, verb) => verb is not none)
@@ -168,6 +178,17 @@ pub State is saved_state.Stored {
     kept_fit =
       tx.keeps_rule("a bundle is its recipient's, and has one actor or one target", entries_fit)
     proved require kept_fit
+
+    ties_add_up = actions.totals_match(
+      before.actions,
+      key: standing => (standing.action.actor.id, standing.action.recipient),
+      amount: _ => 1,
+      totals: ties,
+      totals_before: before.ties,
+      total: tie => tie.actions,
+    )
+    kept_ties = tx.keeps_rule("a tie counts its reader's standing actions", ties_add_up)
+    proved require kept_ties
 
     only_forward = inboxes.all_changes(before.inboxes, (reader, _, _) => {
       (was, now) = (before.inbox(reader), after.inbox(reader))

@@ -106,6 +106,11 @@ test "only the application issues and revokes tokens" {
     == "only the application issues and revokes tokens"
 }
 
+test "a tie counts its reader's standing actions" {
+  expect broken_rule(with_two_likes(), :application, state => state.ties.remove(("ann", "rae")))
+    == "a tie counts its reader's standing actions"
+}
+
 // Rae has seen both likes.
 fn with_seen_likes() -> State {
   var state = with_two_likes()
