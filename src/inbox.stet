@@ -57,6 +57,32 @@ fn describe(state: State, key: BundleKey, bundle: Bundle) -> Notification {
     things,
     actions: bundle.actions,
     at: newest.at,
-    unseen: bundle.newest > state.inbox(key.reader).seen_through,
+    unseen: state.inbox(key.reader).is_unseen(bundle.newest),
   }
+}
+
+// All that one person did to one thing. `at` and the names are those of their newest action.
+pub data Line { actor: Named, target: Named, actions: Int, at: Moment, unseen: Bool }
+
+pub data Contents { entries: List<Line>, next: Text? }
+pub Contents is Json { writes_null = true }
+
+// What's in one of the reader's bundles, newest first, or none if they have no such bundle.
+pub fn contents(state: State, reader: Str, id: Str, cursor: Str, limit: Int) -> Contents? {
+  bundle = try BundleKey.from_id(reader, id)
+  if not state.bundles.has(bundle) { return none }
+
+  newest_first = state.entries.all_by(it => it.in_bundle).under(bundle).reversed()
+  found = newest_first.page(cursor, limit, (key, entry) => {
+    newest = state.newest_action(key)
+    some(Line {
+      actor: newest.action.actor,
+      target: newest.action.target,
+      actions: entry.actions,
+      at: newest.at,
+      unseen: state.inbox(reader).is_unseen(entry.newest),
+    })
+  })
+
+  Contents { entries: found.items, next: found.next }
 }

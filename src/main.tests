@@ -70,6 +70,8 @@ test "a verb survives a crash, and can be redefined" {
     kill()
     start([])
     expect define_like("by_actor").status() == 200
+    expect admin().get("/verbs").json_at("verbs.like")
+      == verb_json("by_actor", "liked", "of your photos")
   })
 }
 
@@ -270,6 +272,29 @@ test "an inbox comes in pages, newest first" {
   })
 }
 
+test "a bundle opens to show everyone in it, to its own reader" {
+  with_server(() => {
+    _ = define_like()
+    rae = reader("rae")
+    for actor in ["ann", "bo"] { _ = like(actor, "cat") }
+    see_all(rae)
+    _ = like("cy", "cat")
+    path = "/inbox/bundles/{rae.get("/inbox").text_at("bundles.0.id")}"
+    first = rae.get("{path}?limit=2")
+    expect first.text_at("entries.0.actor.id") == "cy"
+      and first.json_at("entries.0.unseen") == "true"
+    expect first.text_at("entries.1.actor.id") == "bo"
+      and first.json_at("entries.1.unseen") == "false"
+    second = rae.get("{path}?from={first.text_at("next")}")
+    expect second.int_at("entries.size") == 1 and second.text_at("entries.0.actor.id") == "ann"
+
+    expect reader("sam").get(path).status() == 404
+    for id in ["1~~dog", "x~~cat", "1~cat", "1~~cat~", "~~"] {
+      expect rae.get("/inbox/bundles/{id}").status() == 404
+    }
+  })
+}
+
 // ## Whom a bundle names
 
 fn set_closeness(person: Str, closeness: Int) -> Reply {
@@ -383,6 +408,7 @@ test "each route is for one role" {
     clients = [("admin", admin()), ("app", app()), ("reader", reader("photos"))]
     for (owner, method, path) in [
       ("admin", "PUT", "/verbs/like"),
+      ("admin", "GET", "/verbs"),
       ("app", "PUT", "/actions/1"),
       ("app", "GET", "/actions/1"),
       ("app", "DELETE", "/actions/1"),
@@ -390,6 +416,7 @@ test "each route is for one role" {
       ("app", "POST", "/readers/rae/tokens"),
       ("app", "DELETE", "/readers/rae/tokens"),
       ("reader", "GET", "/inbox"),
+      ("reader", "GET", "/inbox/bundles/1~~cat"),
       ("reader", "GET", "/inbox/badge"),
       ("reader", "PUT", "/inbox/seen"),
     ] {

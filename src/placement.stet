@@ -29,6 +29,13 @@ pub data BundleKey is Ordered { reader: Text, round: Int, actor: Text, target: T
 // Names a bundle within its inbox. No id has a "~".
 pub fn BundleKey.id(self) -> Text { "{@round}~{@actor}~{@target}" }
 
+pub fn BundleKey.from_id(reader: Str, id: Str) -> BundleKey? {
+  claim if result is some(key) { key.reader == reader }
+
+  [round, actor, target] = id.split('~').list() else return none
+  BundleKey { reader, round: try round.to_int(), actor, target }
+}
+
 // `people` is how many acted on the entry's topic, including its own actor.
 pub fn bundle_for(entry: EntryKey, grouping: Grouping, people: Int) -> BundleKey {
   // People are only put together, and so are things, if the verb allows it.

@@ -11,6 +11,7 @@ import ./state { database }
 
 pub fn add_routes(edit router: http.Router<Text>) {
   router.read("GET /inbox", show_inbox)
+  router.read("GET /inbox/bundles/:id", show_bundle)
   router.read("GET /inbox/badge", show_badge)
   router.write("PUT /inbox/seen", mark_seen)
 }
@@ -20,6 +21,12 @@ data Wanted is http.Query { from: Text = "", limit: PageSize = 20 }
 
 fn show_inbox(reader: Reader, request: Request, wanted: Wanted) -> inbox.Page {
   database.read(request, state => inbox.page(state, reader.id, wanted.from, wanted.limit))
+}
+
+fn show_bundle(reader: Reader, request: Request, id: Str, wanted: Wanted) -> inbox.Contents {
+  error.found(
+    database.read(request, state => inbox.contents(state, reader.id, id, wanted.from, wanted.limit))
+  )
 }
 
 data Badge is Json { badge: Int }

@@ -13,6 +13,8 @@ pub type Count = Int where it >= 1
 pub data Inbox { last_number: Int = 0, seen_through: Int = 0 }
   where 0 <= seen_through <= last_number
 
+pub fn Inbox.is_unseen(self, number: Int) -> Bool { number > @seen_through }
+
 // An action that hasn't been undone.
 pub data Standing { action: Action, at: Moment, number: Int, round: Round }
 
