@@ -1,6 +1,11 @@
 // These tests run the real server on a simulated network, disk and clock.
 import json
-import server/scenarios { Reply, TestClient, anonymous, as_user, kill, move_clock, start }
+import tasks
+import server/access_test { Customer }
+import server/request_search
+import server/scenarios {
+  Reply, TestClient, anonymous, as_user, kill, move_clock, power_loss, start,
+}
 
 with scenarios
 
@@ -402,6 +407,15 @@ test "a reader's token opens their inbox alone, until it's revoked" {
   })
 }
 
+test "a reader has at most 1,000 tokens" {
+  set_time_limit(120s)
+  with_server(() => {
+    for _ in 0..1000 { expect app().post("/readers/rae/tokens", "").status() == 201 }
+    expect app().post("/readers/rae/tokens", "").text_at("error") == "too_many_tokens"
+    expect reader("sam").get("/inbox").status() == 200
+  })
+}
+
 test "each route is for one role" {
   with_server(() => {
     // This reader has the same name as the application.
@@ -426,4 +440,78 @@ test "each route is for one role" {
       }
     }
   })
+}
+
+// ## Races and failures
+
+test "likes, a retry and an undo at the same time come out the same in any order" {
+  with_server(() => {
+    _ = define_like()
+    rae = reader("rae")
+    _ = [like("ann", "cat"), like("bo", "cat")]
+    statuses = simulate(only: [], () => tasks.map_index(4, i => match i {
+      0 | 1 => like("cy", "cat").status()
+      else => unlike("bo", "cat").status()
+    }))
+
+    expect statuses.sorted() == [200, 201, 204, 404]
+    expect sentences(rae) == ["CY and ANN liked CAT"]
+  })
+}
+
+test "a like that arrives while the reader looks is either shown or left unseen" {
+  with_server(() => {
+    _ = define_like()
+    rae = reader("rae")
+    _ = like("ann", "cat")
+    (page, _) = simulate(
+      only: [],
+      () => tasks.all(
+        () => {
+          shown = rae.get("/inbox")
+          _ = see_through(rae, shown.int_at("mark"))
+          shown
+        },
+        () => like("bo", "cat"),
+      ),
+    )
+
+    expect badge_of(rae) == if page.int_at("bundles.0.people") == 2 { 0 } else { 1 }
+  })
+}
+
+test "whatever fails, what was acknowledged is kept, and a retry counts once" {
+  with_server(() => {
+    _ = define_like()
+    rae = reader("rae")
+    _ = [like("ann", "cat"), like("ann", "dog"), like("bo", "dog")]
+    (seen, liked, unliked) =
+      simulate(() => (see_through(rae, 3), like("cy", "cat"), unlike("bo", "dog")))
+
+    if liked.end is :status(201) { expect bundle_of("cy", "cat") == "1~~cat" }
+    if unliked.end is :status(204) { expect bundle_of("ann", "dog") == "1~ann~" }
+
+    // A client that got no reply can't tell what was saved, so it tries again.
+    _ = [like("cy", "cat"), unlike("bo", "dog")]
+    if seen.end is not :status(200) { _ = see_through(rae, 3) }
+    power_loss()
+    start([])
+    expect sentences(rae) == ["CY and ANN liked CAT", "ANN liked DOG"]
+    expect badge_of(rae) == 1
+  })
+}
+
+fn set_up_reader(name: Str) -> Customer {
+  _ = define_like()
+  for actor in ["ann", "bo"] {
+    _ = app().put("/actions/{name}-{actor}", action_json(actor, "{name}-cat", recipient: name))
+  }
+
+  _ = app().put("/readers/{name}/ties/ann", `{"closeness":1}`)
+  Customer { people: [reader(name), app(), admin()] }
+}
+
+// This sends thousands of generated requests, and fails if one causes a panic or gets a 500.
+test "no sequence of requests breaks a rule" (seed: request_search.Seed) {
+  request_search.run(with_server, seed, set_up_reader)
 }
