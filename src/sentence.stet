@@ -17,10 +17,10 @@ pub type Object = thing(Text) | things(Int)
 
 // `others` is how many people there are besides those in `names`.
 pub fn write(names: [Text], others: Int, verb: Verb, object: Object) -> Text {
-  var subjects = names.map(name => shortened(name))
+  var subjects = names.map(name => shortened(name) else "Someone")
   if others > 0 { subjects.push("{others.with_commas()} others") }
   what = match object {
-    :thing(name) => shortened(name)
+    :thing(name) => shortened(name) else "something"
     :things(count) => "{count.with_commas()} {one_line(verb.things)}"
   }
 
@@ -40,8 +40,10 @@ fn one_line(text: Str) -> Text {
   words.filter(word => not word.is_empty()).join(" ")
 }
 
-fn shortened(name: Str) -> Text {
+// Returns none if the name has nothing that can be shown.
+fn shortened(name: Str) -> Text? {
   line = one_line(name)
+  if line.is_empty() { return none }
   if unicode.grapheme_count(line) <= longest_name { return line }
   "{unicode.first_graphemes(line, longest_name - 1).trim_end()}…"
 }

@@ -18,6 +18,10 @@ test "a name can't break the line or change its direction" {
   expect liked_cat([" Ann\r\n\u{202e}Lee "]) == "Ann Lee liked Cat"
 }
 
+test "a name with nothing to show doesn't leave a gap" {
+  expect write(["\u{202e}"], 0, like, :thing("\u{3000}")) == "Someone liked something"
+}
+
 test "a long name is cut between the characters that a person sees" {
   family = "👨‍👩‍👧"
   expect liked_cat([family.repeat(60)]) == "{family.repeat(60)} liked Cat"
