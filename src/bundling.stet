@@ -9,6 +9,11 @@ import ./verb { Grouping, Verb }
 pub type Submission = added | repeated | unknown_verb | id_taken
 
 pub fn submit(edit state: State, id: Str, action: Action, now: Moment) -> Submission {
+  claim (result is :added)
+    == (not (old state).actions.has(id) and (old state).verbs.has(action.verb))
+  claim if result is :added { state.actions.row(id)?.action == action }
+  claim state.actions.differs_only_at((old state).actions, id)
+
   // A retry, or a refusal, changes nothing.
   claim result is :added or identical(state, old state)
 
@@ -34,6 +39,7 @@ pub fn submit(edit state: State, id: Str, action: Action, now: Moment) -> Submis
 pub fn undo(edit state: State, id: Str) -> Bool {
   claim result == (old state).actions.has(id)
   claim not state.actions.has(id) and state.actions.differs_only_at((old state).actions, id)
+  claim identical(state.inboxes, (old state).inboxes)
 
   standing = state.actions.get(id) else return false
   state.actions.remove(id)
