@@ -18,3 +18,27 @@
 6. Nobody else reads my inbox with their token. Only the application submits actions, and only the
    administrator defines verbs.
 7. What the service has acknowledged survives a crash, and a retry doesn't count twice.
+
+## Other rules that a user would notice
+- Counts are for one round, so likes of a photo on either side of a round's end are two bundles.
+- Undoing the action that opened a round doesn't move that round's end.
+- A verb's new grouping starts a new round, and old bundles keep theirs. A new window applies to the
+  open round, and new words apply to every bundle. A verb can't be removed.
+- Two actions by one person on one thing count as one person, who stays until both are undone.
+- An action has one recipient, so the application submits one for each person to be told.
+- A reader's action in their own inbox is shown like any other.
+- Names come from the newest standing action that has them in the bundle. A repeat of an action
+  doesn't rename anything.
+- A sentence cuts a name at 60 characters, and turns line breaks and direction marks into spaces. A
+  name with nothing left is "Someone" or "something". The `actors` and `target` fields are as sent.
+- A bundle's place in the inbox is that of its newest standing action, so an undo can move it down,
+  and a reader who is paging may then meet it twice.
+- An undo can move an unseen action into a bundle that was seen. The bundle that it came from goes,
+  so the badge doesn't rise.
+- An undone action's id can be used again. So that a late retry can't bring the action back, send an
+  `idempotency-key` header with it, which is remembered for a day.
+- A mark that's older than the reader's last changes nothing, and one that the inbox hasn't reached
+  gets 422.
+- A reader's tokens last until they're revoked.
+- An inbox has no quota, since only the application can add to it. When memory or the disk is nearly
+  full, new actions get 507, while undos and revocations may use the store's reserve.

@@ -130,6 +130,7 @@ pub State is saved_state.Stored {
     kept_verbs = tx.keeps_rule("a verb is never removed", verbs_stay)
     proved require kept_verbs
 
+    // Who may change what. The routes check this first, with their callers.
     same_verbs = verbs.all_changes(before.verbs, (_, _, _) => false)
     is_administrator = tx.role == Role.administrator.number
     tx.guard_rule("only an administrator defines verbs", same_verbs or is_administrator)
@@ -192,6 +193,7 @@ pub State is saved_state.Stored {
     kept_ties = tx.keeps_rule("a tie counts its reader's standing actions", ties_add_up)
     proved require kept_ties
 
+    // What has been seen. A reader's mark is a number, and all up to it counts as seen.
     only_forward = inboxes.all_changes(before.inboxes, (reader, _, _) => {
       (was, now) = (before.inbox(reader), after.inbox(reader))
       was.seen_through <= now.seen_through and was.last_number <= now.last_number
@@ -217,6 +219,7 @@ pub State is saved_state.Stored {
 
     tx.guard_rule("only its reader marks an inbox as seen", only_by_reader)
 
+    // This one isn't proved. bundling.tests tries it after each undo.
     no_badge_lit = actions.all_changes(before.actions, (_, was, now) => {
       reader = (was else return true).action.recipient
       now is not none or after.badge(reader) <= before.badge(reader)
