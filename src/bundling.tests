@@ -10,24 +10,31 @@ type Reader = rae | ann
 type Thing = cat | dog | owl
 type Kind = like | reply
 type Small = Int where 0 <= it <= 2
+type PageSize = Int where 1 <= it <= 4
 
 type Step =
   | act(Reader, Person, Kind, Thing)
   | like_for_rae(Person, Thing)  // so that actions often meet
+  | send_again(u8)               // with today's names
   | take_back(u8)
   | see(Reader, behind: Small)
   | befriend(Reader, Person, closeness: Small)
   | redefine(Kind, Grouping)
-  | wait_half_a_window
+  | set_window(Kind, extra_half_hours: Small)
+  | reword(Kind)
+  | rename_all
+  | wait_half_an_hour
+  | set_clock_back
 
 // ## The model
 
 data Done {
   id: Text,
   reader: Text,
-  actor: Text,
+  actor: Named,
   verb: Text,
-  target: Text,
+  target: Named,
+  minute: Int,
   round: Int,
   grouping: Grouping,
   is_seen: Bool = false,
@@ -38,7 +45,7 @@ data Started { minute: Int, grouping: Grouping, id: Int }
 
 data Model {
   standing: List<Done> = [],  // oldest first
-  groupings: Map<Text, Grouping> = Map(),
+  verbs: Map<Text, Verb> = Map(),
   rounds: Map<(Text, Text), Started> = Map(),
   closeness: Map<(Text, Text), Int> = Map(),
   received: Map<Text, Int> = Map(),
@@ -46,126 +53,161 @@ data Model {
   steps: Int = 0,
 }
 
-// What's compared. `pairs` has each action's actor and target.
-data Shown { text: Text, people: Int, things: Int, is_unseen: Bool, pairs: List<(Text, Text)> }
+// What's compared, which is all that a reader is shown of a bundle except its id.
+data Shown { notification: inbox.Notification, lines: List<inbox.Line> }
 
-fn Model.act(edit self, id: Str, reader: Str, actor: Str, verb: Str, target: Str) {
-  grouping = @groupings.get(verb) else panic("both verbs are defined")
+fn moment(minute: Int) -> Moment { Moment.epoch() + 1000h + 1m * minute }
+
+fn Model.act(edit self, id: Str, action: Action) {
+  Action { recipient: reader, actor, verb, target } = action
+  Verb { grouping, window_seconds, .. } = @verbs[verb]
   is_open = @rounds.get((reader, verb)) is some(last)
     and last.grouping == grouping
-    and @minute - last.minute < 60
+    and last.minute <= @minute < last.minute + window_seconds / 60
   if not is_open {
     @rounds[(reader, verb)] = Started { minute: @minute, grouping, id: @steps }
   }
 
   round = @rounds.get((reader, verb))?.id else panic("it has just been opened")
   @received.increment(reader)
-  @standing.push(Done { id, reader, actor, verb, target, round, grouping, order: @mark(reader) })
+  order = @mark(reader)
+  @standing.push(Done { id, reader, actor, verb, target, minute: @minute, round, grouping, order })
 }
 
 fn Model.mark(self, reader: Str) -> Int { @received.get(reader) else 0 }
 
+fn Done.has_actor_of(self, other: Done) -> Bool { @actor.id == other.actor.id }
+fn Done.has_target_of(self, other: Done) -> Bool { @target.id == other.target.id }
+
 fn Model.has_company(self, done: Done) -> Bool {
   @standing.any(
-    other => other.round == done.round and other.target == done.target and other.actor != done.actor
+    other => other.round == done.round
+      and other.has_target_of(done)
+      and not other.has_actor_of(done)
   )
 }
 
 fn Model.are_together(self, a: Done, b: Done) -> Bool {
   a.round == b.round and match a.grouping {
-    :separate => a.actor == b.actor and a.target == b.target
-    :by_target => a.target == b.target
-    :by_actor => a.actor == b.actor
-    :either if @has_company(a) or @has_company(b) => a.target == b.target
-    :either => a.actor == b.actor
+    :separate => a.has_actor_of(b) and a.has_target_of(b)
+    :by_target => a.has_target_of(b)
+    :by_actor => a.has_actor_of(b)
+    :either if @has_company(a) or @has_company(b) => a.has_target_of(b)
+    :either => a.has_actor_of(b)
   }
 }
 
-fn Model.inbox(self, reader: Str) -> List<Shown> {
-  var left = @standing.filter(done => done.reader == reader).reversed(), shown = List<Shown>()
+// The groups are in the order of their first actions, and each keeps the order of its own.
+fn grouped(actions: [Done], are_together: fn(Done, Done) -> Bool) -> List<List<Done>> {
+  var left = copy actions, groups = List<List<Done>>()
   while not left.is_empty() {
-    newest = copy left[0]
-    shown.push(@show(left.filter(done => @are_together(newest, done))))
-    left.retain(done => not @are_together(newest, done))
+    first = copy left[0]
+    groups.push(left.filter(done => are_together(first, done)))
+    left.retain(done => not are_together(first, done))
   }
 
-  shown
+  groups
 }
+
+fn Model.bundles(self, reader: Str) -> List<List<Done>> {
+  newest_first = @standing.filter(done => done.reader == reader).reversed()
+  grouped(newest_first, (a, b) => @are_together(a, b))
+}
+
+fn Model.inbox(self, reader: Str) -> List<Shown> { @bundles(reader).map(group => @show(group)) }
 
 // `group` is newest first, and the sort is stable, so the newest wins a tie.
 fn Model.show(self, group: [Done]) -> Shown {
-  Done { reader, verb, target, .. } = group[0]
-  things = Set.of(group.map(done => done.target)).size
-  people = Set.of(group.map(done => done.actor))
-    .keys()
+  Done { reader, verb, target, minute, .. } = group[0]
+  things = Set.of(group.map(done => done.target.id)).size
+  people = grouped(group, (a, b) => a.has_actor_of(b))
+    .map(theirs => theirs[0].actor)
     .sorted_by(
       person => (
-        -(@closeness.get((reader, person)) else 0),
-        -@standing.count(done => done.actor == reader and done.reader == person),
+        -(@closeness.get((reader, person.id)) else 0),
+        -@standing.count(done => done.actor.id == reader and done.reader == person.id),
       )
     )
 
-  who: Text = match people {
-    [a] => a
-    [a, b] => "{a} and {b}"
-    [a, b, c] => "{a}, {b} and {c}"
-    else => "{people[0]}, {people[1]} and {people.size - 2} others"
+  (who, named): (Text, Int) = match people {
+    [a] => ("{a.name}", 1)
+    [a, b] => ("{a.name} and {b.name}", 2)
+    [a, b, c] => ("{a.name}, {b.name} and {c.name}", 3)
+    else => ("{people[0].name}, {people[1].name} and {people.size - 2} others", 2)
   }
 
-  Shown {
-    text: if things == 1 { "{who} {verb} {target}" } else { "{who} {verb} {things} things" },
+  words = @verbs[verb]
+  what: Text = if things == 1 { target.name } else { "{things} {words.things}" }
+  notification = inbox.Notification {
+    id: "",
+    text: "{who} {words.phrase} {what}",
+    verb,
+    actors: people[..named],
+    target: if things == 1 { target } else { none },
     people: people.size,
     things,
-    is_unseen: group.any(done => not done.is_seen),
-    pairs: group.map(done => (done.actor, done.target)).sorted(),
+    actions: group.size,
+    at: moment(minute),
+    unseen: group.any(done => not done.is_seen),
   }
+
+  pairs = grouped(group, (a, b) => a.has_actor_of(b) and a.has_target_of(b))
+  Shown { notification, lines: pairs.map(actions => line(actions)) }
+}
+
+fn line(newest_first: [Done]) -> inbox.Line {
+  Done { actor, target, minute, .. } = newest_first[0]
+  unseen = newest_first.any(done => not done.is_seen)
+  inbox.Line { actor, target, actions: newest_first.size, at: moment(minute), unseen }
 }
 
 // ## Both together
 
-fn real_inbox(state: State, reader: Str) -> List<Shown> {
-  inbox.page(state, reader, "", 1000).bundles.map(bundle => {
-    contents = inbox.contents(state, reader, bundle.id, "", 1000) else panic("it was just listed")
-    pairs = contents.entries.flat_map(
-      line => List.filled(line.actions, ("{line.actor.id}", "{line.target.id}"))
-    )
-    expect bundle.actions == pairs.size
-    Shown {
-      text: bundle.text,
-      people: bundle.people,
-      things: bundle.things,
-      is_unseen: bundle.unseen,
-      pairs: pairs.sorted(),
-    }
-  })
+data World {
+  state: State = State {},
+  model: Model = Model {},
+  page_size: PageSize,
+  renamings: Int = 0,
 }
 
-data World { state: State = State {}, model: Model = Model {} }
+fn World.new(grouping: Grouping, page_size: PageSize) -> World {
+  var world = World { page_size }
+  for kind in Kind.all {
+    world.define(kind, Verb { grouping, window_seconds: 3600, phrase: kind.name, things: "things" })
+  }
 
-fn World.new(grouping: Grouping) -> World {
-  var world = World {}
-  for kind in Kind.all { world.apply(:redefine(kind, grouping)) }
   world
 }
 
-fn named(id: Str) -> Named { Named { id, name: id } }
+fn World.verb(self, kind: Kind) -> Verb { @model.verbs[kind.name] }
+
+fn World.define(edit self, kind: Kind, verb: Verb) {
+  @state.verbs.put(kind.name, verb)
+  @model.verbs[kind.name] = verb
+}
+
+fn World.action(self, recipient: Str, actor: Str, verb: Str, target: Str) -> Action {
+  Action { recipient, actor: @named(actor), verb, target: @named(target) }
+}
+
+fn World.named(self, id: Str) -> Named { Named { id, name: "{id}#{@renamings}" } }
 
 fn World.apply(edit self, step: Step) {
   @model.steps += 1
+  now = moment(@model.minute)
   match step {
     :act(reader, actor, kind, thing) => {
       id = "{@model.steps}"
-      action = Action {
-        recipient: reader.name,
-        actor: named(actor.name),
-        verb: kind.name,
-        target: named(thing.name),
-      }
-
-      expect submit(edit @state, id, action, Moment.epoch() + 1m * @model.minute) is :added
-      @model.act(id, reader.name, actor.name, kind.name, thing.name)
+      action = @action(reader.name, actor.name, kind.name, thing.name)
+      expect submit(edit @state, id, action, now) is :added
+      @model.act(id, action)
     }
     :like_for_rae(actor, thing) => @apply(:act(:rae, actor, :like, thing))
+    :send_again(which) => if not @model.standing.is_empty() {
+      done = @model.standing[Int(which) % @model.standing.size]
+      action = @action(done.reader, done.actor.id, done.verb, done.target.id)
+      expect submit(edit @state, done.id, action, now) is :repeated
+    }
     :take_back(which) => if not @model.standing.is_empty() {
       done = @model.standing.remove(Int(which) % @model.standing.size)
       badge_before = @state.badge(done.reader)
@@ -183,26 +225,61 @@ fn World.apply(edit self, step: Step) {
       ties.set_closeness(edit @state, reader.name, person.name, closeness)
       @model.closeness[(reader.name, person.name)] = closeness
     }
-    :redefine(kind, grouping) => {
-      @state.verbs.put(kind.name, Verb {
-        grouping,
-        window_seconds: 3600,
-        phrase: kind.name,
-        things: "things",
-      })
-
-      @model.groupings[kind.name] = grouping
+    :redefine(kind, grouping) => @define(kind, Verb { ..@verb(kind), grouping })
+    :set_window(kind, extra_half_hours) => {
+      @define(kind, Verb { ..@verb(kind), window_seconds: 1800 * (1 + extra_half_hours) })
     }
-    :wait_half_a_window => @model.minute += 30
+    :reword(kind) => {
+      (phrase, things) = ("{kind.name}#{@model.steps}", "things#{@model.steps}")
+      @define(kind, Verb { ..@verb(kind), phrase, things })
+    }
+    :rename_all => @renamings += 1
+    :wait_half_an_hour => @model.minute += 30
+    :set_clock_back => @model.minute -= 30
   }
+}
+
+// Follows a list's cursors to its end. Only the last page may be short, and only the first empty.
+fn all_pages<T: Copy + Owned>(size: Int, fetch: fn(Str) -> (List<T>, Text?)) -> List<T> {
+  var all = List<T>(), cursor: Text = ""
+  for _ in 0..1000 {
+    (items, next) = fetch(cursor)
+    expect items.size <= size and (cursor == "" or not items.is_empty())
+    all.extend(items)
+    cursor = next else return all
+    expect items.size == size
+  }
+
+  panic("the pages never end")
+}
+
+fn World.real_inbox(self, reader: Str, unseen: Int) -> List<Shown> {
+  notifications = all_pages(@page_size, cursor => {
+    page = inbox.page(@state, reader, cursor, @page_size)
+    expect page.badge == unseen and page.mark == @model.mark(reader)
+    (page.bundles, page.next)
+  })
+
+  notifications.map(notification => @open(reader, notification))
+}
+
+fn World.open(self, reader: Str, notification: inbox.Notification) -> Shown {
+  lines = all_pages(@page_size, cursor => {
+    contents = inbox.contents(@state, reader, notification.id, cursor, @page_size)
+      else panic("it was just listed")
+    (contents.entries, contents.next)
+  })
+
+  Shown { notification: inbox.Notification { ..notification, id: "" }, lines }
 }
 
 fn World.take_step(edit self, step: Step) {
   @apply(step)
   for reader in Reader.all {
     expected = @model.inbox(reader.name)
-    expect real_inbox(@state, reader.name) == expected
-    expect @state.badge(reader.name) == expected.count(shown => shown.is_unseen)
+    unseen = expected.count(shown => shown.notification.unseen)
+    expect @real_inbox(reader.name, unseen) == expected
+    expect @state.badge(reader.name) == unseen
   }
 }
 
@@ -212,29 +289,76 @@ test "every inbox agrees with the model, and undoing everything leaves nothing" 
   grouping: Grouping,
   steps: Steps,
   which: u8,
+  page_size: PageSize,
 ) {
-  var world = World.new(grouping)
+  var world = World.new(grouping, page_size)
   for step in steps { world.take_step(step) }
   while not world.model.standing.is_empty() { world.take_step(:take_back(which)) }
   expect world.state.entries.size() == 0 and world.state.bundles.size() == 0
   expect world.state.ties.all().values().all(tie => tie.actions == 0 and tie.closeness > 0)
 }
 
+fn busy_step(edit rng: random.Rng) -> Step {
+  person = Person.all[rng.below(Person.all.size)]
+  thing = Thing.all[rng.below(Thing.all.size)]
+  match rng.below(12) {
+    0 => :see(:rae, rng.below(3))
+    1 => :befriend(:rae, person, rng.below(3))
+    2 => :act(:ann, :rae, :reply, thing)
+    3..=6 => :take_back(u8(rng.below(256)))
+    else => :like_for_rae(person, thing)
+  }
+}
+
 // Generated lists are mostly short, so this makes long runs in which bundles grow past three
 // people.
 test "a busy inbox agrees with the model" {
   set_time_limit(120s)
-  var world = World.new(:either), rng = random.new(each(0..10))
-  for _ in 0..150 {
-    person = Person.all[rng.below(Person.all.size)]
-    thing = Thing.all[rng.below(Thing.all.size)]
-    world.take_step(match rng.below(12) {
-      0 => :see(:rae, rng.below(3))
-      1 => :befriend(:rae, person, rng.below(3))
-      2 => :act(:ann, :rae, :reply, thing)
-      3..=6 => :take_back(u8(rng.below(256)))
-      else => :like_for_rae(person, thing)
+  seed = each(0..10)
+  var world = World.new(:either, 1 + seed % 4), rng = random.new(seed)
+  for _ in 0..150 { world.take_step(busy_step(edit rng)) }
+}
+
+test "a busy inbox agrees with the model while names, words, windows and the time change" {
+  set_time_limit(120s)
+  (grouping, page_size) = (each(Grouping.all), each(1..=3))
+  var world = World.new(grouping, page_size), rng = random.new(10 * Int(grouping) + page_size)
+  for _ in 0..120 {
+    world.take_step(match rng.below(30) {
+      0..=3 => :rename_all
+      4 => :send_again(u8(rng.below(256)))
+      5 => :reword(:like)
+      6 => :set_window(:like, rng.below(3))
+      7 | 8 => :wait_half_an_hour
+      9 => :set_clock_back
+      else => busy_step(edit rng)
     })
+  }
+}
+
+test "a cursor goes on from where it was, whatever happens between two pages" {
+  set_time_limit(120s)
+  var world = World.new(:either, 1), rng = random.new(each(0..10))
+  for _ in 0..100 {
+    first = inbox.page(world.state, "rae", "", 1)
+    shown = world.model.bundles("rae").first().map(group => group[0].order)
+    world.apply(if rng.below(10) == 0 { :wait_half_an_hour } else { busy_step(edit rng) })
+    (some(cursor), some(place)) = (first.next, shown) else continue
+
+    var rest = inbox.page(world.state, "rae", cursor, 100).bundles
+    groups = world.model.bundles("rae")
+
+    // If the first page's newest action has moved to another bundle, that one is exactly at the
+    // cursor, and may fall on either side of it.
+    if groups.first_where(group => group[0].order == place) is some(level)
+        and rest.first() is some(next)
+        and next.id != first.bundles[0].id
+        and world.open("rae", next) == world.model.show(level) {
+      _ = rest.remove(0)
+    }
+
+    older = groups.filter(group => group[0].order < place)
+    expect rest.map(each => world.open("rae", each)) == older.map(group => world.model.show(group))
   }
 }
 
@@ -255,5 +379,5 @@ fn explore(world: World, depth: Int) {
 
 test "every history of six steps by two people on two things agrees with the model" {
   set_time_limit(120s)
-  explore(World.new(:either), 6)
+  explore(World.new(:either, 2), 6)
 }
