@@ -6,6 +6,7 @@ import server/request_search
 import server/scenarios {
   Reply, TestClient, anonymous, as_user, kill, move_clock, power_loss, start,
 }
+import server/two_worlds
 
 with scenarios
 
@@ -439,6 +440,50 @@ test "each route is for one role" {
         expect (client.call(method, path, "").status() == 403) == (role != owner)
       }
     }
+  })
+}
+
+// ## Privacy
+
+fn like_for_sam(actor: Str, target: Str) -> Reply {
+  app().put("/actions/sam-{actor}-{target}", action_json(actor, target, recipient: "sam"))
+}
+
+fn second_pages(client: TestClient) -> List<Text> {
+  first_pages = ["/inbox?limit=1", "/inbox/bundles/1~~cat?limit=1"]
+  first_pages.map(path => "{path}&from={client.get(path).text_at("next")}")
+}
+
+type Hidden = likes | undo | mark | closeness
+
+test "no reply tells a reader what happened in another inbox" {
+  set_time_limit(120s)
+  secret = each(Hidden.all)
+  two_worlds.run(with_server, worlds => {
+    _ = define_like()
+    (rae, sam) = (reader("rae"), reader("sam"))
+    for (actor, target) in [("ann", "cat"), ("bo", "cat"), ("cy", "dog")] {
+      _ = [like(actor, target), like_for_sam(actor, target)]
+    }
+
+    sams_pages = second_pages(sam)
+    _ = worlds.secretly(owner: sam, outsiders: [rae, anonymous()], () => match secret {
+      :likes => {
+        _ = [like_for_sam("di", "owl"), like_for_sam("ann", "dog")]
+        like_for_sam("cy", "cat")
+      }
+      :undo => app().delete("/actions/sam-bo-cat")
+      :mark => see_through(sam, 3)
+      :closeness => app().put("/readers/sam/ties/ann", `{"closeness":9}`)
+    })
+
+    // Rae's next number, and the marks that she may send, follow only her own inbox.
+    _ = like("di", "cat")
+    for mark in [5, 6, 7, 8, 1] { _ = see_through(rae, mark) }
+
+    // She tries Sam's cursors as well as her own, and the ids that his bundles may have.
+    for path in second_pages(rae) + sams_pages { _ = rae.get(path) }
+    worlds.also_get(["1~di~", "1~~dog", "1~ann~", "1~cy~"].map(id => "/inbox/bundles/{id}"))
   })
 }
 
