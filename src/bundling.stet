@@ -13,6 +13,7 @@ pub fn submit(edit state: State, id: Str, action: Action, now: Moment) -> Submis
     == (not (old state).actions.has(id) and (old state).verbs.has(action.verb))
   claim if result is :added { state.actions.row(id)?.action == action }
   claim state.actions.differs_only_at((old state).actions, id)
+  claim if (old state).is_valid() { state.is_valid() }
 
   // A retry, or a refusal, changes nothing.
   claim result is :added or identical(state, old state)
@@ -40,6 +41,7 @@ pub fn undo(edit state: State, id: Str) -> Bool {
   claim result == (old state).actions.has(id)
   claim not state.actions.has(id) and state.actions.differs_only_at((old state).actions, id)
   claim identical(state.inboxes, (old state).inboxes)
+  claim if (old state).is_valid() { state.is_valid() }
 
   standing = state.actions.get(id) else return false
   state.actions.remove(id)

@@ -1,4 +1,6 @@
 // The stored data, and the rules that every change to it follows.
+part valid
+
 import error
 import server/saved_state { Tx }
 import server/store
@@ -226,6 +228,11 @@ pub State is saved_state.Stored {
     })
 
     tx.guard_rule("an undo never raises the badge", no_badge_lit)
+
+    // These never run. The `if` leaves out the tests that break a rule on purpose.
+    if not tx.skips_proof {
+      proved require if before.is_valid() { after.is_valid() }
+    }
   }
 }
 
