@@ -2,7 +2,7 @@
 // however large the bundle is.
 import ./action { Action }
 import ./placement { EntryKey, Round, Topic }
-import ./state { Bundle, Entry, Standing, State }
+import ./state { each_action_is_counted, only_moved, Bundle, Entry, Standing, State }
 import ./ties
 import ./verb { Grouping, Verb }
 
@@ -14,6 +14,7 @@ pub fn submit(edit state: State, id: Str, action: Action, now: Moment) -> Submis
   claim if result is :added { state.actions.row(id)?.action == action }
   claim state.actions.differs_only_at((old state).actions, id)
   claim if (old state).is_valid() { state.is_valid() }
+  claim state.has_counted_changes_since(old state)
 
   // A retry, or a refusal, changes nothing.
   claim result is :added or identical(state, old state)
@@ -42,6 +43,7 @@ pub fn undo(edit state: State, id: Str) -> Bool {
   claim not state.actions.has(id) and state.actions.differs_only_at((old state).actions, id)
   claim identical(state.inboxes, (old state).inboxes)
   claim if (old state).is_valid() { state.is_valid() }
+  claim state.has_counted_changes_since(old state)
 
   standing = state.actions.get(id) else return false
   state.actions.remove(id)
@@ -50,6 +52,7 @@ pub fn undo(edit state: State, id: Str) -> Bool {
 
   key = standing.entry_key()
   left = take_entry(edit state, key).actions - 1
+  proof each_action_is_counted(state.actions, key)
   if left > 0 {
     newest = state.newest_action(key).number
     place_entry(edit state, key, standing.round.grouping, actions: left, newest)
@@ -77,6 +80,13 @@ fn join_round(edit state: State, action: Action, verb: Verb, number: Int, now: M
 
 // Adds an entry, and counts it in its bundle.
 fn place_entry(edit state: State, key: EntryKey, grouping: Grouping, actions: Int, newest: Int) {
+  claim state.is_rebundling_of(old state)
+  claim state.entries.differs_only_at((old state).entries, key)
+    and (old state).entries.row(key) is none
+  claim state.entries.row(key) is some(entry)
+    and entry.actions == actions
+    and entry.newest == newest
+
   people = state.entries.count_under(key.0) + 1
   bundle_key = placement.bundle_for(key, grouping, people)
   state.entries.insert(key, Entry { bundle: bundle_key, actions, newest })
@@ -92,6 +102,10 @@ fn place_entry(edit state: State, key: EntryKey, grouping: Grouping, actions: In
 
 // Removes an entry, and its bundle too if it was the last.
 fn take_entry(edit state: State, key: EntryKey) -> Entry {
+  claim state.is_rebundling_of(old state)
+  claim state.entries.differs_only_at((old state).entries, key) and state.entries.row(key) is none
+  claim (old state).entries.row(key) == result
+
   entry = state.entry(key)
   bundle = state.bundle(entry.bundle)
   state.entries.remove(key)
@@ -112,9 +126,16 @@ fn take_entry(edit state: State, key: EntryKey) -> Entry {
 // When a second person comes to a topic, or the last but one leaves it, the other one's entry may
 // belong in a different bundle. With more people than that, nobody moves.
 fn regroup(edit state: State, topic: Topic, grouping: Grouping) {
+  claim state.is_rebundling_of(old state)
+  claim only_moved(state.entries, (old state).entries, topic)
+
   people = state.entries.count_under(topic)
   if people > 2 { return }
   for key in state.entries.keys_in(:under(topic)) {
+    invariant state.is_rebundling_of(old state)
+
+    invariant only_moved(state.entries, (old state).entries, topic)
+
     if state.entry(key).bundle == placement.bundle_for(key, grouping, people) { continue }
     entry = take_entry(edit state, key)
     place_entry(edit state, key, grouping, entry.actions, entry.newest)

@@ -107,11 +107,29 @@ pub fn State.bundle(self, key: BundleKey) -> Bundle {
 }
 
 pub fn State.newest_action(self, key: EntryKey) -> Standing {
-  newest = @actions.all_by(it => it.in_entry).under(key).reversed().limit(1).values()
+  @actions.get(newest_id(@actions, key)) else panic("an index has only its table's rows")
+}
+
+fn newest_id(actions: Actions, key: EntryKey) -> Text {
+  claim actions.row(result) is some(found) and found.entry_key() == key
+  claim every id: Text {
+    if actions.row(id) is some(other) and other.entry_key() == key {
+      actions.row(result) is some(found) and other.number <= found.number
+    }
+  }
+
+  newest = actions.all_by(it => it.in_entry).under(key).reversed().limit(1).keys()
   newest.first() else panic("no entry is empty")
 }
 
 pub fn State.newest_entry(self, key: BundleKey) -> EntryKey {
+  claim @entries.row(result)?.bundle == key
+  claim every member: EntryKey {
+    if @entries.row(member) is some(other) and other.bundle == key {
+      @entries.row(result) is some(found) and other.newest <= found.newest
+    }
+  }
+
   newest = @entries.all_by(it => it.in_bundle).under(key).reversed().limit(1).keys()
   newest.first() else panic("no bundle is empty")
 }
@@ -125,7 +143,7 @@ pub State is saved_state.Stored {
 
   // If a change breaks one of these, nothing is saved.
   fn rules(before: State, after: State, edit tx: Tx) {
-    State { verbs, inboxes, rounds: _, actions, entries, bundles, ties, tokens } = after
+    State { verbs, inboxes, rounds: _, actions, entries, bundles: _, ties, tokens } = after
 
     // Bundles are worded by their verb, so it has to outlast them.
     verbs_stay = verbs.all_changes(before.verbs, (_, _, verb) => verb is not none)
@@ -157,22 +175,7 @@ pub State is saved_state.Stored {
     kept_entries = tx.keeps_rule("an entry counts its standing actions", entries_add_up)
     proved require kept_entries
 
-    bundles_add_up = entries.totals_match(
-      before.entries,
-      key: entry => entry.bundle,
-      amount: _ => 1,
-      totals: bundles,
-      totals_before: before.bundles,
-      total: bundle => bundle.entries,
-    )
-      and entries.totals_match(
-        before.entries,
-        key: entry => entry.bundle,
-        amount: entry => entry.actions,
-        totals: bundles,
-        totals_before: before.bundles,
-        total: bundle => bundle.actions,
-      )
+    bundles_add_up = bundles_count_entries(before, after) and bundles_count_actions(before, after)
     kept_bundles = tx.keeps_rule("a bundle counts its entries and their actions", bundles_add_up)
     proved require kept_bundles
 
@@ -234,6 +237,32 @@ pub State is saved_state.Stored {
       proved require if before.is_valid() { after.is_valid() }
     }
   }
+}
+
+fn bundles_count_entries(before: State, after: State) -> Bool {
+  claim if after.has_counted_changes_since(before) { result }
+
+  after.entries.totals_match(
+    before.entries,
+    key: entry => entry.bundle,
+    amount: _ => 1,
+    totals: after.bundles,
+    totals_before: before.bundles,
+    total: bundle => bundle.entries,
+  )
+}
+
+fn bundles_count_actions(before: State, after: State) -> Bool {
+  claim if after.has_counted_changes_since(before) { result }
+
+  after.entries.totals_match(
+    before.entries,
+    key: entry => entry.bundle,
+    amount: entry => entry.actions,
+    totals: after.bundles,
+    totals_before: before.bundles,
+    total: bundle => bundle.actions,
+  )
 }
 
 // Whether the bundle may hold this entry. Two entries that fit one bundle differ only in their

@@ -6,9 +6,14 @@ part of state
 pub type Inboxes = store.Table<Text, Inbox>
 pub type Rounds = store.Table<(Text, Text), Round>
 pub type Actions = store.Table<Text, Standing, store.InMemory, ActionIndexes>
+pub type Entries = store.Table<EntryKey, Entry, store.InMemory, EntryIndexes>
+pub type Bundles = store.Table<BundleKey, Bundle, store.InMemory, BundleIndexes>
 
 pub spec fn State.is_valid(self) -> Bool {
-  numbers_were_given(@actions, @rounds, @inboxes) and numbers_are_unique(@actions, @rounds)
+  numbers_were_given(@actions, @rounds, @inboxes)
+    and numbers_are_unique(@actions, @rounds)
+    and entries_match(@actions, @entries)
+    and bundles_match(@entries, @bundles)
 }
 
 pub proof fn new_state_is_valid() { claim State {}.is_valid() }
@@ -70,4 +75,103 @@ pub spec fn numbers_are_unique(actions: Actions, rounds: Rounds) -> Bool {
 
 spec fn Standing.agrees_with(self, round: Round, verb: Text) -> Bool {
   @round.number != round.number or (@action.verb == verb and @round.grouping == round.grouping)
+}
+
+// An entry has the count of its standing actions, and the number of the newest.
+pub spec fn entries_match(actions: Actions, entries: Entries) -> Bool {
+  opaque
+  every key: EntryKey { entry_matches(actions, key, entries.row(key)) }
+}
+
+pub spec fn entry_matches(actions: Actions, key: EntryKey, row: Entry?) -> Bool {
+  opaque
+  is_counted = (row?.actions else 0) == actions.sum(standing => Int(standing.entry_key() == key))
+  none_is_newer = every id: Text {
+    if actions.row(id) is some(standing) and standing.entry_key() == key {
+      row is some(entry) and standing.number <= entry.newest
+    }
+  }
+
+  newest_stands = if row is some(entry) {
+    any id: Text {
+      actions.row(id) is some(standing)
+        and standing.entry_key() == key
+        and standing.number == entry.newest
+    }
+  }
+
+  is_counted and none_is_newer and newest_stands
+}
+
+pub proof fn each_action_is_counted(actions: Actions, key: EntryKey) {
+  claim every id: Text {
+    if actions.row(id) is some(one) and one.entry_key() == key {
+      actions.sum(standing => Int(standing.entry_key() == key)) >= 1
+    }
+  }
+}
+
+// A bundle has the counts of its entries and of their actions, and the number of the newest.
+pub spec fn bundles_match(entries: Entries, bundles: Bundles) -> Bool {
+  opaque
+  every key: BundleKey { bundle_matches(entries, key, bundles.row(key)) }
+}
+
+pub spec fn bundle_matches(entries: Entries, key: BundleKey, row: Bundle?) -> Bool {
+  opaque
+  is_counted = (row?.entries else 0)
+      == entries.sum(entry => if entry.bundle == key { 1 } else { 0 })
+    and (row?.actions else 0)
+      == entries.sum(entry => if entry.bundle == key { entry.actions } else { 0 })
+  none_is_newer = every member: EntryKey {
+    if entries.row(member) is some(entry) and entry.bundle == key {
+      row is some(bundle) and entry.newest <= bundle.newest
+    }
+  }
+
+  newest_stands = if row is some(bundle) {
+    any member: EntryKey {
+      entries.row(member) is some(entry) and entry.bundle == key and entry.newest == bundle.newest
+    }
+  }
+
+  is_counted and none_is_newer and newest_stands
+}
+
+// The two differ at most in which bundles this topic's entries are in.
+pub spec fn only_moved(entries: Entries, was: Entries, topic: Topic) -> Bool {
+  every key: EntryKey {
+    (now, then) = (entries.row(key), was.row(key))
+    now?.actions == then?.actions
+      and now?.newest == then?.newest
+      and (key.0 == topic or now == then)
+  }
+}
+
+// Only entries and bundles have changed, and the bundles have followed the entries.
+pub spec fn State.is_rebundling_of(self, was: State) -> Bool {
+  identical(self, State { ..was, entries: @entries, bundles: @bundles })
+    and @has_counted_changes_since(was)
+    and if bundles_match(was.entries, was.bundles) { bundles_match(@entries, @bundles) }
+}
+
+// What `State.rules` asks of a change to entries and bundles, even if the data wasn't valid.
+pub spec fn State.has_counted_changes_since(self, was: State) -> Bool {
+  counts_follow = every key: BundleKey {
+    (now, then) = (@bundles.row(key), was.bundles.row(key))
+    entries = @entries.sum_change(was.entries, entry => if entry.bundle == key { 1 } else { 0 })
+    actions =
+      @entries.sum_change(was.entries, entry => if entry.bundle == key { entry.actions } else { 0 })
+    entries == (now?.entries else 0) - (then?.entries else 0)
+      and actions == (now?.actions else 0) - (then?.actions else 0)
+  }
+
+  changes_fit = every key: EntryKey {
+    if @entries.row(key) is some(entry) { fits(key, entry.bundle) or was.entries.row(key) == entry }
+  }
+
+  @entries.has_same_origin(was.entries)
+    and @bundles.has_same_origin(was.bundles)
+    and counts_follow
+    and changes_fit
 }
