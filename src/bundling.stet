@@ -1,8 +1,13 @@
 // Submitting and undoing actions, and rewriting the bundles to match. Each takes a few lookups,
 // however large the bundle is.
+part proofs/bundling
+
 import ./action { Action }
-import ./placement { EntryKey, Round, Topic }
-import ./state { each_action_is_counted, only_moved, Bundle, Entry, Standing, State }
+import ./placement { BundleKey, EntryKey, Round, Topic }
+import ./state {
+  bundle_matches, bundles_match, is_placed, numbers_are_unique, numbers_were_given, Bundle, Entries,
+  Entry, Standing, State,
+}
 import ./ties
 import ./verb { Grouping, Verb }
 
@@ -28,12 +33,24 @@ pub fn submit(edit state: State, id: Str, action: Action, now: Moment) -> Submis
   round = join_round(edit state, action, verb, number, now)
   standing = Standing { action, at: now, number, round }
   state.actions.insert(id, standing)
+  prove if (old state).is_valid() {
+    numbers_were_given(state.actions, state.rounds, state.inboxes)
+      and numbers_are_unique(state.actions, state.rounds)
+  }
+
   ties.count_action(edit state, reader: action.actor.id, person: action.recipient, change: 1)
 
   key = standing.entry_key()
   earlier = if state.entries.has(key) { take_entry(edit state, key).actions } else { 0 }
   place_entry(edit state, key, round.grouping, actions: earlier + 1, newest: number)
+  spec rewritten = state
   regroup(edit state, key.0, round.grouping)
+  proof if (old state).is_valid() {
+    submitting_keeps_entries(old state, rewritten, id, standing)
+    moving_keeps_entries(state.actions, rewritten.entries, state.entries, key.0)
+    regrouping_places_all(old state, rewritten, state.entries, id, standing)
+  }
+
   :added
 }
 
@@ -47,18 +64,29 @@ pub fn undo(edit state: State, id: Str) -> Bool {
 
   standing = state.actions.get(id) else return false
   state.actions.remove(id)
+  prove if (old state).is_valid() {
+    numbers_were_given(state.actions, state.rounds, state.inboxes)
+      and numbers_are_unique(state.actions, state.rounds)
+  }
+
   Action { actor, recipient, .. } = standing.action
   ties.count_action(edit state, reader: actor.id, person: recipient, change: -1)
 
   key = standing.entry_key()
   left = take_entry(edit state, key).actions - 1
-  proof each_action_is_counted(state.actions, key)
   if left > 0 {
     newest = state.newest_action(key).number
     place_entry(edit state, key, standing.round.grouping, actions: left, newest)
   }
 
+  spec rewritten = state
   regroup(edit state, key.0, standing.round.grouping)
+  proof if (old state).is_valid() {
+    undoing_keeps_entries(old state, rewritten, id, standing)
+    moving_keeps_entries(state.actions, rewritten.entries, state.entries, key.0)
+    regrouping_places_all(old state, rewritten, state.entries, id, standing)
+  }
+
   true
 }
 
@@ -80,12 +108,13 @@ fn join_round(edit state: State, action: Action, verb: Verb, number: Int, now: M
 
 // Adds an entry, and counts it in its bundle.
 fn place_entry(edit state: State, key: EntryKey, grouping: Grouping, actions: Int, newest: Int) {
-  claim state.is_rebundling_of(old state)
+  claim only_rebundled(old state, state)
   claim state.entries.differs_only_at((old state).entries, key)
     and (old state).entries.row(key) is none
   claim state.entries.row(key) is some(entry)
     and entry.actions == actions
     and entry.newest == newest
+  claim is_placed(state.entries, key, grouping)
 
   people = state.entries.count_under(key.0) + 1
   bundle_key = placement.bundle_for(key, grouping, people)
@@ -102,7 +131,7 @@ fn place_entry(edit state: State, key: EntryKey, grouping: Grouping, actions: In
 
 // Removes an entry, and its bundle too if it was the last.
 fn take_entry(edit state: State, key: EntryKey) -> Entry {
-  claim state.is_rebundling_of(old state)
+  claim only_rebundled(old state, state)
   claim state.entries.differs_only_at((old state).entries, key) and state.entries.row(key) is none
   claim (old state).entries.row(key) == result
 
@@ -120,24 +149,39 @@ fn take_entry(edit state: State, key: EntryKey) -> Entry {
     })
   }
 
+  proof if bundles_match((old state).entries, (old state).bundles) {
+    prove every each: BundleKey {
+      bundle_matches(state.entries, each, state.bundles.row(each))
+    } by {
+      prove bundle_matches((old state).entries, each, (old state).bundles.row(each))
+      cases each == entry.bundle
+    }
+  }
+
   entry
 }
 
 // When a second person comes to a topic, or the last but one leaves it, the other one's entry may
 // belong in a different bundle. With more people than that, nobody moves.
 fn regroup(edit state: State, topic: Topic, grouping: Grouping) {
-  claim state.is_rebundling_of(old state)
-  claim only_moved(state.entries, (old state).entries, topic)
+  claim only_rebundled(old state, state)
+  claim is_regrouped((old state).entries, state.entries, topic, grouping)
 
   people = state.entries.count_under(topic)
   if people > 2 { return }
-  for key in state.entries.keys_in(:under(topic)) {
-    invariant state.is_rebundling_of(old state)
+  keys = state.entries.keys_in(:under(topic))
+  prove every key in keys { key.0 == topic }
+  for done, key in keys {
+    invariant only_rebundled(old state, state)
 
-    invariant only_moved(state.entries, (old state).entries, topic)
+    invariant only_moved((old state).entries, state.entries, topic)
+    invariant state.entries.count_in(:under(topic)) == people
+    invariant every i in 0..done { is_placed(state.entries, keys[i], grouping) }
 
     if state.entry(key).bundle == placement.bundle_for(key, grouping, people) { continue }
+    spec unmoved = state.entries
     entry = take_entry(edit state, key)
     place_entry(edit state, key, grouping, entry.actions, entry.newest)
+    proof moving_one_more((old state).entries, unmoved, state.entries, key)
   }
 }

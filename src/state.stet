@@ -1,5 +1,5 @@
 // The stored data, and the rules that every change to it follows.
-part valid
+part membership, valid
 
 import error
 import server/saved_state { Tx }
@@ -7,7 +7,7 @@ import server/store
 import ./action { Action }
 import ./placement { several, BundleKey, EntryKey, Round, Topic }
 import ./roles { Role }
-import ./verb { Verb }
+import ./verb { Grouping, Verb }
 
 pub type Count = Int where it >= 1
 
@@ -33,14 +33,14 @@ pub data ActionIndexes { in_entry: store.Index<(Topic, Text, Int)> }
 pub data EntryIndexes { in_bundle: store.Index<(BundleKey, Int)> }
 pub data BundleIndexes { in_inbox: store.Index<(Text, Int)> }
 
-ActionIndexes is store.Indexes<Text, Standing> {
+pub ActionIndexes is store.Indexes<Text, Standing> {
   fn add_keys(edit self, _id: Text, standing: Standing) {
     (topic, actor) = standing.entry_key()
     @in_entry.add((topic, actor, standing.number))
   }
 }
 
-EntryIndexes is store.Indexes<EntryKey, Entry> {
+pub EntryIndexes is store.Indexes<EntryKey, Entry> {
   fn add_keys(edit self, _key: EntryKey, entry: Entry) {
     @in_bundle.add((entry.bundle, entry.newest))
   }
@@ -107,6 +107,8 @@ pub fn State.bundle(self, key: BundleKey) -> Bundle {
 }
 
 pub fn State.newest_action(self, key: EntryKey) -> Standing {
+  claim is_newest(@actions, key, result.number)
+
   @actions.get(newest_id(@actions, key)) else panic("an index has only its table's rows")
 }
 

@@ -14,6 +14,7 @@ pub spec fn State.is_valid(self) -> Bool {
     and numbers_are_unique(@actions, @rounds)
     and entries_match(@actions, @entries)
     and bundles_match(@entries, @bundles)
+    and actions_are_placed(@actions, @entries)
 }
 
 pub proof fn new_state_is_valid() { claim State {}.is_valid() }
@@ -85,28 +86,21 @@ pub spec fn entries_match(actions: Actions, entries: Entries) -> Bool {
 
 pub spec fn entry_matches(actions: Actions, key: EntryKey, row: Entry?) -> Bool {
   opaque
-  is_counted = (row?.actions else 0) == actions.sum(standing => Int(standing.entry_key() == key))
-  none_is_newer = every id: Text {
-    if actions.row(id) is some(standing) and standing.entry_key() == key {
-      row is some(entry) and standing.number <= entry.newest
-    }
+  (row?.actions else 0) == actions.sum(standing => Int(standing.entry_key() == key)) and match row {
+    some(entry) => is_newest(actions, key, entry.newest)
+    none => every id: Text { actions.row(id)?.entry_key() != key }
   }
-
-  newest_stands = if row is some(entry) {
-    any id: Text {
-      actions.row(id) is some(standing)
-        and standing.entry_key() == key
-        and standing.number == entry.newest
-    }
-  }
-
-  is_counted and none_is_newer and newest_stands
 }
 
-pub proof fn each_action_is_counted(actions: Actions, key: EntryKey) {
-  claim every id: Text {
-    if actions.row(id) is some(one) and one.entry_key() == key {
-      actions.sum(standing => Int(standing.entry_key() == key)) >= 1
+// One of the entry's standing actions has this number, and none has a higher one.
+pub spec fn is_newest(actions: Actions, key: EntryKey, number: Int) -> Bool {
+  stands = any id: Text {
+    actions.row(id) is some(standing) and standing.entry_key() == key and standing.number == number
+  }
+
+  stands and every id: Text {
+    if actions.row(id) is some(standing) and standing.entry_key() == key {
+      standing.number <= number
     }
   }
 }
@@ -138,21 +132,28 @@ pub spec fn bundle_matches(entries: Entries, key: BundleKey, row: Bundle?) -> Bo
   is_counted and none_is_newer and newest_stands
 }
 
-// The two differ at most in which bundles this topic's entries are in.
-pub spec fn only_moved(entries: Entries, was: Entries, topic: Topic) -> Bool {
-  every key: EntryKey {
-    (now, then) = (entries.row(key), was.row(key))
-    now?.actions == then?.actions
-      and now?.newest == then?.newest
-      and (key.0 == topic or now == then)
+// Each action's entry is in the bundle that its round's grouping calls for.
+pub spec fn actions_are_placed(actions: Actions, entries: Entries) -> Bool {
+  opaque
+  every id: Text {
+    if actions.row(id) is some(standing) {
+      is_placed(entries, standing.entry_key(), standing.round.grouping)
+    }
   }
 }
 
-// Only entries and bundles have changed, and the bundles have followed the entries.
-pub spec fn State.is_rebundling_of(self, was: State) -> Bool {
-  identical(self, State { ..was, entries: @entries, bundles: @bundles })
-    and @has_counted_changes_since(was)
-    and if bundles_match(was.entries, was.bundles) { bundles_match(@entries, @bundles) }
+// This doesn't call `placement.bundle_for`, or a slip there would change the rule with the code.
+pub spec fn is_placed(entries: Entries, key: EntryKey, grouping: Grouping) -> Bool {
+  (topic, actor) = key
+  has_company = entries.count_in(:under(topic)) > 1
+  joins_people = grouping is :by_target or grouping is :either and has_company
+  joins_things = grouping is :by_actor or grouping is :either and not has_company
+  if entries.row(key) is some(Entry { bundle, .. }) {
+    bundle.reader == topic.reader
+      and bundle.round == topic.round
+      and bundle.actor == (if joins_people { several } else { actor })
+      and bundle.target == (if joins_things { several } else { topic.target })
+  }
 }
 
 // What `State.rules` asks of a change to entries and bundles, even if the data wasn't valid.
