@@ -62,6 +62,13 @@ pub fn undo(edit state: State, id: Str) -> Bool {
   claim if (old state).is_valid() { state.is_valid() }
   claim state.has_counted_changes_since(old state)
 
+  // It lights nobody's badge.
+  claim every reader: Text {
+    if (old state).is_valid() {
+      state.unseen_bundles(reader).size <= (old state).unseen_bundles(reader).size
+    }
+  }
+
   standing = state.actions.get(id) else return false
   state.actions.remove(id)
   prove if (old state).is_valid() {

@@ -98,3 +98,77 @@ proof fn counting_neighbors(entries: Entries, key: EntryKey) {
   claim (entries.count_in(:under(key.0)) > 1)
     == any other: EntryKey { are_neighbors(key, other) and entries.row(other) is not none }
 }
+
+pub proof fn a_bundles_newest_action_stands(state: State, key: BundleKey) {
+  require state.is_valid(), state.bundles.row(key) is not none
+  claim any id: Text { state.is_newest_in(key, id) }
+
+  prove bundle_matches(state.entries, key, state.bundles.row(key))
+  prove every member: EntryKey {
+    if state.entries.row(member) is some(entry)
+        and entry.bundle == key
+        and state.bundles.row(key)?.newest == entry.newest {
+      any id: Text { state.is_newest_in(key, id) }
+    }
+  } by {
+    prove entry_matches(state.actions, member, state.entries.row(member))
+  }
+}
+
+// Whether this standing action is in the bundle, and has the number that the bundle calls its
+// newest.
+spec fn State.is_newest_in(self, key: BundleKey, id: Text) -> Bool {
+  @actions.row(id) is some(standing)
+    and standing.action.recipient == key.reader
+    and @bundle_of(standing) == key
+    and @bundles.row(key)?.newest == standing.number
+}
+
+// ## The badge
+
+pub spec fn State.unseen_bundles(self, reader: Text) -> [BundleKey] {
+  opaque
+  seen = @inboxes.row(reader)?.seen_through else 0
+  @bundles.contents().filter((key, bundle) => key.reader == reader and bundle.newest > seen).keys()
+}
+
+// No action has arrived for this reader since `was`, and their mark hasn't gone back.
+pub spec fn State.has_no_news_for(self, reader: Text, was: State) -> Bool {
+  @has_no_arrivals_for(reader, was)
+    and (@inboxes.row(reader)?.seen_through else 0)
+      >= (was.inboxes.row(reader)?.seen_through else 0)
+}
+
+spec fn State.has_no_arrivals_for(self, reader: Text, was: State) -> Bool {
+  every id: Text {
+    if @actions.row(id) is some(standing) and standing.action.recipient == reader {
+      was.actions.row(id) == standing
+    }
+  }
+}
+
+pub proof fn only_news_raises_the_badge(before: State, after: State, reader: Text) {
+  about before.unseen_bundles(reader), after.unseen_bundles(reader)
+
+  require before.is_valid(), after.is_valid(), after.has_no_news_for(reader, before)
+
+  claim after.unseen_bundles(reader).size <= before.unseen_bundles(reader).size
+
+  unseen = after.unseen_bundles(reader)
+  prove every key in unseen { key.reader == reader and after.bundles.row(key) is not none }
+  prove every key in unseen {
+    before.unseen_bundles(reader).has(source_of(before, after, key))
+  } by {
+    source_was_unseen(before, after, key)
+  }
+
+  prove every i in 0..unseen.size {
+    every j in 0..i {
+      source_of(before, after, unseen[i]) != source_of(before, after, unseen[j])
+    }
+  } by {
+    sources_differ(before, after, unseen[i], unseen[j])
+  }
+
+  pigeonhole(unseen, key => source_of(before, after, key), before.unseen_bundles(reader))
+}

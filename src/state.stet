@@ -1,5 +1,5 @@
 // The stored data, and the rules that every change to it follows.
-part membership, valid
+part membership, valid, proofs/unseen
 
 import error
 import server/saved_state { Tx }
@@ -226,7 +226,9 @@ pub State is saved_state.Stored {
 
     tx.guard_rule("only its reader marks an inbox as seen", only_by_reader)
 
-    // This one isn't proved. bundling.tests tries it after each undo.
+    // It's proved below that there are no more unseen bundles than before. So this can only fail if
+    // the index miscounts them, which the store has no claim about, or if the data was already
+    // invalid.
     no_badge_lit = actions.all_changes(before.actions, (_, was, now) => {
       reader = (was else return true).action.recipient
       now is not none or after.badge(reader) <= before.badge(reader)
@@ -237,6 +239,11 @@ pub State is saved_state.Stored {
     // These never run. The `if` leaves out the tests that break a rule on purpose.
     if not tx.skips_proof {
       proved require if before.is_valid() { after.is_valid() }
+      proved require every reader: Text {
+        if before.is_valid() and after.has_no_arrivals_for(reader, before) {
+          after.unseen_bundles(reader).size <= before.unseen_bundles(reader).size
+        }
+      }
     }
   }
 }
