@@ -172,3 +172,54 @@ pub proof fn only_news_raises_the_badge(before: State, after: State, reader: Tex
 
   pigeonhole(unseen, key => source_of(before, after, key), before.unseen_bundles(reader))
 }
+
+// ## Counts
+
+pub spec fn State.all_actions(self) -> [Standing] {
+  @actions.contents().entry_list().map(row => row.value)
+}
+
+pub spec fn State.actions_in(self, key: BundleKey) -> [Standing] {
+  opaque
+
+  claim every standing in result {
+    @bundle_of(standing) == key and any id: Text { @actions.row(id) == standing }
+  }
+
+  claim every id: Text {
+    if @actions.row(id) is some(standing) and @bundle_of(standing) == key { result.has(standing) }
+  }
+
+  @all_actions().filter(standing => @bundle_of(standing) == key)
+}
+
+pub spec fn State.people_in(self, key: BundleKey) -> SpecSet<Text> {
+  SpecSet<Text>.of(@actions_in(key).map(standing => standing.action.actor.id))
+}
+
+pub spec fn State.things_in(self, key: BundleKey) -> SpecSet<Text> {
+  SpecSet<Text>.of(@actions_in(key).map(standing => standing.action.target.id))
+}
+
+pub proof fn a_bundle_counts_each_once(state: State, key: BundleKey, bundle: Bundle) {
+  require state.is_valid(), state.bundles.row(key) == bundle
+  claim state.people_in(key).size() == if key.actor == several { bundle.entries } else { 1 }
+  claim state.things_in(key).size() == if key.target == several { bundle.entries } else { 1 }
+  claim state.actions_in(key).size == bundle.actions
+
+  members = state.entries_in(key)
+  entries_are_counted(state, key, bundle)
+  entries_are_its_actions(state, key)
+  counting_values(members, member => member.1, state.people_in(key))
+  counting_values(members, member => member.0.target, state.things_in(key))
+  actions_are_counted(state, key, bundle)
+}
+
+pub proof fn an_entry_counts_its_actions(state: State, key: EntryKey, entry: Entry) {
+  require state.is_valid(), state.entries.row(key) == entry
+  claim entry.actions == state.all_actions().count(standing => standing.entry_key() == key)
+
+  prove entry_matches(state.actions, key, state.entries.row(key))
+
+  unfold state.actions.sum(standing => Int(standing.entry_key() == key)) 2
+}

@@ -1,5 +1,5 @@
 // The stored data, and the rules that every change to it follows.
-part membership, valid, proofs/unseen
+part membership, valid, proofs/counts, proofs/unseen
 
 import error
 import server/saved_state { Tx }
