@@ -3,7 +3,7 @@ import json { Json }
 import ./action { Named }
 import ./placement { several, BundleKey }
 import ./sentence
-import ./state { Bundle, State }
+import ./state { a_bundle_counts_each_once, newest_speaks_for_its_bundle, Bundle, State }
 import ./ties
 
 pub data Notification {
@@ -25,26 +25,89 @@ pub data Page { badge: Int, mark: Int, bundles: List<Notification>, next: Text? 
 pub Notification is Json { writes_null = true }
 pub Page is Json { writes_null = true }
 
+// Whether a notification is true of the actions that are standing in this bundle. It reads none of
+// the stored counts.
+spec fn Notification.is_true_of(self, state: State, key: BundleKey) -> Bool {
+  opaque
+  (actions, people) = (state.actions_in(key), state.people_in(key))
+  seen = state.inboxes.row(key.reader)?.seen_through else 0
+  others = people.size() - @actors.size
+
+  is_counted =
+    @people == people.size() and @things == state.things_in(key).size() and @actions == actions.size
+  names_its_own = @actors.all_distinct(actor => actor.id)
+    and every actor in @actors { people.has(actor.id) }
+  says_the_rest = (if others > 0 { sentence.says_others(@text, others) })
+    and if @things > 1 { sentence.says_things(@text, @things) }
+  is_one_kind = every each in actions {
+    each.action.verb == @verb and each.action.recipient == key.reader
+  }
+
+  has_newest_time = any newest in actions {
+    newest.at == @at and every each in actions { each.number <= newest.number }
+  }
+
+  is_counted
+    and names_its_own
+    and says_the_rest
+    and is_one_kind
+    and has_newest_time
+    and @unseen == any each in actions { each.number > seen }
+}
+
 // The reader's bundles, with the one that has the newest action first.
 pub fn page(state: State, reader: Str, cursor: Str, limit: Int) -> Page {
+  claim every each in result.bundles {
+    if state.is_valid() {
+      any key: BundleKey { key.reader == reader and each.is_true_of(state, key) }
+    }
+  }
+
   newest_first = state.bundles.all_by(it => it.in_inbox).under(reader).reversed()
-  found = newest_first.page(cursor, limit, (key, bundle) => some(describe(state, key, bundle)))
+  found = newest_first.page(cursor, limit, (key, bundle) => own_row(reader, key, bundle))
+  prove every row in found.items { row.0.reader == reader and state.bundles.row(row.0) == row.1 }
+  bundles = found.items.map(((key, bundle)) => describe(state, key, bundle))
+  prove every i in 0..bundles.size {
+    found.items[i].0.reader == reader
+      and if state.is_valid() { bundles[i].is_true_of(state, found.items[i].0) }
+  }
+
   Page {
     badge: state.badge(reader),
     mark: state.inbox(reader).last_number,
-    bundles: found.items,
+    bundles,
     next: found.next,
   }
 }
 
+// A proof can't tell that a page of an index stays in its range, so this checks each row. It's
+// never none.
+fn own_row(reader: Str, key: BundleKey, bundle: Bundle) -> (BundleKey, Bundle)? {
+  claim result == (key, bundle) and key.reader == reader
+
+  if key.reader != reader { panic("a page has only its reader's bundles") }
+  (key, bundle)
+}
+
 fn describe(state: State, key: BundleKey, bundle: Bundle) -> Notification {
+  claim if state.is_valid() and state.bundles.row(key) == bundle { result.is_true_of(state, key) }
+
   newest = state.newest_action(state.newest_entry(key))
   verb = state.verbs.get(newest.action.verb) else panic("a verb is never removed")
   people: Int = if key.actor == several { bundle.entries } else { 1 }
   things: Int = if key.target == several { bundle.entries } else { 1 }
+  proof if state.is_valid() and state.bundles.row(key) == bundle {
+    newest_speaks_for_its_bundle(state, key, bundle, newest)
+    a_bundle_counts_each_once(state, key, bundle)
+  }
 
   named = ties.best_known(state, key, sentence.people_to_name(people))
   actors = named.map(entry => state.newest_action(entry).action.actor)
+  prove every i in 0..actors.size { actors[i].id == named[i].1 }
+  prove every i in 0..actors.size {
+    if state.is_valid() and state.bundles.has(key) { state.people_in(key).has(actors[i].id) }
+  }
+
   target: Named? = if things == 1 { newest.action.target } else { none }
   object: sentence.Object = if target is some(one) { :thing(one.name) } else { :things(things) }
   Notification {

@@ -99,6 +99,17 @@ proof fn counting_neighbors(entries: Entries, key: EntryKey) {
     == any other: EntryKey { are_neighbors(key, other) and entries.row(other) is not none }
 }
 
+pub proof fn a_crowd_has_its_whole_topic(state: State, crowd: BundleKey, topic: Topic) {
+  require state.is_valid(), state.bundles.row(crowd) is not none, crowd.actor == several
+  require topic.reader == crowd.reader, topic.round == crowd.round, topic.target == crowd.target
+  claim every key: EntryKey {
+    if state.entries.row(key) is some(entry) { (entry.bundle == crowd) == (key.0 == topic) }
+  } by {
+    newest_is_found(state, crowd)
+    prove entry_matches(state.actions, key, state.entries.row(key))
+  }
+}
+
 pub proof fn a_bundles_newest_action_stands(state: State, key: BundleKey) {
   require state.is_valid(), state.bundles.row(key) is not none
   claim any id: Text { state.is_newest_in(key, id) }
@@ -222,4 +233,49 @@ pub proof fn an_entry_counts_its_actions(state: State, key: EntryKey, entry: Ent
   prove entry_matches(state.actions, key, state.entries.row(key))
 
   unfold state.actions.sum(standing => Int(standing.entry_key() == key)) 2
+}
+
+// What `newest_entry` and then `newest_action` find is the bundle's newest action, and has its
+// verb.
+pub proof fn newest_speaks_for_its_bundle(
+  state: State,
+  key: BundleKey,
+  bundle: Bundle,
+  newest: Standing,
+) {
+  spec entry = state.entries.row(newest.entry_key())
+
+  require state.is_valid(), state.bundles.row(key) == bundle, state.actions_in(key).has(newest)
+  require is_newest(state.actions, newest.entry_key(), newest.number)
+  require entry is some(found) and every member: EntryKey {
+    if state.entries.row(member) is some(other) and other.bundle == key {
+      other.newest <= found.newest
+    }
+  }
+
+  claim newest.number == bundle.newest
+  claim every each in state.actions_in(key) {
+    each.number <= newest.number
+      and each.action.verb == newest.action.verb
+      and each.action.recipient == key.reader
+  }
+
+  prove bundle_matches(state.entries, key, state.bundles.row(key))
+  prove entry_matches(state.actions, newest.entry_key(), entry)
+  prove every id: Text {
+    every its_id: Text {
+      if state.actions.row(id) is some(each)
+          and state.bundle_of(each) == key
+          and state.actions.row(its_id) == newest {
+        each.number <= bundle.newest
+          and each.action.verb == newest.action.verb
+          and each.action.recipient == key.reader
+      }
+    }
+  } by {
+    if state.actions.row(id) is some(each) {
+      an_action_is_in_its_recipients_bundle(state, id, each)
+      bundles_follow_their_verb(state, (id, its_id), each, newest)
+    }
+  }
 }

@@ -17,14 +17,42 @@ pub type Object = thing(Text) | things(Int)
 
 // `others` is how many people there are besides those in `names`.
 pub fn write(names: [Text], others: Int, verb: Verb, object: Object) -> Text {
-  var subjects = names.map(name => shortened(name) else "Someone")
-  if others > 0 { subjects.push("{others.with_commas()} others") }
+  claim if others > 0 and not names.is_empty() { says_others(result, others) }
+  claim if object is :things(count) { says_things(result, count) }
+
+  who = subject(names, others)
+  phrase = one_line(verb.phrase)
   what = match object {
     :thing(name) => shortened(name) else "something"
     :things(count) => "{count.with_commas()} {one_line(verb.things)}"
   }
 
-  "{listed(subjects)} {one_line(verb.phrase)} {what}"
+  line: Text = "{who} {phrase} {what}"
+  prove if others > 0 and not names.is_empty() {
+    appears_at(line, and_others(others) + " ", who.size - and_others(others).size)
+  }
+
+  prove if object is :things(count) {
+    appears_at(line, " " + decimal_with_commas(count) + " ", who.size + 1 + phrase.size)
+  }
+
+  line
+}
+
+pub spec fn says_others(line: [u8], others: Int) -> Bool { line.contains(and_others(others) + " ") }
+
+pub spec fn says_things(line: [u8], things: Int) -> Bool {
+  line.contains(" " + decimal_with_commas(things) + " ")
+}
+
+spec fn and_others(others: Int) -> [u8] { " and " + decimal_with_commas(others) + " others" }
+
+fn subject(names: [Text], others: Int) -> Text {
+  claim if others > 0 and not names.is_empty() { result.ends_with(and_others(others)) }
+
+  var subjects = names.map(name => shortened(name) else "Someone")
+  if others > 0 { subjects.push("{others.with_commas()} others") }
+  listed(subjects)
 }
 
 fn listed(items: [Text]) -> Text {

@@ -96,6 +96,16 @@ pub fn State.badge(self, reader: Str) -> Int {
   bundles.after((reader, @inbox(reader).seen_through)).count()
 }
 
+// The `count` newest of a bundle's entries, newest first.
+pub fn State.newest_entries(self, key: BundleKey, count: Int) -> List<EntryKey> {
+  claim every member in result { @entries.row(member)?.bundle == key }
+  claim every member: EntryKey {
+    if result.size < count and @entries.row(member)?.bundle == key { result.has(member) }
+  }
+
+  @entries.all_by(it => it.in_bundle).under(key).reversed().limit(count).keys()
+}
+
 // These four follow a key that was read from another row, so a miss is a bug.
 
 pub fn State.entry(self, key: EntryKey) -> Entry {
@@ -108,6 +118,7 @@ pub fn State.bundle(self, key: BundleKey) -> Bundle {
 
 pub fn State.newest_action(self, key: EntryKey) -> Standing {
   claim is_newest(@actions, key, result.number)
+  claim result.entry_key() == key and any id: Text { @actions.row(id) == result }
 
   @actions.get(newest_id(@actions, key)) else panic("an index has only its table's rows")
 }
