@@ -1,9 +1,12 @@
 // What a reader is shown. Sentences aren't stored, so an undo can't leave one out of date.
 import json { Json }
 import ./action { Named }
-import ./placement { several, BundleKey }
+import ./placement { several, BundleKey, EntryKey }
 import ./sentence
-import ./state { a_bundle_counts_each_once, newest_speaks_for_its_bundle, Bundle, State }
+import ./state {
+  a_bundle_counts_each_once, an_entry_counts_its_actions, entry_matches, is_newest,
+  newest_speaks_for_its_bundle, Bundle, Entry, State,
+}
 import ./ties
 
 pub data Notification {
@@ -64,7 +67,7 @@ pub fn page(state: State, reader: Str, cursor: Str, limit: Int) -> Page {
   }
 
   newest_first = state.bundles.all_by(it => it.in_inbox).under(reader).reversed()
-  found = newest_first.page(cursor, limit, (key, bundle) => own_row(reader, key, bundle))
+  found = newest_first.page(cursor, limit, (key, bundle) => own_bundle(reader, key, bundle))
   prove every row in found.items { row.0.reader == reader and state.bundles.row(row.0) == row.1 }
   bundles = found.items.map(((key, bundle)) => describe(state, key, bundle))
   prove every i in 0..bundles.size {
@@ -82,7 +85,7 @@ pub fn page(state: State, reader: Str, cursor: Str, limit: Int) -> Page {
 
 // A proof can't tell that a page of an index stays in its range, so this checks each row. It's
 // never none.
-fn own_row(reader: Str, key: BundleKey, bundle: Bundle) -> (BundleKey, Bundle)? {
+fn own_bundle(reader: Str, key: BundleKey, bundle: Bundle) -> (BundleKey, Bundle)? {
   claim result == (key, bundle) and key.reader == reader
 
   if key.reader != reader { panic("a page has only its reader's bundles") }
@@ -130,22 +133,73 @@ pub data Line { actor: Named, target: Named, actions: Int, at: Moment, unseen: B
 pub data Contents { entries: List<Line>, next: Text? }
 pub Contents is Json { writes_null = true }
 
+// Whether a line is true of the actions that are standing in this entry.
+spec fn Line.is_true_of(self, state: State, key: EntryKey) -> Bool {
+  opaque
+  seen = state.inboxes.row(key.0.reader)?.seen_through else 0
+  shows_the_newest = any id: Text {
+    state.actions.row(id) is some(newest)
+      and newest.entry_key() == key
+      and is_newest(state.actions, key, newest.number)
+      and @actor == newest.action.actor
+      and @target == newest.action.target
+      and @at == newest.at
+      and @unseen == (newest.number > seen)
+  }
+
+  shows_the_newest
+    and @actions == state.all_actions().count(standing => standing.entry_key() == key)
+}
+
 // What's in one of the reader's bundles, newest first, or none if they have no such bundle.
 pub fn contents(state: State, reader: Str, id: Str, cursor: Str, limit: Int) -> Contents? {
+  claim if state.is_valid() and result is some(Contents { entries, .. }) {
+    every each in entries {
+      any key: EntryKey { key.0.reader == reader and each.is_true_of(state, key) }
+    }
+  }
+
   bundle = try BundleKey.from_id(reader, id)
   if not state.bundles.has(bundle) { return none }
 
   newest_first = state.entries.all_by(it => it.in_bundle).under(bundle).reversed()
-  found = newest_first.page(cursor, limit, (key, entry) => {
-    newest = state.newest_action(key)
-    some(Line {
-      actor: newest.action.actor,
-      target: newest.action.target,
-      actions: entry.actions,
-      at: newest.at,
-      unseen: state.inbox(reader).is_unseen(entry.newest),
-    })
-  })
+  found = newest_first.page(cursor, limit, (key, entry) => own_entry(reader, key, entry))
+  prove every row in found.items {
+    row.0.0.reader == reader and state.entries.row(row.0) == row.1
+  }
 
-  Contents { entries: found.items, next: found.next }
+  lines = found.items.map(((key, entry)) => describe_entry(state, key, entry))
+  prove every i in 0..lines.size {
+    found.items[i].0.0.reader == reader
+      and if state.is_valid() { lines[i].is_true_of(state, found.items[i].0) }
+  }
+
+  Contents { entries: lines, next: found.next }
+}
+
+// This checks a row as `own_bundle` does.
+fn own_entry(reader: Str, key: EntryKey, entry: Entry) -> (EntryKey, Entry)? {
+  claim result == (key, entry) and key.0.reader == reader
+
+  if key.0.reader != reader { panic("a bundle has only its reader's entries") }
+  (key, entry)
+}
+
+fn describe_entry(state: State, key: EntryKey, entry: Entry) -> Line {
+  claim if state.is_valid() and state.entries.row(key) == entry { result.is_true_of(state, key) }
+
+  newest = state.newest_action(key)
+  proof if state.is_valid() and state.entries.row(key) == entry {
+    prove entry_matches(state.actions, key, state.entries.row(key))
+    prove newest.number == entry.newest
+    an_entry_counts_its_actions(state, key, entry)
+  }
+
+  Line {
+    actor: newest.action.actor,
+    target: newest.action.target,
+    actions: entry.actions,
+    at: newest.at,
+    unseen: state.inbox(key.0.reader).is_unseen(entry.newest),
+  }
 }
