@@ -7,6 +7,8 @@ pub data NotYetGiven {}
 // `through` is the mark of a page that the reader was shown, so what came after it stays unseen.
 pub fn mark_seen(edit state: State, reader: Str, through: Int) {
   claim fails == (through > (old state).inbox(reader).last_number)
+  claim identical(state, State { ..old state, inboxes: state.inboxes })
+  claim state.inboxes.differs_only_at((old state).inboxes, reader)
   claim if (old state).is_valid() { state.is_valid() }
   claim if succeeds {
     state.inbox(reader).seen_through == max((old state).inbox(reader).seen_through, through)

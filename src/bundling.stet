@@ -21,6 +21,16 @@ pub fn submit(edit state: State, id: Str, action: Action, now: Moment) -> Submis
   claim if (old state).is_valid() { state.is_valid() }
   claim state.has_counted_changes_since(old state)
 
+  // It's grouped as its verb now says. Its number, which marks, ids and cursors show, counts only
+  // its own inbox's arrivals.
+  claim if result is :added and state.actions.row(id) is some(added) {
+    (old state).verbs.row(action.verb)?.grouping == added.round.grouping
+      and added.number == (old state).inbox(action.recipient).last_number + 1
+      and added.number == state.inbox(action.recipient).last_number
+  }
+
+  claim spares_others(old state, state, action)
+
   // A retry, or a refusal, changes nothing.
   claim result is :added or identical(state, old state)
 
@@ -61,6 +71,10 @@ pub fn undo(edit state: State, id: Str) -> Bool {
   claim identical(state.inboxes, (old state).inboxes)
   claim if (old state).is_valid() { state.is_valid() }
   claim state.has_counted_changes_since(old state)
+  claim match (old state).actions.row(id) {
+    some(undone) => spares_others(old state, state, undone.action)
+    none => identical(state, old state)
+  }
 
   // It lights nobody's badge.
   claim every reader: Text {
@@ -95,6 +109,19 @@ pub fn undo(edit state: State, id: Str) -> Bool {
   }
 
   true
+}
+
+// No other inbox's numbers, rounds or entries have changed, and no tie but the actor's own to the
+// recipient. In a valid state, bundles follow from entries.
+spec fn spares_others(before: State, after: State, action: Action) -> Bool {
+  same_entries = every key: EntryKey {
+    key.0.reader == action.recipient or after.entries.row(key) == before.entries.row(key)
+  }
+
+  same_entries
+    and after.inboxes.differs_only_at(before.inboxes, action.recipient)
+    and after.rounds.differs_only_at(before.rounds, (action.recipient, action.verb))
+    and after.ties.differs_only_at(before.ties, (action.actor.id, action.recipient))
 }
 
 fn take_number(edit state: State, reader: Str) -> Int {

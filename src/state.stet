@@ -91,6 +91,7 @@ pub fn State.inbox(self, reader: Str) -> Inbox { @inboxes.get(reader) else Inbox
 pub fn State.tie(self, reader: Str, person: Str) -> Tie { @ties.get((reader, person)) else Tie {} }
 
 // How many of the reader's bundles are unseen. The index counts them without visiting each.
+// The store has no claim about that count, so it's only tested to be the size of `unseen_bundles`.
 pub fn State.badge(self, reader: Str) -> Int {
   bundles = @bundles.all_by(it => it.in_inbox).under(reader)
   bundles.after((reader, @inbox(reader).seen_through)).count()

@@ -3,6 +3,10 @@ import ./placement { several, BundleKey, EntryKey, Topic }
 import ./state { a_crowd_has_its_whole_topic, bundle_matches, Closeness, State, Tie }
 
 pub fn set_closeness(edit state: State, reader: Str, person: Str, closeness: Closeness) {
+  claim identical(state, State { ..old state, ties: state.ties })
+  claim state.ties.differs_only_at((old state).ties, (reader, person))
+  claim state.tie(reader, person) == Tie { ..(old state).tie(reader, person), closeness }
+
   save(edit state, reader, person, Tie { ..state.tie(reader, person), closeness })
 }
 
