@@ -70,10 +70,6 @@ pub fn page(state: State, reader: Str, cursor: Str, limit: Int) -> Page {
   found = newest_first.page(cursor, limit, (key, bundle) => own_bundle(reader, key, bundle))
   prove every row in found.items { row.0.reader == reader and state.bundles.row(row.0) == row.1 }
   bundles = found.items.map(((key, bundle)) => describe(state, key, bundle))
-  prove every i in 0..bundles.size {
-    found.items[i].0.reader == reader
-      and if state.is_valid() { bundles[i].is_true_of(state, found.items[i].0) }
-  }
 
   Page {
     badge: state.badge(reader),
@@ -169,10 +165,6 @@ pub fn contents(state: State, reader: Str, id: Str, cursor: Str, limit: Int) -> 
   }
 
   lines = found.items.map(((key, entry)) => describe_entry(state, key, entry))
-  prove every i in 0..lines.size {
-    found.items[i].0.0.reader == reader
-      and if state.is_valid() { lines[i].is_true_of(state, found.items[i].0) }
-  }
 
   Contents { entries: lines, next: found.next }
 }
@@ -191,7 +183,6 @@ fn describe_entry(state: State, key: EntryKey, entry: Entry) -> Line {
   newest = state.newest_action(key)
   proof if state.is_valid() and state.entries.row(key) == entry {
     prove entry_matches(state.actions, key, state.entries.row(key))
-    prove newest.number == entry.newest
     an_entry_counts_its_actions(state, key, entry)
   }
 

@@ -26,12 +26,6 @@ pub proof fn an_action_is_in_its_recipients_bundle(state: State, id: Text, stand
     and key.reader == standing.action.recipient
     and state.bundles.row(key) is some(bundle)
     and standing.number <= bundle.newest
-
-  member = standing.entry_key()
-  prove entry_matches(state.actions, member, state.entries.row(member))
-  prove is_placed(state.entries, member, standing.round.grouping)
-  prove state.bundle_of(standing) is some(key)
-    and bundle_matches(state.entries, key, state.bundles.row(key))
 }
 
 // This is README.md's table of groupings.
@@ -70,7 +64,6 @@ proof fn company_is_counted(state: State, id: Text, one: Standing) {
   claim state.entries.row(key) is not none and is_placed(state.entries, key, one.round.grouping)
   claim state.has_company(one) == (state.entries.count_in(:under(key.0)) > 1)
 
-  prove entry_matches(state.actions, key, state.entries.row(key))
   counting_neighbors(state.entries, key)
   prove every other: EntryKey {
     if are_neighbors(key, other) and state.entries.row(other) is not none { state.has_company(one) }
@@ -81,10 +74,6 @@ proof fn company_is_counted(state: State, id: Text, one: Standing) {
   prove every other_id: Text {
     if state.actions.row(other_id)?.entry_key() is some(other) {
       state.entries.row(other) is not none
-    }
-  } by {
-    if state.actions.row(other_id) is some(other) {
-      an_action_is_in_its_recipients_bundle(state, other_id, other)
     }
   }
 }
@@ -113,17 +102,6 @@ pub proof fn a_crowd_has_its_whole_topic(state: State, crowd: BundleKey, topic: 
 pub proof fn a_bundles_newest_action_stands(state: State, key: BundleKey) {
   require state.is_valid(), state.bundles.row(key) is not none
   claim any id: Text { state.is_newest_in(key, id) }
-
-  prove bundle_matches(state.entries, key, state.bundles.row(key))
-  prove every member: EntryKey {
-    if state.entries.row(member) is some(entry)
-        and entry.bundle == key
-        and state.bundles.row(key)?.newest == entry.newest {
-      any id: Text { state.is_newest_in(key, id) }
-    }
-  } by {
-    prove entry_matches(state.actions, member, state.entries.row(member))
-  }
 }
 
 // Whether this standing action is in the bundle, and has the number that the bundle calls its
@@ -166,7 +144,6 @@ pub proof fn only_news_raises_the_badge(before: State, after: State, reader: Tex
   claim after.unseen_bundles(reader).size <= before.unseen_bundles(reader).size
 
   unseen = after.unseen_bundles(reader)
-  prove every key in unseen { key.reader == reader and after.bundles.row(key) is not none }
   prove every key in unseen {
     before.unseen_bundles(reader).has(source_of(before, after, key))
   } by {
@@ -275,7 +252,6 @@ pub proof fn newest_speaks_for_its_bundle(
   } by {
     if state.actions.row(id) is some(each) {
       an_action_is_in_its_recipients_bundle(state, id, each)
-      bundles_follow_their_verb(state, (id, its_id), each, newest)
     }
   }
 }

@@ -28,9 +28,6 @@ pub fn write(names: [Text], others: Int, verb: Verb, object: Object) -> Text {
   }
 
   line: Text = "{who} {phrase} {what}"
-  prove if others > 0 and not names.is_empty() {
-    appears_at(line, and_others(others) + " ", who.size - and_others(others).size)
-  }
 
   prove if object is :things(count) {
     appears_at(line, " " + decimal_with_commas(count) + " ", who.size + 1 + phrase.size)

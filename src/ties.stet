@@ -47,7 +47,6 @@ pub fn best_known(state: State, bundle: BundleKey, count: Int) -> List<EntryKey>
     Tie { closeness, actions } = state.tie(bundle.reader, key.1)
     rank = Rank { closeness, actions, newest: state.entry(key).newest }
     best.insert(best.partition_point(((other, _)) => other > rank), (rank, key))
-    prove best.all_distinct(each => each.1.1)
     best.truncate(count)
   }
 

@@ -93,7 +93,6 @@ proof fn undoing_keeps_entries(before: State, after: State, id: Text, standing: 
     state.entry_matches(after.actions, each, after.entries.row(each))
   } by {
     prove state.entry_matches(before.actions, each, before.entries.row(each))
-    cases each == key
   }
 }
 
@@ -113,10 +112,6 @@ proof fn moving_keeps_entries(
 ) {
   require state.entries_match(actions, before), only_moved(before, after, topic)
   claim state.entries_match(actions, after)
-
-  prove every key: EntryKey { state.entry_matches(actions, key, after.row(key)) } by {
-    prove state.entry_matches(actions, key, before.row(key))
-  }
 }
 
 // A crowd of three had at least two people before, so those in it already had company.

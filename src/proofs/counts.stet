@@ -26,8 +26,6 @@ proof fn entries_are_its_actions(state: State, key: BundleKey) {
   claim every standing in state.actions_in(key) { state.entries_in(key).has(standing.entry_key()) }
   claim every member in state.entries_in(key) {
     fits(member, key) and any standing in state.actions_in(key) { standing.entry_key() == member }
-  } by {
-    prove entry_matches(state.actions, member, state.entries.row(member))
   }
 }
 
@@ -44,7 +42,6 @@ proof fn counting_values(members: [EntryKey], value: fn(EntryKey) -> Text, value
 
   if members.all_distinct(value) { pigeonhole(members, value, values.keys()) }
   pigeonhole(values.keys(), each => each, members.map(value))
-  prove if values.size() > 1 { values.keys()[0] != values.keys()[1] }
 }
 
 spec fn count_in_entry(actions: [Standing], key: EntryKey) -> Int {

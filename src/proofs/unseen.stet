@@ -14,7 +14,6 @@ proof fn newest_is_found(state: State, key: BundleKey) {
   claim state.is_newest_in(key, state.newest_in(key))
 
   a_bundles_newest_action_stands(state, key)
-  prove any id in state.actions.contents().keys() { state.is_newest_in(key, id) }
 }
 
 proof fn undos_split_no_bundle(
@@ -33,6 +32,8 @@ proof fn undos_split_no_bundle(
 
   bundles_follow_their_verb(before, ids, one, other)
   bundles_follow_their_verb(after, ids, one, other)
+
+  // Two actions that were grouped by actor had no company, and an undo gives them none.
   prove if after.has_company(one) { before.has_company(one) }
   prove if after.has_company(other) { before.has_company(other) }
 }
