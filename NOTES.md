@@ -8,6 +8,8 @@
 - **Which grouping wins when both fit?** Here many people doing one thing wins, so that a photo's
   count isn't short of a like that's hidden in "Ann liked 3 of your photos".
 - **Do notifications expire?** Here they don't, since every standing action has to be in a bundle.
+- **Should a longer window reopen a round that had ended?** Here it does, if no action has opened a
+  later one, since a round's end isn't stored.
 
 ## Rules that must always hold
 1. Every standing action is in exactly one bundle, and that bundle is in its recipient's inbox.
@@ -18,12 +20,17 @@
 6. Nobody else reads my inbox with their token. Only the application submits actions, and only the
    administrator defines verbs.
 7. What the service has acknowledged survives a crash, and a retry doesn't count twice.
+8. A bundle holds one verb, and is grouped as that verb allowed when its round began.
+9. What I'm shown is true of the actions that are standing: the counts, the order and what's unseen.
+10. Nothing that I'm told depends on what other people did in other inboxes. My own actions there do
+    count, toward whom I know best.
 
 ## Other rules that a user would notice
 - Counts are for one round, so likes of a photo on either side of a round's end are two bundles.
 - Undoing the action that opened a round doesn't move that round's end.
 - A verb's new grouping starts a new round, and old bundles keep theirs. A new window applies to the
-  open round, and new words apply to every bundle. A verb can't be removed.
+  latest round, and new words apply to every bundle. A verb can't be removed.
+- If the clock is set back to before a round opened, the next action starts a new one.
 - Two actions by one person on one thing count as one person, who stays until both are undone.
 - An action has one recipient, so the application submits one for each person to be told.
 - A reader's action in their own inbox is shown like any other.
