@@ -37,13 +37,17 @@ fn put(api: web.Client, path: Url, body: Str) {
   _ = api.request(path, web.Request { method: "PUT", body: :bytes("application/json", body.bytes) })
 }
 
-fn like(app: web.Client, id: Str, recipient: Str, actor: (Text, Text), target: (Text, Text)) {
-  action = json.object()
+fn like_json(recipient: Str, actor: (Text, Text), target: (Text, Text)) -> Text {
+  json.object()
     .put("recipient", recipient)
     .object("actor", json.object().put("id", actor.0).put("name", actor.1))
     .put("verb", "like")
     .object("target", json.object().put("id", target.0).put("name", target.1))
-  put(app, "/actions/{id}", action.finish())
+    .finish()
+}
+
+fn like(app: web.Client, id: Str, recipient: Str, actor: (Text, Text), target: (Text, Text)) {
+  put(app, "/actions/{id}", like_json(recipient, actor, target))
 }
 
 fn reader(app: web.Client, id: Str) -> web.Client {
@@ -74,6 +78,28 @@ fn check_longest_ids_and_names(app: web.Client) {
   check_inbox(owner, 1, ["{short} liked {short}"])
   bundle = json.parse(owner.get("/inbox").body).at("bundles").item(0).at("id").text()
   _ = owner.get("/inbox/bundles/{bundle}")
+}
+
+fn send_with_key(app: web.Client, key: Str, path: Url, request: web.Request) {
+  _ = app.request(path, web.Request { ..request, headers: [("idempotency-key", key)] })
+}
+
+fn like_with_key(app: web.Client, fan: Int) {
+  action = like_json("sam", ("fan{fan}", "Fan {fan}"), ("owl", "your owl"))
+  request = web.Request { method: "PUT", body: :bytes("application/json", action.bytes) }
+  send_with_key(app, "like-{fan}", "/actions/owl-{fan}", request)
+}
+
+// By default, the server library lets one caller have 100,000 idempotency keys in a day.
+fn check_a_busy_day_of_keys(app: web.Client) {
+  repeat("likes with idempotency keys", 100_000, fan => like_with_key(app, fan))
+  for fan in 100_000..100_003 { like_with_key(app, fan) }
+  send_with_key(app, "undo", "/actions/owl-0", web.Request { method: "DELETE" })
+
+  // The first key is still remembered, so this late retry doesn't bring the like back.
+  like_with_key(app, 0)
+  check_inbox(reader(app, "sam"), 1, ["Fan 100002, Fan 100001 and 100,000 others liked your owl"])
+  send_with_key(app, "revoke", "/readers/sam/tokens", web.Request { method: "DELETE" })
 }
 
 fn main() {
@@ -119,6 +145,7 @@ fn main() {
   })
 
   check_inbox(rae, 0, [spree])
+  check_a_busy_day_of_keys(app)
 
   if exec.stop(server, :term, 10s) is not :exited(0) { panic("the server didn't stop cleanly") }
 }
