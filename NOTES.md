@@ -42,8 +42,9 @@
   and a reader who is paging may then meet it twice.
 - An undo can move an unseen action into a bundle that was seen. The bundle that it came from goes,
   so the badge doesn't rise.
-- An undone action's id can be used again. So that a late retry can't bring the action back, send an
-  `idempotency-key` header with it, which is remembered for a day.
+- An undone action's id can be used again. So that a late retry can't bring the action back, or undo
+  its successor, send an `idempotency-key` header. The key of a write that succeeded is remembered
+  for a day, however many there are. A retry under it needs the same body, names too, or gets 409.
 - A mark that's older than the reader's last changes nothing, and one that the inbox hasn't reached
   gets 422.
 - A reader's tokens last until they're revoked.

@@ -26,9 +26,13 @@ fn main() {
   credentials = Credentials.from_settings()
   http_config = http.Config { max_body: 65_536 }
 
+  // The application writes on behalf of all its users, so no cap on one caller's keys suits it.
+  // Readers' keys aren't kept.
+  store_options = saved_state.Options { max_idempotency_keys_per_caller: system.no_limit }
+
   // Check the settings first, since opening the data may upgrade it, and that can't be undone.
   http_config.validate(host)
-  with saved_state.Store = database.open() {
+  with saved_state.Store = database.open(store_options) {
     cores.each(config.core_count(port), _ => {
       http.serve(
         host,

@@ -394,6 +394,17 @@ test "a mark covers only what had arrived, and never goes back" {
   })
 }
 
+// Nothing caps a caller's keys, so a reader could fill the store if theirs were kept.
+test "a reader's idempotency keys aren't kept" {
+  with_server(() => {
+    _ = define_like()
+    rae = reader("rae").with_header("idempotency-key", "same")
+    _ = [like("ann", "cat"), like("bo", "dog")]
+    expect see_through(rae, 1).int_at("badge") == 1
+    expect see_through(rae, 2).int_at("badge") == 0
+  })
+}
+
 // ## Access
 
 test "a reader's token opens their inbox alone, until it's revoked" {
