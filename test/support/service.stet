@@ -8,7 +8,6 @@ import web
 
 const admin_token = "admin-0123456789abcdef"
 pub const app_token = "app-0123456789abcdef"
-const at_once = 64
 
 // Starts the server, and waits until it says that it's ready.
 pub fn start(more_env: [exec.Variable] = []) -> exec.Child {
@@ -67,7 +66,7 @@ pub fn check_inbox(reader: web.Client, badge: Int, sentences: [Text]) {
   if page.at("badge").int() != badge { panic("the badge isn't {badge}") }
 }
 
-pub fn repeat<E>(what: Str, times: Int, step: concurrent fn(Int) fails E) {
+pub fn repeat<E>(what: Str, times: Int, step: concurrent fn(Int) fails E, at_once: Int = 64) {
   began = Clock.monotonic()
   _ = tasks.map_index(times, at_once, step)
   Console.print("{times} {what} in {Clock.monotonic() - began}")

@@ -1,0 +1,76 @@
+// Fills the built server's memory, and checks that idempotency keys can't take the rest, which it
+// needs in order to go on serving.
+import error
+import exec
+import tasks
+import web
+import ./support/service {
+  app_token, check_inbox, client, define_like, like, like_json, reader, repeat, start,
+}
+
+const likes = 10_000
+
+// A server with this little memory has room for few requests at once, and sheds others with 503.
+const at_once = 16
+
+// Returns false if the server had no room. Any other refusal is a failure.
+fn had_room(api: web.Client, method: Str, path: Url, body: Str = "") -> Bool {
+  var request = web.Request { method }
+  if not body.is_empty() { request.body = :bytes("application/json", body.bytes) }
+  :response(response) = api.send(path, request) else panic("{method} got no reply")
+  if response.status >= 300 and response.status != 507 { panic("{method} got {response.status}") }
+  response.status != 507
+}
+
+fn with_key(api: web.Client, key: Text) -> web.Client {
+  web.Client { ..api, headers: [("idempotency-key", key)] }
+}
+
+// Makes numbered writes until one finds no room, which has to happen before there have been `most`.
+fn write_until_full(what: Str, most: Int, write: concurrent fn(Int) -> Bool) {
+  for first in 0..most by at_once {
+    if tasks.map_index(at_once, at_once, i => write(first + i)).has(false) {
+      return Console.print("there was room for about {first} {what}")
+    }
+  }
+
+  panic("there was room for all {most} {what}")
+}
+
+fn fill(app: web.Client) {
+  repeat(
+    "likes",
+    likes,
+    i => like(app, "cat-{i}", "rae", ("fan{i}", "Fan"), ("cat", "Cat")),
+    at_once,
+  )
+  large = like_json("sam", ("ann", "n".repeat(1000)), ("owl", "n".repeat(1000)))
+  write_until_full("large likes", 50_000, i => had_room(app, "PUT", "/actions/owl-{i}", large))
+}
+
+// An undo's key takes more memory than its like did.
+fn undo_all(app: web.Client) {
+  write_until_full(
+    "undos with keys",
+    likes,
+    i => had_room(with_key(app, "undo-{i}"), "DELETE", "/actions/cat-{i}"),
+  )
+  repeat("undos", likes, i => {
+    _ = app.request("/actions/cat-{i}", web.Request {
+      method: "DELETE",
+    }) catch error.Error { status: 404, .. } {
+      return
+    }
+  }, at_once)
+}
+
+fn main() {
+  app = client(app_token)
+  server = start([exec.Variable { name: "STET_MEMORY", value: "48M" }])
+  define_like()
+  rae = reader(app, "rae")
+  fill(app)
+  undo_all(app)
+  check_inbox(rae, 0, [])
+  if exec.stop(server, :term, 10s) is not :exited(0) { panic("the server didn't stop cleanly") }
+}
