@@ -5,7 +5,8 @@ import exec
 import tasks
 import web
 import ./support/service {
-  app_token, check_inbox, client, define_like, like, like_json, reader, repeat, start,
+  admin_token, app_token, check_inbox, client, define_like, like, like_json, like_verb, reader,
+  repeat, start,
 }
 
 const likes = 10_000
@@ -48,6 +49,25 @@ fn fill(app: web.Client) {
   write_until_full("large likes", 50_000, i => had_room(app, "PUT", "/actions/owl-{i}", large))
 }
 
+// Every other write that keeps a key is tried too, in a form that adds nothing but the key.
+fn use_up_keys(app: web.Client) {
+  same_like = like_json("rae", ("fan0", "Fan"), ("cat", "Cat"))
+  writes: List<(Text, web.Client, Text, Url, Text)> = [
+    ("revocations", app, "DELETE", "/readers/nobody/tokens", ""),
+    ("repeats", app, "PUT", "/actions/cat-0", same_like),
+    ("ties", app, "PUT", "/readers/rae/ties/stranger", `{"closeness":0}`),
+    ("verbs", client(admin_token), "PUT", "/verbs/like", like_verb),
+  ]
+
+  for (kind, api, method, path, body) in writes {
+    write_until_full(
+      "{kind} with keys",
+      10_000,
+      i => had_room(with_key(api, "{kind}-{i}"), method, path, body),
+    )
+  }
+}
+
 // An undo's key takes more memory than its like did.
 fn undo_all(app: web.Client) {
   write_until_full(
@@ -70,6 +90,7 @@ fn main() {
   define_like()
   rae = reader(app, "rae")
   fill(app)
+  use_up_keys(app)
   undo_all(app)
   check_inbox(rae, 0, [])
   if exec.stop(server, :term, 10s) is not :exited(0) { panic("the server didn't stop cleanly") }

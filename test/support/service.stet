@@ -6,7 +6,7 @@ import settings
 import tasks
 import web
 
-const admin_token = "admin-0123456789abcdef"
+pub const admin_token = "admin-0123456789abcdef"
 pub const app_token = "app-0123456789abcdef"
 
 // Starts the server, and waits until it says that it's ready.
@@ -35,10 +35,10 @@ pub fn put(api: web.Client, path: Url, body: Str) {
   _ = api.request(path, web.Request { method: "PUT", body: :bytes("application/json", body.bytes) })
 }
 
-pub fn define_like() {
-  verb = `{"grouping":"either","window_seconds":86400,"phrase":"liked","things":"of your photos"}`
-  put(client(admin_token), "/verbs/like", verb)
-}
+pub const like_verb =
+  `{"grouping":"either","window_seconds":86400,"phrase":"liked","things":"of your photos"}`
+
+pub fn define_like() { put(client(admin_token), "/verbs/like", like_verb) }
 
 pub fn like_json(recipient: Str, actor: (Text, Text), target: (Text, Text)) -> Text {
   json.object()
