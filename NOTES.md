@@ -49,4 +49,6 @@
   gets 422.
 - A reader's tokens last until they're revoked.
 - An inbox has no quota, since only the application can add to it. When memory or the disk is nearly
-  full, new actions get 507, while undos and revocations may use the store's reserve.
+  full, new actions get 507, while undos and revocations may use the store's reserve. An
+  `idempotency-key` takes memory too, so an undo or a revocation that gets 507 should be sent again
+  without one.

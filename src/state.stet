@@ -169,8 +169,9 @@ pub State is saved_state.Stored {
     is_administrator = tx.role == Role.administrator.number
     tx.guard_rule("only an administrator defines verbs", same_verbs or is_administrator)
 
+    // A change with no caller has the application's role number too, so this goes by the account.
     same_actions = actions.all_changes(before.actions, (_, _, _) => false)
-    is_application = tx.role == Role.application.number
+    is_application = tx.user_id.starts_with(Role.application.account(""))
     tx.guard_rule("only the application submits and undoes", same_actions or is_application)
 
     same_tokens = tokens.all_changes(before.tokens, (_, _, _) => false)

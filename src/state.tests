@@ -48,6 +48,14 @@ test "only the application submits and undoes" {
     == "only the application submits and undoes"
 }
 
+test "a change with no caller isn't the application's" {
+  var after = with_verb(), tx = saved_state.fake_tx("", Moment.epoch(), 0)
+  submit_like(edit after, "ann", "cat")
+  saved_state.run_rules(with_verb(), after, edit tx)
+  expect tx.broken_rule.map(broken => "{broken.text()}")
+    == "only the application submits and undoes"
+}
+
 const cat = Topic { reader: "rae", round: 1, target: "cat" }
 const cat_bundle = BundleKey { reader: "rae", round: 1, actor: several, target: "cat" }
 

@@ -1,6 +1,5 @@
 // Fills the built server's memory, and checks that idempotency keys can't take the rest, which it
 // needs in order to go on serving.
-import error
 import exec
 import tasks
 import web
@@ -28,10 +27,12 @@ fn with_key(api: web.Client, key: Text) -> web.Client {
 }
 
 // Makes numbered writes until one finds no room, which has to happen before there have been `most`.
-fn write_until_full(what: Str, most: Int, write: concurrent fn(Int) -> Bool) {
+// Returns how many it made.
+fn write_until_full(what: Str, most: Int, write: concurrent fn(Int) -> Bool) -> Int {
   for first in 0..most by at_once {
     if tasks.map_index(at_once, at_once, i => write(first + i)).has(false) {
-      return Console.print("there was room for about {first} {what}")
+      Console.print("there was room for about {first} {what}")
+      return first + at_once
     }
   }
 
@@ -46,7 +47,7 @@ fn fill(app: web.Client) {
     at_once,
   )
   large = like_json("sam", ("ann", "n".repeat(1000)), ("owl", "n".repeat(1000)))
-  write_until_full("large likes", 50_000, i => had_room(app, "PUT", "/actions/owl-{i}", large))
+  _ = write_until_full("large likes", 50_000, i => had_room(app, "PUT", "/actions/owl-{i}", large))
 }
 
 // Every other write that keeps a key is tried too, in a form that adds nothing but the key.
@@ -60,7 +61,7 @@ fn use_up_keys(app: web.Client) {
   ]
 
   for (kind, api, method, path, body) in writes {
-    write_until_full(
+    _ = write_until_full(
       "{kind} with keys",
       10_000,
       i => had_room(with_key(api, "{kind}-{i}"), method, path, body),
@@ -68,20 +69,19 @@ fn use_up_keys(app: web.Client) {
   }
 }
 
-// An undo's key takes more memory than its like did.
+fn undo(app: web.Client, fan: Int) {
+  _ = app.request("/actions/cat-{fan}", web.Request { method: "DELETE" })
+}
+
+// An undo's key takes more memory than its like did. If there's no room, it's sent without the key.
 fn undo_all(app: web.Client) {
-  write_until_full(
-    "undos with keys",
-    likes,
-    i => had_room(with_key(app, "undo-{i}"), "DELETE", "/actions/cat-{i}"),
-  )
-  repeat("undos", likes, i => {
-    _ = app.request("/actions/cat-{i}", web.Request {
-      method: "DELETE",
-    }) catch error.Error { status: 404, .. } {
-      return
-    }
-  }, at_once)
+  done = write_until_full("undos with keys", likes, fan => {
+    if had_room(with_key(app, "undo-{fan}"), "DELETE", "/actions/cat-{fan}") { return true }
+    undo(app, fan) catch e { panic("an undo without a key failed: {e}") }
+    false
+  })
+
+  repeat("undos", likes - done, i => undo(app, done + i), at_once)
 }
 
 fn main() {
