@@ -394,6 +394,20 @@ test "a mark covers only what had arrived, and never goes back" {
   })
 }
 
+test "a like that arrives between two pages is on neither, so it stays unseen" {
+  with_server(() => {
+    _ = define_like("separate")
+    rae = reader("rae")
+    for target in ["cat", "dog"] { _ = like("ann", target) }
+    first = rae.get("/inbox?limit=1")
+    _ = like("bo", "owl")
+    second = rae.get("/inbox?from={first.text_at("next")}")
+    expect second.int_at("bundles.size") == 1
+      and second.text_at("bundles.0.text") == "ANN liked CAT"
+    expect see_through(rae, second.int_at("mark")).int_at("badge") == 1
+  })
+}
+
 // Nothing caps a caller's keys, so a reader could fill the store if theirs were kept.
 test "a reader's idempotency keys aren't kept" {
   with_server(() => {
