@@ -275,6 +275,10 @@ fn World.open(self, reader: Str, notification: inbox.Notification) -> Shown {
 
 fn World.take_step(edit self, step: Step) {
   @apply(step)
+  @expect_agreement()
+}
+
+fn World.expect_agreement(self) {
   for reader in Reader.all {
     expected = @model.inbox(reader.name)
     unseen = expected.count(shown => shown.notification.unseen)
@@ -359,6 +363,28 @@ test "a cursor goes on from where it was, whatever happens between two pages" {
 
     older = groups.filter(group => group[0].order < place)
     expect rest.map(each => world.open("rae", each)) == older.map(group => world.model.show(group))
+  }
+}
+
+// The list runs from newest to oldest, so what arrives once it has begun is on none of its pages.
+test "any page's mark covers just what had arrived by the first, whatever happens between pages" {
+  set_time_limit(120s)
+  grouping = each(Grouping.all)
+  var world = World.new(grouping, 4), rng = random.new(Int(grouping))
+  var cursor: Text = "", arrived = Set<Text>()
+  for _ in 0..150 {
+    if cursor == "" { arrived = Set.of(world.model.standing.map(done => done.id)) }
+    page = inbox.page(world.state, "rae", cursor, 1 + rng.below(2))
+    cursor = page.next else ""
+
+    var marked = copy world
+    badge.mark_seen(edit marked.state, "rae", page.mark)
+    for edit done in marked.model.standing {
+      if done.reader == "rae" and arrived.has(done.id) { done.is_seen = true }
+    }
+
+    marked.expect_agreement()
+    world.apply(if rng.below(10) == 0 { :wait_half_an_hour } else { busy_step(edit rng) })
   }
 }
 
