@@ -4,7 +4,7 @@ import ./state { State }
 
 pub data NotYetGiven {}
 
-// `through` is the mark of a page that the reader was shown, so what came after it stays unseen.
+// `through` is the mark of a list that the reader was shown, so what came after it stays unseen.
 pub fn mark_seen(edit state: State, reader: Str, through: Int) {
   claim fails == (through > (old state).inbox(reader).last_number)
   claim identical(state, State { ..old state, inboxes: state.inboxes })

@@ -22,7 +22,7 @@ pub data Notification {
   unseen: Bool,
 }
 
-// `mark` is what to send back, to say that everything up to this moment has been seen.
+// `mark` is what to send back, to say that all that had arrived by the first page has been seen.
 pub data Page { badge: Int, mark: Int, bundles: List<Notification>, next: Text? }
 
 pub Notification is Json { writes_null = true }
@@ -58,6 +58,22 @@ spec fn Notification.is_true_of(self, state: State, key: BundleKey) -> Bool {
     and @unseen == any each in actions { each.number > seen }
 }
 
+// How far a reader has got in their list of bundles. What arrives after the first page goes above
+// it and is on no later one, so those have to give the first page's mark.
+data Cursor { mark: Int, place: Text }
+
+fn Cursor.encode(self) -> Text { "{@mark}.{@place}" }
+
+// Anything but a cursor starts the list from the top, as it does in the store.
+fn Cursor.decode(text: Str, last_number: Int) -> Cursor {
+  (digits, rest) = text.cut('.')
+  if digits.parse_digits(10) is some(mark) and mark <= last_number and rest is some(place) {
+    return Cursor { mark, place }
+  }
+
+  Cursor { mark: last_number, place: "" }
+}
+
 // The reader's bundles, with the one that has the newest action first.
 pub fn page(state: State, reader: Str, cursor: Str, limit: Int) -> Page {
   claim every each in result.bundles {
@@ -66,16 +82,20 @@ pub fn page(state: State, reader: Str, cursor: Str, limit: Int) -> Page {
     }
   }
 
+  // Whatever the cursor is, its mark won't be refused.
+  claim 0 <= result.mark <= state.inbox(reader).last_number
+
+  Cursor { mark, place } = Cursor.decode(cursor, state.inbox(reader).last_number)
   newest_first = state.bundles.all_by(it => it.in_inbox).under(reader).reversed()
-  found = newest_first.page(cursor, limit, (key, bundle) => own_bundle(reader, key, bundle))
+  found = newest_first.page(place, limit, (key, bundle) => own_bundle(reader, key, bundle))
   prove every row in found.items { row.0.reader == reader and state.bundles.row(row.0) == row.1 }
   bundles = found.items.map(((key, bundle)) => describe(state, key, bundle))
 
   Page {
     badge: state.badge(reader),
-    mark: state.inbox(reader).last_number,
+    mark,
     bundles,
-    next: found.next,
+    next: found.next.map(next => Cursor { mark, place: next }.encode()),
   }
 }
 

@@ -273,6 +273,12 @@ test "an inbox comes in pages, newest first" {
     second = rae.get("/inbox?limit=2&from={first.text_at("next")}")
     expect second.text_at("bundles.0.text") == "ANN liked CAT" and second.json_at("next") == "null"
 
+    // What isn't one of her cursors gets the first page.
+    place = first.text_at("next").trim_prefix("3.")
+    for cursor in ["x", ".", "3", "3.x", place, "4.{place}", "-1.{place}"] {
+      expect rae.get("/inbox?limit=2&from={cursor}").body == first.body
+    }
+
     // Another reader gets nothing from Rae's cursor.
     expect reader("sam").get("/inbox?from={first.text_at("next")}").int_at("bundles.size") == 0
   })
