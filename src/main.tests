@@ -86,6 +86,8 @@ test "a verb needs a known grouping, a window and words" {
     for body in [
       verb_json("sideways", "liked", "photos"),
       verb_json("either", " ", "photos"),
+      verb_json("either", "\u{202e}", "photos"),
+      verb_json("either", "liked", "\u{3164}"),
       verb_json("either", "liked", "photos", window_seconds: 0),
     ] {
       expect admin().put("/verbs/like", body).status() == 400

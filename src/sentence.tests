@@ -22,6 +22,10 @@ test "a name with nothing to show doesn't leave a gap" {
   expect write(["\u{202e}"], 0, like, :thing("\u{3000}")) == "Someone liked something"
 }
 
+test "a name of a Hangul filler or a soft hyphen doesn't leave a gap" {
+  expect write(["\u{3164}"], 0, like, :thing("\u{ad}")) == "Someone liked something"
+}
+
 test "a long name is cut between the characters that a person sees" {
   family = "👨‍👩‍👧"
   expect liked_cat([family.repeat(60)]) == "{family.repeat(60)} liked Cat"
