@@ -26,6 +26,34 @@ test "a name of a Hangul filler or a soft hyphen doesn't leave a gap" {
   expect write(["\u{3164}"], 0, like, :thing("\u{ad}")) == "Someone liked something"
 }
 
+// Unicode lists the blank braille cell as a symbol, though it has no dots.
+fn invisible_characters() -> List<Char> {
+  var found: List<Char> = ['\u{2800}']
+  for property in ["White_Space", "Cc", "Default_Ignorable_Code_Point"] {
+    for range in (unicode.property_ranges(property) else panic("it's a property")).chunks(2) {
+      for code in range[0]..=range[1] {
+        found.push(Char.of(u32(code)) else panic("it's a character"))
+      }
+    }
+  }
+
+  found
+}
+
+test "no invisible name leaves a gap, whether it's whole or cut" {
+  set_time_limit(120s)
+  for invisible in invisible_characters() {
+    for name in ["{invisible}", "{invisible} ".repeat(70)] {
+      expect write([name], 0, like, :thing(name)) == "Someone liked something"
+    }
+
+    // Padding may push the letters past the cut, but then there has to be a stand-in.
+    padded = liked_cat(["{"{invisible}".repeat(70)}Ann"])
+    expect padded.ends_with("Ann liked Cat") or padded == "Someone liked Cat"
+    expect liked_cat(["Ann{invisible}"]).starts_with("Ann")
+  }
+}
+
 test "a long name is cut between the characters that a person sees" {
   family = "👨‍👩‍👧"
   expect liked_cat([family.repeat(60)]) == "{family.repeat(60)} liked Cat"
