@@ -37,7 +37,8 @@
 - Names come from the newest standing action that has them in the bundle. A repeat of an action
   doesn't rename anything.
 - A sentence cuts a name at 60 characters, and turns line breaks and direction marks into spaces. A
-  name with nothing left is "Someone" or "something". The `actors` and `target` fields are as sent.
+  name with nothing visible left is "Someone" or "something". The `actors` and `target` fields are as
+  sent. A verb's words need a visible character.
 - A bundle's place in the inbox is that of its newest standing action, so an undo can move it down,
   and a reader who is paging may then meet it twice.
 - An undo can move an unseen action into a bundle that was seen. The bundle that it came from goes,

@@ -1,9 +1,11 @@
 // The administrator's routes.
+import error
 import json { Json }
 import server/http { Request, Response }
 import server/verbs { Verbs }
 import ./access { Administrator }
 import ./id { Id }
+import ./sentence
 import ./state { database }
 import ./verb { Verb }
 
@@ -14,11 +16,20 @@ pub fn add_routes(edit router: http.Router<Text>) {
 }
 
 fn define_verb(admin: Administrator, request: Request, name: Id, verb: Verb) -> Response {
+  check_words("phrase", verb.phrase)
+  check_words("things", verb.things)
   database.write(request, admin.caller, (state, _) => {
     status: u16 = if state.verbs.has(name) { 200 } else { 201 }
     state.verbs.put(name, verb)
     http.json_of(status, verb)
   })
+}
+
+// This isn't part of the type `Words`, which verbs that are already stored have to fit.
+fn check_words(field: Str, words: Str) {
+  if not sentence.is_visible(words) {
+    fail error.with_field(error.bad_request("must have a visible character"), field)
+  }
 }
 
 data VerbList is Json { verbs: Map<Text, Verb> }

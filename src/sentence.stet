@@ -65,10 +65,25 @@ fn one_line(text: Str) -> Text {
   words.filter(word => not word.is_empty()).join(" ")
 }
 
-// Returns none if the name has nothing that can be shown.
+// Returns none if what's kept of the name has nothing that can be shown.
 fn shortened(name: Str) -> Text? {
   line = one_line(name)
-  if line.is_empty() { return none }
-  if unicode.grapheme_count(line) <= longest_name { return line }
-  "{unicode.first_graphemes(line, longest_name - 1).trim_end()}…"
+  is_long = unicode.grapheme_count(line) > longest_name
+  kept: Str = if is_long {
+    unicode.first_graphemes(line, longest_name - 1).trim_end()
+  } else {
+    line
+  }
+
+  if not is_visible(kept) { return none }
+  if is_long { "{kept}…" } else { line }
+}
+
+const blank_braille_cell = '\u{2800}'
+
+// Whether the text would leave any mark in a sentence. `is_blank` knows only some of what doesn't.
+pub fn is_visible(text: Str) -> Bool {
+  one_line(text)
+    .char_list()
+    .any(c => c != ' ' and c != blank_braille_cell and not unicode.is_default_ignorable(c))
 }
