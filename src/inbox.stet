@@ -38,7 +38,8 @@ spec fn Notification.is_true_of(self, state: State, key: BundleKey) -> Bool {
 
   is_counted =
     @people == people.size() and @things == state.things_in(key).size() and @actions == actions.size
-  names_its_own = @actors.all_distinct(actor => actor.id)
+  names_its_own = not @actors.is_empty()
+    and @actors.all_distinct(actor => actor.id)
     and every actor in @actors { people.has(actor.id) }
   says_the_rest = (if others > 0 { sentence.says_others(@text, others) })
     and if @things > 1 { sentence.says_things(@text, @things) }
@@ -46,15 +47,18 @@ spec fn Notification.is_true_of(self, state: State, key: BundleKey) -> Bool {
     each.action.verb == @verb and each.action.recipient == key.reader
   }
 
-  has_newest_time = any newest in actions {
-    newest.at == @at and every each in actions { each.number <= newest.number }
+  shows_the_newest = any newest in actions {
+    newest.at == @at
+      and (if @things == 1 { @target == newest.action.target } else { @target is none })
+      and every each in actions { each.number <= newest.number }
   }
 
-  is_counted
+  @id == key.id()
+    and is_counted
     and names_its_own
     and says_the_rest
     and is_one_kind
-    and has_newest_time
+    and shows_the_newest
     and @unseen == any each in actions { each.number > seen }
 }
 
