@@ -3,7 +3,7 @@
 // Actions are bundled within a *round*, which is a stretch of one verb's actions in one inbox. All
 // that one person did to one target in a round is an *entry*, and a bundle is a group of entries.
 // An entry's bundle depends only on what's standing in its round, and not on the order in which
-// that came, so an undo leaves the bundles that there would have been without the action.
+// that came. So an undo leaves the bundles that its round would have had without the action.
 import ./verb { Grouping, Verb }
 
 // A round has the number of the action that opened it, and keeps the grouping that it began with.
