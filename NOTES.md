@@ -10,10 +10,12 @@
 - **Do notifications expire?** Here they don't, since every standing action has to be in a bundle.
 - **Should a longer window reopen a round that had ended?** Here it does, if no action has opened a
   later one, since a round's end isn't stored. So does changing a grouping and changing it back.
-- **Should an action with a blank name be refused?** Here it gets 400, so the like of a photo with no
-  caption is lost unless the application supplies a name. It could be shown as "something" instead.
+- **Should an action with a blank name be refused?** Here it gets 400, so the like of a photo with
+  no caption is lost unless the application supplies a name. It could be shown as "something"
+  instead.
 - **Should a reader's tokens expire?** Here they don't, so an application that issues one at each
-  sign-in gets 409 after 1,000, and then has to revoke them all. The oldest could be dropped instead.
+  sign-in gets 409 after 1,000, and then has to revoke them all. The oldest could be dropped
+  instead.
 - **Should readers have a rate limit?** Here they have none, so one can repeat the slowest read
   without end. Others' quick reads still get their turns, but slow ones may then get 429.
 - **Is there only one application?** Here all of `APP_TOKENS` share one set of action ids, so any of
@@ -46,8 +48,8 @@
 - Names come from the newest standing action that has them in the bundle. A repeat of an action
   doesn't rename anything.
 - A sentence cuts a name at 60 characters, and turns line breaks and direction marks into spaces. A
-  name with nothing visible left is "Someone" or "something". The `actors` and `target` fields are as
-  sent. A verb's words need a visible character.
+  name with nothing visible left is "Someone" or "something". The `actors` and `target` fields are
+  as sent. A verb's words need a visible character.
 - A bundle's place in the inbox is that of its newest standing action, so an undo can move it down,
   and a reader who is paging may then meet it twice. A new action moves it up, and so can an undo
   that returns an action to it. A reader who is paging then misses it until they start again.
