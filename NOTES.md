@@ -1,29 +1,12 @@
 # Notes
 
 ## Open questions about the spec
-- **Does liking again, after unliking, light the badge again?** The spec only says that it counts
-  once. Here it does light it, because an undone action is forgotten and the new like is news.
-- **What does "knows best" mean?** Here it's the closeness that the application gives, then how many
-  standing actions the reader has aimed at that person, and then who acted last.
-- **Which grouping wins when both fit?** Here many people doing one thing wins, so that a photo's
-  count isn't short of a like that's hidden in "Ann liked 3 of your photos".
-- **Do notifications expire?** Here they don't, since every standing action has to be in a bundle.
-- **Should a longer window reopen a round that had ended?** Here it does, if no action has opened a
-  later one, since a round's end isn't stored. So does changing a grouping and changing it back.
-- **Should an action with a blank name be refused?** Here it gets 400, so the like of a photo with
-  no caption is lost unless the application supplies a name. It could be shown as "something"
-  instead.
-- **Should a reader's tokens expire?** Here they don't, so an application that issues one at each
-  sign-in gets 409 after 1,000, and then has to revoke them all. The oldest could be dropped
-  instead.
-- **Should readers have a rate limit?** Here they have none, so one can repeat the slowest read
-  without end. Others' quick reads still get their turns, but slow ones may then get 429.
-- **Is there only one application?** Here all of `APP_TOKENS` share one set of action ids, so any of
-  them can undo another's actions.
+None.
 
 ## Rules that must always hold
 1. Every standing action is in exactly one bundle, and that bundle is in its recipient's inbox.
-2. A bundle counts each person once, however often they acted.
+2. Every count of people or things is of the distinct ones among the standing actions, however often
+   they acted or were acted on.
 3. What was undone is gone from my inbox, and no bundle is left empty.
 4. An undo never lights my badge.
 5. Nothing is marked as seen unless I said that I saw it, and what I saw stays seen.
@@ -34,22 +17,44 @@
 9. What I'm shown is true of the actions that are standing: the counts, the order and what's unseen.
 10. Nothing that I'm told depends on what other people did in other inboxes. My own actions there do
     count, toward whom I know best.
+11. Once two people have acted in a collection, in a round that allows collections, its standing
+    actions of that round are exactly one bundle.
 
 ## Other rules that a user would notice
 - Counts are for one round, so likes of a photo on either side of a round's end are two bundles.
 - Undoing the action that opened a round doesn't move that round's end.
-- A verb's new grouping starts a new round, and old bundles keep theirs. A new window applies to the
-  latest round, and new words apply to every bundle. A verb can't be removed.
+- A verb's new grouping starts a new round, as does a change to `collections`, and old bundles keep
+  theirs. A new window applies to the latest round, and new words apply to every bundle. A verb
+  can't be removed.
+- A longer window reopens a round that had ended, if no action has opened a later one. So does
+  changing a grouping, or `collections`, and changing it back.
+- Only a `by_target` or an `either` verb may allow collections. In a round that doesn't, the inbox
+  treats every action as having none, though the application still sees what it sent.
+- Each action goes by the collection that it was sent with, so one thing may be in two bundles. A
+  collection and a thing with the same id have nothing to do with each other.
+- Under `either`, many people on one thing or in one collection wins over one person doing many
+  things. An action with no collection counts as company only others with none.
+- A notification has a `collection` if all of its actions have the same one. If it has several
+  things too, its sentence ends with " in " and that name.
+- An opened bundle has a line for each person, thing and collection. A bundle's list of things has
+  each thing once, with the number of people who acted on it in that bundle.
+- Notifications don't expire.
+- Liking again, after unliking, lights the badge again.
 - If the clock is set back to before a round opened, the next action starts a new one. While the
   service runs, a step back of up to a minute only pauses its time.
 - Two actions by one person on one thing count as one person, who stays until both are undone.
 - An action has one recipient, so the application submits one for each person to be told.
+- There's one application. All of `APP_TOKENS` share one set of action ids, so any of them can undo
+  another's actions.
 - A reader's action in their own inbox is shown like any other.
 - Names come from the newest standing action that has them in the bundle. A repeat of an action
-  doesn't rename anything.
+  doesn't rename anything. One that changes the collection's id, or adds or drops it, gets 409.
+- An action with a blank name gets 400, so the application has to name a photo that has no caption.
+- A reader knows best those with the highest closeness, then those at whom they've aimed the most
+  standing actions, and then those whose newest standing action in the bundle came last.
 - A sentence cuts a name at 60 characters, and turns line breaks and direction marks into spaces. A
-  name with nothing visible left is "Someone" or "something". The `actors` and `target` fields are
-  as sent. A verb's words need a visible character.
+  name with nothing visible left is "Someone" or "something". The `actors`, `target` and
+  `collection` fields are as sent. A verb's words need a visible character.
 - A bundle's place in the inbox is that of its newest standing action, so an undo can move it down,
   and a reader who is paging may then meet it twice. A new action moves it up, and so can an undo
   that returns an action to it. A reader who is paging then misses it until they start again.
@@ -62,7 +67,9 @@
   for a day, however many there are. A retry under it needs the same body, names too, or gets 409.
 - A mark that's older than the reader's last changes nothing, and one that the inbox hasn't reached
   gets 422.
-- A reader's tokens last until they're revoked.
+- A reader's tokens last until they're revoked. After 1,000, the next gets 409 until they all are.
+- Readers have no rate limit. If one repeats a slow read, others' quick reads still get their turns,
+  but slow ones may get 429.
 - An inbox has no quota, since only the application can add to it. When memory or the disk is nearly
   full, new actions get 507, while undos and revocations may use the store's reserve. An
   `idempotency-key` takes memory too, so an undo or a revocation that gets 507 should be sent again
