@@ -5,10 +5,17 @@ import ./id { Id }
 pub type Name = Text
   where not it.is_blank() and it.size <= 1000, "must be 1 to 1,000 bytes, and not blank"
 
-// A person or a thing. The id tells it from others, and the name is what a sentence calls it.
+// A person, a thing or a collection. The id tells it from others, and the name is what a sentence
+// calls it.
 pub data Named is Json { id: Id, name: Name }
 
-pub data Action is Json { recipient: Id, actor: Named, verb: Id, target: Named }
+pub data Action is Json {
+  recipient: Id,
+  actor: Named,
+  verb: Id,
+  target: Named,
+  collection: Named? = none,
+}
 
 // Names aren't compared, since someone may be renamed between a request and its retry.
 pub fn Action.is_same_as(self, other: Action) -> Bool {
@@ -16,4 +23,5 @@ pub fn Action.is_same_as(self, other: Action) -> Bool {
     and @actor.id == other.actor.id
     and @verb == other.verb
     and @target.id == other.target.id
+    and @collection?.id == other.collection?.id
 }

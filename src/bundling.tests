@@ -59,7 +59,7 @@ data Shown { notification: inbox.Notification, lines: List<inbox.Line> }
 fn moment(minute: Int) -> Moment { Moment.epoch() + 1000h + 1m * minute }
 
 fn Model.act(edit self, id: Str, action: Action) {
-  Action { recipient: reader, actor, verb, target } = action
+  Action { recipient: reader, actor, verb, target, .. } = action
   Verb { grouping, window_seconds, .. } = @verbs[verb]
   is_open = @rounds.get((reader, verb)) is some(last)
     and last.grouping == grouping

@@ -144,6 +144,56 @@ test "an action needs a defined verb and plain ids" {
   })
 }
 
+fn collection_json(id: Str, name: Str) -> Text {
+  json.object().put("id", id).put("name", name).finish()
+}
+
+const lisbon = `{"id":"lisbon","name":"Lisbon"}`
+const porto = `{"id":"porto","name":"Porto"}`
+
+// `collection` is JSON.
+fn act_in(collection: Str, id: Str, actor: Str, target: Str, verb: Str = "like") -> Reply {
+  unclosed = action_json(actor, target, verb).strip_suffix("}") else panic("it's an object")
+  app().put("/actions/{id}", "{unclosed},\"collection\":{collection}}")
+}
+
+test "an action shows its collection if it was sent, and a repeat has to have the same one" {
+  with_server(() => {
+    _ = define_like()
+    first = act_in(lisbon, "a1", "ann", "p1")
+    expect first.status() == 201 and first.json_at("action.collection") == lisbon
+    expect act_in(porto, "a1", "ann", "p1").status() == 409
+    expect act_in("null", "a1", "ann", "p1").status() == 409
+    expect app().put("/actions/a1", action_json("ann", "p1")).status() == 409
+    renamed = act_in(collection_json("lisbon", "Lisboa"), "a1", "ann", "p1")
+    expect renamed.status() == 200 and renamed.body == first.body
+    expect app().get("/actions/a1").body == first.body
+
+    expect act_in("null", "a2", "ann", "p2").json_at("action") == action_json("ann", "p2")
+    expect app().put("/actions/a2", action_json("ann", "p2")).status() == 200
+    expect act_in(lisbon, "a2", "ann", "p2").status() == 409
+  })
+}
+
+test "a collection has a target's limits" {
+  with_server(() => {
+    _ = define_like()
+    for wrong in [
+      collection_json("lisbon", " "),
+      collection_json("lisbon", "n".repeat(1001)),
+      collection_json("a b", "Lisbon"),
+      collection_json(".lisbon", "Lisbon"),
+      collection_json("i".repeat(201), "Lisbon"),
+      `{"name":"Lisbon"}`,
+    ] {
+      expect act_in(wrong, "a1", "ann", "p1").status() == 400
+    }
+
+    longest = collection_json("i".repeat(200), "n".repeat(1000))
+    expect act_in(longest, "a1", "ann", "p1").status() == 201
+  })
+}
+
 test "a late retry under its idempotency key doesn't bring back what was undone" {
   with_server(() => {
     _ = define_like()
