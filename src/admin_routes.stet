@@ -18,6 +18,10 @@ pub fn add_routes(edit router: http.Router<Text>) {
 fn define_verb(admin: Administrator, request: Request, name: Id, verb: Verb) -> Response {
   check_words("phrase", verb.phrase)
   check_words("things", verb.things)
+  if verb.collections and verb.grouping is :by_actor | :separate {
+    fail error.with_field(error.bad_request("needs by_target or either"), "collections")
+  }
+
   database.write(request, admin.caller, (state, _) => {
     status: u16 = if state.verbs.has(name) { 200 } else { 201 }
     state.verbs.put(name, verb)

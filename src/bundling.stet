@@ -25,6 +25,7 @@ pub fn submit(edit state: State, id: Str, action: Action, now: Moment) -> Submis
   // its own inbox's arrivals.
   claim if result is :added and state.actions.row(id) is some(added) {
     (old state).verbs.row(action.verb)?.grouping == added.round.grouping
+      and (old state).verbs.row(action.verb)?.collections == added.round.collections
       and added.number == (old state).inbox(action.recipient).last_number + 1
       and added.number == state.inbox(action.recipient).last_number
   }
@@ -135,7 +136,7 @@ fn take_number(edit state: State, reader: Str) -> Int {
 fn join_round(edit state: State, action: Action, verb: Verb, number: Int, now: Moment) -> Round {
   key = (action.recipient, action.verb)
   if state.rounds.get(key) is some(latest) and latest.is_open(verb, now) { return latest }
-  round = Round { number, opened: now, grouping: verb.grouping }
+  round = Round { number, opened: now, grouping: verb.grouping, collections: verb.collections }
   state.rounds.put(key, round)
   round
 }

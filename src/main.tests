@@ -37,17 +37,25 @@ fn sentences(client: TestClient) -> List<Text> {
   List.filled_by(page.int_at("bundles.size"), i => page.text_at("bundles.{i}.text"))
 }
 
-fn verb_json(grouping: Str, phrase: Str, things: Str, window_seconds: Int = 3600) -> Text {
+fn verb_json(
+  grouping: Str,
+  phrase: Str,
+  things: Str,
+  window_seconds: Int = 3600,
+  collections: Bool = false,
+) -> Text {
   json.object()
     .put("grouping", grouping)
     .put("window_seconds", window_seconds)
     .put("phrase", phrase)
     .put("things", things)
+    .put("collections", collections)
     .finish()
 }
 
-fn define_like(grouping: Str = "either") -> Reply {
-  admin().put("/verbs/like", verb_json(grouping, "liked", "of your photos"))
+fn define_like(grouping: Str = "either", collections: Bool = false) -> Reply {
+  admin()
+    .put("/verbs/like", verb_json(grouping, "liked", "of your photos", collections: collections))
 }
 
 // Everything is named by its id in capitals, so a sentence shows whether it has the names.
@@ -92,6 +100,26 @@ test "a verb needs a known grouping, a window and words" {
     ] {
       expect admin().put("/verbs/like", body).status() == 400
     }
+  })
+}
+
+const reply_verb =
+  `{"grouping":"by_target","window_seconds":86400,"phrase":"replied to","things":"of your photos"}`
+
+test "a verb allows collections only if it says so, and if it can put people together" {
+  with_server(() => {
+    expect admin().put("/verbs/reply", reply_verb).json_at("collections") == "false"
+    expect admin().get("/verbs").json_at("verbs.reply.collections") == "false"
+    for grouping in ["by_target", "either"] {
+      expect define_like(grouping, collections: true).json_at("collections") == "true"
+    }
+
+    for grouping in ["by_actor", "separate"] {
+      refusal = define_like(grouping, collections: true)
+      expect refusal.status() == 400 and refusal.text_at("field") == "collections"
+    }
+
+    expect admin().get("/verbs").json_at("verbs.like.collections") == "true"
   })
 }
 
@@ -248,6 +276,20 @@ test "the end of the window, or a new grouping, starts new bundles and leaves th
     expect like("di", "cat").text_at("bundle") == "4~di~cat"
     _ = unlike("bo", "cat")
     expect bundle_of("ann", "cat") == "1~ann~"
+  })
+}
+
+test "allowing collections starts a new round, and so does forbidding them" {
+  with_server(() => {
+    for (actor, collections, bundle) in [
+      ("ann", false, "1~~cat"),
+      ("bo", true, "2~~cat"),
+      ("cy", true, "2~~cat"),
+      ("di", false, "4~~cat"),
+    ] {
+      _ = define_like("by_target", collections)
+      expect like(actor, "cat").text_at("bundle") == bundle
+    }
   })
 }
 

@@ -6,13 +6,16 @@
 // that came. So an undo leaves the bundles that its round would have had without the action.
 import ./verb { Grouping, Verb }
 
-// A round has the number of the action that opened it, and keeps the grouping that it began with.
-pub data Round { number: Int, opened: Moment, grouping: Grouping }
+// A round has the number of the action that opened it. It keeps the grouping that it began with,
+// and whether collections were allowed then.
+pub data Round { number: Int, opened: Moment, grouping: Grouping, collections: Bool = false }
 
 // A round that seems to open in the future is over too, or a clock that was once set far ahead
 // would keep it open for years.
 pub fn Round.is_open(self, verb: Verb, now: Moment) -> Bool {
-  @grouping == verb.grouping and 0s <= now - @opened < Duration.from_seconds(verb.window_seconds)
+  @grouping == verb.grouping
+    and @collections == verb.collections
+    and 0s <= now - @opened < Duration.from_seconds(verb.window_seconds)
 }
 
 // One target in one round.
@@ -58,4 +61,5 @@ test "a round is open from its first moment until its window has passed" {
   expect round.is_open(verb, opened) and round.is_open(verb, opened + 59999ms)
   expect not round.is_open(verb, opened + 60s) and not round.is_open(verb, opened - 1ms)
   expect not round.is_open(Verb { ..verb, grouping: :by_actor }, opened)
+  expect not round.is_open(Verb { ..verb, collections: true }, opened)
 }

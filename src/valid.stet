@@ -75,7 +75,10 @@ pub spec fn numbers_are_unique(actions: Actions, rounds: Rounds) -> Bool {
 }
 
 spec fn Standing.agrees_with(self, round: Round, verb: Text) -> Bool {
-  @round.number != round.number or (@action.verb == verb and @round.grouping == round.grouping)
+  @round.number != round.number
+    or (@action.verb == verb
+      and @round.grouping == round.grouping
+      and @round.collections == round.collections)
 }
 
 // An entry has the count of its standing actions, and the number of the newest.

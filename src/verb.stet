@@ -16,4 +16,5 @@ pub data Verb is Json {
   window_seconds: WindowSeconds,
   phrase: Words,
   things: Words,
+  collections: Bool = false,  // whether a collection takes the place of its things
 }
