@@ -54,7 +54,7 @@ data Model {
 }
 
 // What's compared, which is all that a reader is shown of a bundle except its id.
-data Shown { notification: inbox.Notification, lines: List<inbox.Line> }
+data Shown { notification: inbox.Notification, lines: List<inbox.Line>, things: List<inbox.Thing> }
 
 fn moment(minute: Int) -> Moment { Moment.epoch() + 1000h + 1m * minute }
 
@@ -152,13 +152,24 @@ fn Model.show(self, group: [Done]) -> Shown {
   }
 
   pairs = grouped(group, (a, b) => a.has_actor_of(b) and a.has_target_of(b))
-  Shown { notification, lines: pairs.map(actions => line(actions)) }
+  by_thing = grouped(group, (a, b) => a.has_target_of(b))
+  Shown {
+    notification,
+    lines: pairs.map(actions => line(actions)),
+    things: by_thing.map(actions => tally(actions)),
+  }
 }
 
 fn line(newest_first: [Done]) -> inbox.Line {
   Done { actor, target, minute, .. } = newest_first[0]
   unseen = newest_first.any(done => not done.is_seen)
   inbox.Line { actor, target, actions: newest_first.size, at: moment(minute), unseen }
+}
+
+fn tally(newest_first: [Done]) -> inbox.Thing {
+  Done { target, minute, is_seen, .. } = newest_first[0]
+  people = Set.of(newest_first.map(done => done.actor.id)).size
+  inbox.Thing { target, people, at: moment(minute), unseen: not is_seen }
 }
 
 // ## Both together
@@ -270,7 +281,13 @@ fn World.open(self, reader: Str, notification: inbox.Notification) -> Shown {
     (contents.entries, contents.next)
   })
 
-  Shown { notification: inbox.Notification { ..notification, id: "" }, lines }
+  things = all_pages(@page_size, cursor => {
+    listed = inbox.list_things(@state, reader, notification.id, cursor, @page_size)
+      else panic("it was just listed")
+    (listed.things, listed.next)
+  })
+
+  Shown { notification: inbox.Notification { ..notification, id: "" }, lines, things }
 }
 
 fn World.take_step(edit self, step: Step) {

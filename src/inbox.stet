@@ -5,7 +5,7 @@ import ./placement { several, BundleKey, EntryKey }
 import ./sentence
 import ./state {
   a_bundle_counts_each_once, an_entry_counts_its_actions, entry_matches, is_newest,
-  newest_speaks_for_its_bundle, Bundle, Entry, State,
+  newest_speaks_for_its_bundle, Bundle, Entry, Standing, State,
 }
 import ./ties
 
@@ -217,4 +217,31 @@ fn describe_entry(state: State, key: EntryKey, entry: Entry) -> Line {
     at: newest.at,
     unseen: state.inbox(key.0.reader).is_unseen(entry.newest),
   }
+}
+
+// One thing in a bundle. `people` counts those who acted on it there, and the rest is from the
+// newest of their actions.
+pub data Thing { target: Named, people: Int, at: Moment, unseen: Bool }
+
+pub data Things { things: List<Thing>, next: Text? }
+pub Things is Json { writes_null = true }
+
+// The things in one of the reader's bundles, newest first, or none if they have no such bundle.
+pub fn list_things(state: State, reader: Str, id: Str, cursor: Str, limit: Int) -> Things? {
+  bundle = try BundleKey.from_id(reader, id)
+  entries = (try state.bundles.get(bundle)).entries
+  if bundle.target != several {
+    newest = state.newest_action(state.newest_entry(bundle))
+    return Things { things: [describe_thing(state, newest, people: entries)], next: none }
+  }
+
+  newest_first = state.entries.all_by(it => it.in_bundle).under(bundle).reversed()
+  found = newest_first.page(cursor, limit, (key, entry) => own_entry(reader, key, entry))
+  things = found.items.map(((key, _)) => describe_thing(state, state.newest_action(key), people: 1))
+  Things { things, next: found.next }
+}
+
+fn describe_thing(state: State, newest: Standing, people: Int) -> Thing {
+  unseen = state.inbox(newest.action.recipient).is_unseen(newest.number)
+  Thing { target: newest.action.target, people, at: newest.at, unseen }
 }

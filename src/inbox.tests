@@ -8,11 +8,11 @@ import ./verb { Grouping, Verb }
 
 // The others' rows are on both sides of Rae's, and their ids begin as hers does.
 type Person = ra | rae | raelle
-type Thing = cat | dog
+type Pet = cat | dog
 type Small = Int where 0 <= it <= 3
 
 type Step =
-  | toggle_like(recipient: Person, actor: Person, Thing)
+  | toggle_like(recipient: Person, actor: Person, Pet)
   | see(Person, mark: Small)
   | befriend(reader: Person, friend: Person, closeness: Small)
   | wait_half_a_window
@@ -67,6 +67,7 @@ fn ids_and_cursors(state: State) -> (Set<Text>, Set<Text>) {
       cursors.add(page(state, reader.name, "", at + 1).next else "")
       for size in 1..bundle.actions {
         cursors.add(contents(state, reader.name, bundle.id, "", size)?.next else "")
+        cursors.add(list_things(state, reader.name, bundle.id, "", size)?.next else "")
       }
     }
   }
@@ -88,6 +89,8 @@ fn expect_same_to_rae(full: State, bare: State) {
       expect page(full, "rae", cursor, limit) == page(bare, "rae", cursor, limit)
       for id in ids {
         expect contents(full, "rae", id, cursor, limit) == contents(bare, "rae", id, cursor, limit)
+        expect list_things(full, "rae", id, cursor, limit)
+          == list_things(bare, "rae", id, cursor, limit)
       }
     }
   }
@@ -134,7 +137,7 @@ test "a reader can't tell what others did in other busy inboxes" {
       0 => :see(reader, rng.below(4))
       1 | 2 => :befriend(reader, other, rng.below(4))
       3 => :wait_half_a_window
-      else => :toggle_like(reader, other, Thing.all[rng.below(2)])
+      else => :toggle_like(reader, other, Pet.all[rng.below(2)])
     }
   })
 

@@ -401,6 +401,38 @@ test "a bundle opens to show everyone in it, to its own reader" {
   })
 }
 
+fn bundle_path(client: TestClient, position: Int = 0) -> Text {
+  "/inbox/bundles/{client.get("/inbox").text_at("bundles.{position}.id")}"
+}
+
+// Each thing's id, with its number of people.
+fn things_on(page: Reply) -> List<(Text, Int)> {
+  List.filled_by(
+    page.int_at("things.size"),
+    i => (page.text_at("things.{i}.target.id"), page.int_at("things.{i}.people")),
+  )
+}
+
+test "a bundle lists its things, to its own reader" {
+  with_server(() => {
+    _ = define_like()
+    rae = reader("rae")
+    _ = [like("ann", "cat"), like("bo", "cat"), like("ann", "dog"), like("ann", "owl")]
+    (spree, crowd) = ("{bundle_path(rae, 0)}/things", "{bundle_path(rae, 1)}/things")
+    expect things_on(rae.get(crowd)) == [("cat", 2)] and rae.get(crowd).json_at("next") == "null"
+    first = rae.get("{spree}?limit=1")
+    expect things_on(first) == [("owl", 1)]
+    expect things_on(rae.get("{spree}?from={first.text_at("next")}")) == [("dog", 1)]
+    expect rae.get("{spree}?limit=1&from=x").body == first.body
+    expect rae.get("{spree}?limit=101").status() == 400
+
+    expect reader("sam").get(crowd).status() == 404
+    for id in ["1~~dog", "x~~cat", "1~cat", "1~~cat~", "~~"] {
+      expect rae.get("/inbox/bundles/{id}/things").status() == 404
+    }
+  })
+}
+
 // ## Whom a bundle names
 
 fn set_closeness(person: Str, closeness: Int) -> Reply {
@@ -557,6 +589,7 @@ test "each route is for one role" {
       ("app", "DELETE", "/readers/rae/tokens"),
       ("reader", "GET", "/inbox"),
       ("reader", "GET", "/inbox/bundles/1~~cat"),
+      ("reader", "GET", "/inbox/bundles/1~~cat/things"),
       ("reader", "GET", "/inbox/badge"),
       ("reader", "PUT", "/inbox/seen"),
     ] {
@@ -608,7 +641,8 @@ test "no reply tells a reader what happened in another inbox" {
 
     // She tries Sam's cursors as well as her own, and the ids that his bundles may have.
     for path in second_pages(rae) + sams_pages { _ = rae.get(path) }
-    worlds.also_get(["1~di~", "1~~dog", "1~ann~", "1~cy~"].map(id => "/inbox/bundles/{id}"))
+    bundles = ["1~di~", "1~~dog", "1~ann~", "1~cy~"].map(id => "/inbox/bundles/{id}")
+    worlds.also_get(bundles + bundles.map(path => "{path}/things"))
   })
 }
 

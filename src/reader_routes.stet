@@ -12,6 +12,7 @@ import ./state { database }
 pub fn add_routes(edit router: http.Router<Text>) {
   router.read("GET /inbox", show_inbox)
   router.read("GET /inbox/bundles/:id", show_bundle)
+  router.read("GET /inbox/bundles/:id/things", show_things)
   router.read("GET /inbox/badge", show_badge)
   router.write("PUT /inbox/seen", mark_seen)
 }
@@ -27,6 +28,11 @@ fn show_bundle(reader: Reader, request: Request, id: Str, wanted: Wanted) -> inb
   error.found(
     database.read(request, state => inbox.contents(state, reader.id, id, wanted.from, wanted.limit))
   )
+}
+
+fn show_things(reader: Reader, request: Request, id: Str, wanted: Wanted) -> inbox.Things {
+  Wanted { from, limit } = wanted
+  error.found(database.read(request, state => inbox.list_things(state, reader.id, id, from, limit)))
 }
 
 data Badge is Json { badge: Int }
