@@ -3,6 +3,7 @@
 part proofs/bundling
 
 import ./action { Action }
+import ./lines
 import ./placement { BundleKey, EntryKey, Round, Topic }
 import ./state {
   bundle_matches, bundles_match, is_placed, numbers_are_unique, numbers_were_given, Bundle, Entries,
@@ -54,8 +55,9 @@ pub fn submit(edit state: State, id: Str, action: Action, now: Moment) -> Submis
   key = standing.entry_key()
   earlier = if state.entries.has(key) { take_entry(edit state, key).actions } else { 0 }
   place_entry(edit state, key, round.grouping, actions: earlier + 1, newest: number)
+  lines.add_action(edit state, standing)
   spec rewritten = state
-  regroup(edit state, key.0, round.grouping)
+  if regroup(edit state, key.0, round.grouping) { lines.follow_entries(edit state, key.0) }
   proof if (old state).is_valid() {
     submitting_keeps_entries(old state, rewritten, id, standing)
     moving_keeps_entries(state.actions, rewritten.entries, state.entries, key.0)
@@ -101,8 +103,9 @@ pub fn undo(edit state: State, id: Str) -> Bool {
     place_entry(edit state, key, standing.round.grouping, actions: left, newest)
   }
 
+  lines.remove_action(edit state, standing)
   spec rewritten = state
-  regroup(edit state, key.0, standing.round.grouping)
+  if regroup(edit state, key.0, standing.round.grouping) { lines.follow_entries(edit state, key.0) }
   proof if (old state).is_valid() {
     undoing_keeps_entries(old state, rewritten, id, standing)
     moving_keeps_entries(state.actions, rewritten.entries, state.entries, key.0)
@@ -197,15 +200,17 @@ fn take_entry(edit state: State, key: EntryKey) -> Entry {
 }
 
 // When a second person comes to a topic, or the last but one leaves it, the other one's entry may
-// belong in a different bundle. With more people than that, nobody moves.
-fn regroup(edit state: State, topic: Topic, grouping: Grouping) {
+// belong in a different bundle. With more people than that, nobody moves. Returns whether anyone
+// did.
+fn regroup(edit state: State, topic: Topic, grouping: Grouping) -> Bool {
   claim only_rebundled(old state, state)
   claim is_regrouped((old state).entries, state.entries, topic, grouping)
 
   people = state.entries.count_under(topic)
-  if people > 2 { return }
+  if people > 2 { return false }
   keys = state.entries.keys_in(:under(topic))
   prove every key in keys { key.0 == topic }
+  var has_moved = false
   for done, key in keys {
     invariant only_rebundled(old state, state)
 
@@ -218,5 +223,8 @@ fn regroup(edit state: State, topic: Topic, grouping: Grouping) {
     entry = take_entry(edit state, key)
     place_entry(edit state, key, grouping, entry.actions, entry.newest)
     proof moving_one_more((old state).entries, unmoved, state.entries, key)
+    has_moved = true
   }
+
+  has_moved
 }

@@ -12,6 +12,16 @@ type Kind = like | reply
 type Small = Int where 0 <= it <= 2
 type PageSize = Int where 1 <= it <= 4
 
+// Each way in which a verb may be grouped.
+table Rule                | grouping: Grouping | collections: Bool {
+  by_target               | :by_target         | false
+  by_actor                | :by_actor          | false
+  either                  | :either            | false
+  separate                | :separate          | false
+  by_collection           | :by_target         | true
+  either_with_collections | :either            | true
+}
+
 type Step =
   | act(Reader, Person, Kind, Thing)
   | like_for_rae(Person, Thing)  // so that actions often meet
@@ -19,7 +29,7 @@ type Step =
   | take_back(u8)
   | see(Reader, behind: Small)
   | befriend(Reader, Person, closeness: Small)
-  | redefine(Kind, Grouping)
+  | redefine(Kind, Rule)
   | set_window(Kind, extra_half_hours: Small)
   | reword(Kind)
   | rename_all
@@ -41,7 +51,7 @@ data Done {
   order: Int,
 }
 
-data Started { minute: Int, grouping: Grouping, id: Int }
+data Started { minute: Int, grouping: Grouping, collections: Bool, id: Int }
 
 data Model {
   standing: List<Done> = [],  // oldest first
@@ -60,12 +70,13 @@ fn moment(minute: Int) -> Moment { Moment.epoch() + 1000h + 1m * minute }
 
 fn Model.act(edit self, id: Str, action: Action) {
   Action { recipient: reader, actor, verb, target, .. } = action
-  Verb { grouping, window_seconds, .. } = @verbs[verb]
+  Verb { grouping, collections, window_seconds, .. } = @verbs[verb]
   is_open = @rounds.get((reader, verb)) is some(last)
     and last.grouping == grouping
+    and last.collections == collections
     and last.minute <= @minute < last.minute + window_seconds / 60
   if not is_open {
-    @rounds[(reader, verb)] = Started { minute: @minute, grouping, id: @steps }
+    @rounds[(reader, verb)] = Started { minute: @minute, grouping, collections, id: @steps }
   }
 
   round = @rounds.get((reader, verb))?.id else panic("it has just been opened")
@@ -181,10 +192,17 @@ data World {
   renamings: Int = 0,
 }
 
-fn World.new(grouping: Grouping, page_size: PageSize) -> World {
+fn World.new(rule: Rule, page_size: PageSize) -> World {
+  (grouping, collections) = (rule.grouping, rule.collections)
   var world = World { page_size }
   for kind in Kind.all {
-    world.define(kind, Verb { grouping, window_seconds: 3600, phrase: kind.name, things: "things" })
+    world.define(kind, Verb {
+      grouping,
+      collections,
+      window_seconds: 3600,
+      phrase: kind.name,
+      things: "things",
+    })
   }
 
   world
@@ -236,7 +254,9 @@ fn World.apply(edit self, step: Step) {
       ties.set_closeness(edit @state, reader.name, person.name, closeness)
       @model.closeness[(reader.name, person.name)] = closeness
     }
-    :redefine(kind, grouping) => @define(kind, Verb { ..@verb(kind), grouping })
+    :redefine(kind, rule) => {
+      @define(kind, Verb { ..@verb(kind), grouping: rule.grouping, collections: rule.collections })
+    }
     :set_window(kind, extra_half_hours) => {
       @define(kind, Verb { ..@verb(kind), window_seconds: 1800 * (1 + extra_half_hours) })
     }
@@ -307,15 +327,16 @@ fn World.expect_agreement(self) {
 type Steps = List<Step> where it.size <= 40
 
 test "every inbox agrees with the model, and undoing everything leaves nothing" (
-  grouping: Grouping,
+  rule: Rule,
   steps: Steps,
   which: u8,
   page_size: PageSize,
 ) {
-  var world = World.new(grouping, page_size)
+  var world = World.new(rule, page_size)
   for step in steps { world.take_step(step) }
   while not world.model.standing.is_empty() { world.take_step(:take_back(which)) }
   expect world.state.entries.size() == 0 and world.state.bundles.size() == 0
+  expect world.state.lines.size() == 0 and world.state.things.size() == 0
   expect world.state.ties.all().values().all(tie => tie.actions == 0 and tie.closeness > 0)
 }
 
@@ -335,15 +356,15 @@ fn busy_step(edit rng: random.Rng) -> Step {
 // people.
 test "a busy inbox agrees with the model" {
   set_time_limit(120s)
-  seed = each(0..10)
-  var world = World.new(:either, 1 + seed % 4), rng = random.new(seed)
+  (rule, seed) = (each(Rule.either, :either_with_collections), each(0..10))
+  var world = World.new(rule, 1 + seed % 4), rng = random.new(seed)
   for _ in 0..150 { world.take_step(busy_step(edit rng)) }
 }
 
 test "a busy inbox agrees with the model while names, words, windows and the time change" {
   set_time_limit(120s)
-  (grouping, page_size) = (each(Grouping.all), each(1..=3))
-  var world = World.new(grouping, page_size), rng = random.new(10 * Int(grouping) + page_size)
+  (rule, page_size) = (each(Rule.all), each(1..=3))
+  var world = World.new(rule, page_size), rng = random.new(10 * Int(rule) + page_size)
   for _ in 0..120 {
     world.take_step(match rng.below(30) {
       0..=3 => :rename_all
@@ -386,8 +407,8 @@ test "a cursor goes on from where it was, whatever happens between two pages" {
 // The list runs from newest to oldest, so what arrives once it has begun is on none of its pages.
 test "any page's mark covers just what had arrived by the first, whatever happens between pages" {
   set_time_limit(120s)
-  grouping = each(Grouping.all)
-  var world = World.new(grouping, 4), rng = random.new(Int(grouping))
+  rule = each(Rule.all)
+  var world = World.new(rule, 4), rng = random.new(Int(rule))
   var cursor: Text = "", arrived = Set<Text>()
   for _ in 0..150 {
     if cursor == "" { arrived = Set.of(world.model.standing.map(done => done.id)) }

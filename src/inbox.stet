@@ -1,7 +1,7 @@
 // What a reader is shown. Sentences aren't stored, so an undo can't leave one out of date.
 import json { Json }
 import ./action { Named }
-import ./placement { several, BundleKey, EntryKey }
+import ./placement { several, BundleKey, EntryKey, LineKey, ThingKey }
 import ./sentence
 import ./state {
   a_bundle_counts_each_once, an_entry_counts_its_actions, entry_matches, is_newest,
@@ -118,7 +118,7 @@ fn describe(state: State, key: BundleKey, bundle: Bundle) -> Notification {
   newest = state.newest_action(state.newest_entry(key))
   verb = state.verbs.get(newest.action.verb) else panic("a verb is never removed")
   people: Int = if key.actor == several { bundle.entries } else { 1 }
-  things: Int = if key.target == several { bundle.entries } else { 1 }
+  things = count_things(state, key, bundle)
   proof if state.is_valid() and state.bundles.row(key) == bundle {
     newest_speaks_for_its_bundle(state, key, bundle, newest)
     a_bundle_counts_each_once(state, key, bundle)
@@ -145,6 +145,11 @@ fn describe(state: State, key: BundleKey, bundle: Bundle) -> Notification {
     at: newest.at,
     unseen: state.inbox(key.reader).is_unseen(bundle.newest),
   }
+}
+
+fn count_things(state: State, key: BundleKey, bundle: Bundle) -> Int {
+  if state.has_lines(key) { return state.things.count_under(key) }
+  if key.target == several { bundle.entries } else { 1 }
 }
 
 // All that one person did to one thing. `at` and the names are those of their newest action.
@@ -181,7 +186,15 @@ pub fn contents(state: State, reader: Str, id: Str, cursor: Str, limit: Int) -> 
 
   bundle = try BundleKey.from_id(reader, id)
   if not state.bundles.has(bundle) { return none }
+  if state.has_lines(bundle) {
+    page_of_lines(state, bundle, cursor, limit)
+  } else {
+    page_of_entries(state, bundle, cursor, limit)
+  }
+}
 
+fn page_of_entries(state: State, bundle: BundleKey, cursor: Str, limit: Int) -> Contents {
+  reader = bundle.reader
   newest_first = state.entries.all_by(it => it.in_bundle).under(bundle).reversed()
   found = newest_first.page(cursor, limit, (key, entry) => own_entry(reader, key, entry))
   prove every row in found.items {
@@ -193,12 +206,30 @@ pub fn contents(state: State, reader: Str, id: Str, cursor: Str, limit: Int) -> 
   Contents { entries: lines, next: found.next }
 }
 
-// This checks a row as `own_bundle` does.
+fn page_of_lines(state: State, bundle: BundleKey, cursor: Str, limit: Int) -> Contents {
+  newest_first = state.lines.all_by(it => it.in_bundle).under(bundle).reversed()
+  found = newest_first.page(cursor, limit, (key, line) => own_line(bundle.reader, key, line))
+  lines = found.items.map(((key, line)) => describe_line(state, state.newest_on_line(key), line))
+  Contents { entries: lines, next: found.next }
+}
+
+// These three check a row as `own_bundle` does.
+
 fn own_entry(reader: Str, key: EntryKey, entry: Entry) -> (EntryKey, Entry)? {
   claim result == (key, entry) and key.0.reader == reader
 
   if key.0.reader != reader { panic("a bundle has only its reader's entries") }
   (key, entry)
+}
+
+fn own_line(reader: Str, key: LineKey, line: Entry) -> (LineKey, Entry)? {
+  if key.0.reader != reader { panic("a bundle has only its reader's lines") }
+  (key, line)
+}
+
+fn own_thing(bundle: BundleKey, key: ThingKey) -> ThingKey? {
+  if key.0 != bundle { panic("a bundle has only its own things") }
+  key
 }
 
 fn describe_entry(state: State, key: EntryKey, entry: Entry) -> Line {
@@ -210,12 +241,16 @@ fn describe_entry(state: State, key: EntryKey, entry: Entry) -> Line {
     an_entry_counts_its_actions(state, key, entry)
   }
 
+  describe_line(state, newest, entry)
+}
+
+fn describe_line(state: State, newest: Standing, line: Entry) -> Line {
   Line {
     actor: newest.action.actor,
     target: newest.action.target,
-    actions: entry.actions,
+    actions: line.actions,
     at: newest.at,
-    unseen: state.inbox(key.0.reader).is_unseen(entry.newest),
+    unseen: state.inbox(newest.action.recipient).is_unseen(line.newest),
   }
 }
 
@@ -230,6 +265,7 @@ pub Things is Json { writes_null = true }
 pub fn list_things(state: State, reader: Str, id: Str, cursor: Str, limit: Int) -> Things? {
   bundle = try BundleKey.from_id(reader, id)
   entries = (try state.bundles.get(bundle)).entries
+  if state.has_lines(bundle) { return page_of_things(state, bundle, cursor, limit) }
   if bundle.target != several {
     newest = state.newest_action(state.newest_entry(bundle))
     return Things { things: [describe_thing(state, newest, people: entries)], next: none }
@@ -239,6 +275,20 @@ pub fn list_things(state: State, reader: Str, id: Str, cursor: Str, limit: Int) 
   found = newest_first.page(cursor, limit, (key, entry) => own_entry(reader, key, entry))
   things = found.items.map(((key, _)) => describe_thing(state, state.newest_action(key), people: 1))
   Things { things, next: found.next }
+}
+
+fn page_of_things(state: State, bundle: BundleKey, cursor: Str, limit: Int) -> Things {
+  newest_first = state.things.all_by(it => it.in_bundle).under(bundle).reversed()
+  found = newest_first.page(cursor, limit, (key, _) => own_thing(bundle, key))
+  Things { things: found.items.map(key => describe_stored_thing(state, key)), next: found.next }
+}
+
+fn describe_stored_thing(state: State, key: ThingKey) -> Thing {
+  line = state.newest_line(key) else panic("every thing has a line")
+
+  // A bundle of several people has one topic, and all of that topic's lines.
+  people = if key.0.actor == several { state.lines.count_under((line.0, line.1)) } else { 1 }
+  describe_thing(state, state.newest_on_line(line), people)
 }
 
 fn describe_thing(state: State, newest: Standing, people: Int) -> Thing {

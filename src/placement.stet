@@ -4,6 +4,10 @@
 // that one person did to one target in a round is an *entry*, and a bundle is a group of entries.
 // An entry's bundle depends only on what's standing in its round, and not on the order in which
 // that came. So an undo leaves the bundles that its round would have had without the action.
+//
+// In a round that allows collections, an entry is divided into *lines*, one for each of its things,
+// and each bundle's distinct things are stored too. In any other round, an entry is a line, and a
+// bundle of several things has one entry for each.
 import ./verb { Grouping, Verb }
 
 // A round has the number of the action that opened it. It keeps the grouping that it began with,
@@ -23,6 +27,12 @@ pub data Topic is Ordered { reader: Text, round: Int, target: Text }
 
 // A topic and an actor, so that the people on one topic are next to each other.
 pub type EntryKey = (Topic, Text)
+
+// A topic, a thing and an actor, so that the people on one thing are next to each other.
+pub type LineKey = (Topic, Text, Text)
+
+// A bundle and a thing in it.
+pub type ThingKey = (BundleKey, Text)
 
 // Stands for a bundle's actor or target if it may have several. No id is empty.
 pub const several = ""

@@ -5,7 +5,7 @@ import error
 import server/saved_state { Tx }
 import server/store
 import ./action { Action }
-import ./placement { several, BundleKey, EntryKey, Round, Topic }
+import ./placement { several, BundleKey, EntryKey, LineKey, Round, ThingKey, Topic }
 import ./roles { Role }
 import ./verb { Grouping, Verb }
 
@@ -25,18 +25,36 @@ pub fn Standing.entry_key(self) -> EntryKey {
   (topic, @action.actor.id)
 }
 
-// placement.stet says what these are. `newest` is the highest number among their standing actions.
+pub fn Standing.line_key(self) -> LineKey { (@entry_key().0, @action.target.id, @action.actor.id) }
+
+// placement.stet says what these are, and a line's row is an Entry too. `newest` is the highest
+// number among their standing actions.
 pub data Entry { bundle: BundleKey, actions: Count, newest: Int }
 pub data Bundle { entries: Count, actions: Count, newest: Int }
+pub data Thing { newest: Int }
 
-pub data ActionIndexes { in_entry: store.Index<(Topic, Text, Int)> }
+pub data ActionIndexes {
+  in_entry: store.Index<(Topic, Text, Int)>,
+  on_line: store.Index<(Topic, Text, Text, Int)>,
+}
+
 pub data EntryIndexes { in_bundle: store.Index<(BundleKey, Int)> }
 pub data BundleIndexes { in_inbox: store.Index<(Text, Int)> }
+
+pub data LineIndexes {
+  in_bundle: store.Index<(BundleKey, Int)>,
+  on_thing: store.Index<(BundleKey, Text, Int)>,
+}
+
+pub data ThingIndexes { in_bundle: store.Index<(BundleKey, Int)> }
 
 pub ActionIndexes is store.Indexes<Text, Standing> {
   fn add_keys(edit self, _id: Text, standing: Standing) {
     (topic, actor) = standing.entry_key()
     @in_entry.add((topic, actor, standing.number))
+    if standing.round.collections {
+      @on_line.add((topic, standing.action.target.id, actor, standing.number))
+    }
   }
 }
 
@@ -50,6 +68,17 @@ BundleIndexes is store.Indexes<BundleKey, Bundle> {
   fn add_keys(edit self, key: BundleKey, bundle: Bundle) {
     @in_inbox.add((key.reader, bundle.newest))
   }
+}
+
+pub LineIndexes is store.Indexes<LineKey, Entry> {
+  fn add_keys(edit self, key: LineKey, line: Entry) {
+    @in_bundle.add((line.bundle, line.newest))
+    @on_thing.add((line.bundle, key.1, line.newest))
+  }
+}
+
+pub ThingIndexes is store.Indexes<ThingKey, Thing> {
+  fn add_keys(edit self, key: ThingKey, thing: Thing) { @in_bundle.add((key.0, thing.newest)) }
 }
 
 pub type Closeness = Int where 0 <= it <= 100
@@ -76,6 +105,9 @@ pub type State {
   pub actions: store.Table<Text, Standing, store.InMemory, ActionIndexes> = store.Table(),
   pub entries: store.Table<EntryKey, Entry, store.InMemory, EntryIndexes> = store.Table(),
   pub bundles: store.Table<BundleKey, Bundle, store.InMemory, BundleIndexes> = store.Table(),
+  // These two are only for rounds that allow collections.
+  pub lines: store.Table<LineKey, Entry, store.InMemory, LineIndexes> = store.Table(),
+  pub things: store.Table<ThingKey, Thing, store.InMemory, ThingIndexes> = store.Table(),
   // By reader and person. A stranger has no row.
   pub ties: store.Table<(Text, Text), Tie> = store.Table(),
   // Readers' tokens, by their hash in hex.
@@ -107,7 +139,16 @@ pub fn State.newest_entries(self, key: BundleKey, count: Int) -> List<EntryKey> 
   @entries.all_by(it => it.in_bundle).under(key).reversed().limit(count).keys()
 }
 
-// These four follow a key that was read from another row, so a miss is a bug.
+// Whether the bundle's lines and things are stored. If not, its entries stand for them.
+pub fn State.has_lines(self, key: BundleKey) -> Bool { @things.count_under(key) > 0 }
+
+// The newest of a bundle's lines about this thing.
+pub fn State.newest_line(self, key: ThingKey) -> LineKey? {
+  newest = @lines.all_by(it => it.on_thing).under(key).reversed().limit(1).keys()
+  newest.first()
+}
+
+// The rest of these follow a key that was read from another row, so a miss is a bug.
 
 pub fn State.entry(self, key: EntryKey) -> Entry {
   @entries.get(key) else panic("every standing action has an entry")
@@ -115,6 +156,10 @@ pub fn State.entry(self, key: EntryKey) -> Entry {
 
 pub fn State.bundle(self, key: BundleKey) -> Bundle {
   @bundles.get(key) else panic("every entry has a bundle")
+}
+
+pub fn State.line(self, key: LineKey) -> Entry {
+  @lines.get(key) else panic("every standing action has a line, if its round allows collections")
 }
 
 pub fn State.newest_action(self, key: EntryKey) -> Standing {
@@ -134,6 +179,15 @@ fn newest_id(actions: Actions, key: EntryKey) -> Text {
 
   newest = actions.all_by(it => it.in_entry).under(key).reversed().limit(1).keys()
   newest.first() else panic("no entry is empty")
+}
+
+pub fn State.newest_on_line(self, key: LineKey) -> Standing {
+  @actions.get(newest_id_on_line(@actions, key)) else panic("an index has only its table's rows")
+}
+
+fn newest_id_on_line(actions: Actions, key: LineKey) -> Text {
+  newest = actions.all_by(it => it.on_line).under(key).reversed().limit(1).keys()
+  newest.first() else panic("no line is empty")
 }
 
 pub fn State.newest_entry(self, key: BundleKey) -> EntryKey {
@@ -157,7 +211,18 @@ pub State is saved_state.Stored {
 
   // If a change breaks one of these, nothing is saved.
   fn rules(before: State, after: State, edit tx: Tx) {
-    State { verbs, inboxes, rounds: _, actions, entries, bundles: _, ties, tokens } = after
+    State {
+      verbs,
+      inboxes,
+      rounds: _,
+      actions,
+      entries,
+      bundles: _,
+      lines: _,
+      things: _,
+      ties,
+      tokens,
+    } = after
 
     // Bundles are worded by their verb, so it has to outlast them.
     verbs_stay = verbs.all_changes(before.verbs, (_, _, verb) => verb is not none)
