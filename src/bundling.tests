@@ -8,6 +8,7 @@ import ./inbox
 type Person = rae | ann | bo | cy | di
 type Reader = rae | ann
 type Thing = cat | dog | owl
+type Album = lisbon | cat  // one of which has a thing's id
 type Kind = like | reply
 type Small = Int where 0 <= it <= 2
 type PageSize = Int where 1 <= it <= 4
@@ -23,9 +24,9 @@ table Rule                | grouping: Grouping | collections: Bool {
 }
 
 type Step =
-  | act(Reader, Person, Kind, Thing)
-  | like_for_rae(Person, Thing)  // so that actions often meet
-  | send_again(u8)               // with today's names
+  | act(Reader, Person, Kind, Thing, Album?)
+  | like_for_rae(Person, Thing, Album?)  // so that actions often meet
+  | send_again(u8)                       // with today's names
   | take_back(u8)
   | see(Reader, behind: Small)
   | befriend(Reader, Person, closeness: Small)
@@ -44,6 +45,8 @@ data Done {
   actor: Named,
   verb: Text,
   target: Named,
+  sent_in: Named?,
+  collection: Named?,  // none if its round doesn't allow them
   minute: Int,
   round: Int,
   grouping: Grouping,
@@ -69,7 +72,7 @@ data Shown { notification: inbox.Notification, lines: List<inbox.Line>, things: 
 fn moment(minute: Int) -> Moment { Moment.epoch() + 1000h + 1m * minute }
 
 fn Model.act(edit self, id: Str, action: Action) {
-  Action { recipient: reader, actor, verb, target, .. } = action
+  Action { recipient: reader, actor, verb, target, collection: sent_in } = action
   Verb { grouping, collections, window_seconds, .. } = @verbs[verb]
   is_open = @rounds.get((reader, verb)) is some(last)
     and last.grouping == grouping
@@ -82,28 +85,45 @@ fn Model.act(edit self, id: Str, action: Action) {
   round = @rounds.get((reader, verb))?.id else panic("it has just been opened")
   @received.increment(reader)
   order = @mark(reader)
-  @standing.push(Done { id, reader, actor, verb, target, minute: @minute, round, grouping, order })
+  collection: Named? = if collections { sent_in } else { none }
+  @standing.push(Done {
+    id,
+    reader,
+    actor,
+    verb,
+    target,
+    sent_in,
+    collection,
+    minute: @minute,
+    round,
+    grouping,
+    order,
+  })
 }
 
 fn Model.mark(self, reader: Str) -> Int { @received.get(reader) else 0 }
 
 fn Done.has_actor_of(self, other: Done) -> Bool { @actor.id == other.actor.id }
 fn Done.has_target_of(self, other: Done) -> Bool { @target.id == other.target.id }
+fn Done.has_collection_of(self, other: Done) -> Bool { @collection?.id == other.collection?.id }
+
+// A collection takes the place of its things.
+fn Done.meets(self, other: Done) -> Bool {
+  @has_collection_of(other) and (@collection is not none or @has_target_of(other))
+}
 
 fn Model.has_company(self, done: Done) -> Bool {
   @standing.any(
-    other => other.round == done.round
-      and other.has_target_of(done)
-      and not other.has_actor_of(done)
+    other => other.round == done.round and other.meets(done) and not other.has_actor_of(done)
   )
 }
 
 fn Model.are_together(self, a: Done, b: Done) -> Bool {
   a.round == b.round and match a.grouping {
     :separate => a.has_actor_of(b) and a.has_target_of(b)
-    :by_target => a.has_target_of(b)
+    :by_target => a.meets(b)
     :by_actor => a.has_actor_of(b)
-    :either if @has_company(a) or @has_company(b) => a.has_target_of(b)
+    :either if @has_company(a) or @has_company(b) => a.meets(b)
     :either => a.has_actor_of(b)
   }
 }
@@ -148,13 +168,21 @@ fn Model.show(self, group: [Done]) -> Shown {
   }
 
   words = @verbs[verb]
-  what: Text = if things == 1 { target.name } else { "{things} {words.things}" }
+  is_one_collection = group.all(done => done.has_collection_of(group[0]))
+  collection: Named? = if is_one_collection { group[0].collection } else { none }
+  what: Text = match collection {
+    _ if things == 1 => target.name
+    some(album) => "{things} {words.things} in {album.name}"
+    none => "{things} {words.things}"
+  }
+
   notification = inbox.Notification {
     id: "",
     text: "{who} {words.phrase} {what}",
     verb,
     actors: people[..named],
     target: if things == 1 { target } else { none },
+    collection,
     people: people.size,
     things,
     actions: group.size,
@@ -162,19 +190,20 @@ fn Model.show(self, group: [Done]) -> Shown {
     unseen: group.any(done => not done.is_seen),
   }
 
-  pairs = grouped(group, (a, b) => a.has_actor_of(b) and a.has_target_of(b))
+  by_line =
+    grouped(group, (a, b) => a.has_actor_of(b) and a.has_target_of(b) and a.has_collection_of(b))
   by_thing = grouped(group, (a, b) => a.has_target_of(b))
   Shown {
     notification,
-    lines: pairs.map(actions => line(actions)),
+    lines: by_line.map(actions => line(actions)),
     things: by_thing.map(actions => tally(actions)),
   }
 }
 
 fn line(newest_first: [Done]) -> inbox.Line {
-  Done { actor, target, minute, .. } = newest_first[0]
+  Done { actor, target, collection, minute, .. } = newest_first[0]
   unseen = newest_first.any(done => not done.is_seen)
-  inbox.Line { actor, target, actions: newest_first.size, at: moment(minute), unseen }
+  inbox.Line { actor, target, collection, actions: newest_first.size, at: moment(minute), unseen }
 }
 
 fn tally(newest_first: [Done]) -> inbox.Thing {
@@ -215,8 +244,9 @@ fn World.define(edit self, kind: Kind, verb: Verb) {
   @model.verbs[kind.name] = verb
 }
 
-fn World.action(self, recipient: Str, actor: Str, verb: Str, target: Str) -> Action {
-  Action { recipient, actor: @named(actor), verb, target: @named(target) }
+fn World.action(self, recipient: Str, actor: Str, verb: Str, target: Str, album: Text?) -> Action {
+  collection = album.map(id => @named(id))
+  Action { recipient, actor: @named(actor), verb, target: @named(target), collection }
 }
 
 fn World.named(self, id: Str) -> Named { Named { id, name: "{id}#{@renamings}" } }
@@ -225,16 +255,16 @@ fn World.apply(edit self, step: Step) {
   @model.steps += 1
   now = moment(@model.minute)
   match step {
-    :act(reader, actor, kind, thing) => {
+    :act(reader, actor, kind, thing, album) => {
       id = "{@model.steps}"
-      action = @action(reader.name, actor.name, kind.name, thing.name)
+      action = @action(reader.name, actor.name, kind.name, thing.name, album.map(it => "{it}"))
       expect submit(edit @state, id, action, now) is :added
       @model.act(id, action)
     }
-    :like_for_rae(actor, thing) => @apply(:act(:rae, actor, :like, thing))
+    :like_for_rae(actor, thing, album) => @apply(:act(:rae, actor, :like, thing, album))
     :send_again(which) => if not @model.standing.is_empty() {
       done = @model.standing[Int(which) % @model.standing.size]
-      action = @action(done.reader, done.actor.id, done.verb, done.target.id)
+      action = @action(done.reader, done.actor.id, done.verb, done.target.id, done.sent_in?.id)
       expect submit(edit @state, done.id, action, now) is :repeated
     }
     :take_back(which) => if not @model.standing.is_empty() {
@@ -340,15 +370,17 @@ test "every inbox agrees with the model, and undoing everything leaves nothing" 
   expect world.state.ties.all().values().all(tie => tie.actions == 0 and tie.closeness > 0)
 }
 
+const albums: List<Album?> = [none, some(:lisbon), some(:cat)]
+
 fn busy_step(edit rng: random.Rng) -> Step {
   person = Person.all[rng.below(Person.all.size)]
   thing = Thing.all[rng.below(Thing.all.size)]
   match rng.below(12) {
     0 => :see(:rae, rng.below(3))
     1 => :befriend(:rae, person, rng.below(3))
-    2 => :act(:ann, :rae, :reply, thing)
+    2 => :act(:ann, :rae, :reply, thing, none)
     3..=6 => :take_back(u8(rng.below(256)))
-    else => :like_for_rae(person, thing)
+    else => :like_for_rae(person, thing, albums[rng.below(albums.size)])
   }
 }
 
@@ -380,7 +412,8 @@ test "a busy inbox agrees with the model while names, words, windows and the tim
 
 test "a cursor goes on from where it was, whatever happens between two pages" {
   set_time_limit(120s)
-  var world = World.new(:either, 1), rng = random.new(each(0..10))
+  var world = World.new(each(Rule.either, :either_with_collections), 1)
+  var rng = random.new(each(0..10))
   for _ in 0..100 {
     first = inbox.page(world.state, "rae", "", 1)
     shown = world.model.bundles("rae").first().map(group => group[0].order)
@@ -426,22 +459,29 @@ test "any page's mark covers just what had arrived by the first, whatever happen
   }
 }
 
-fn explore(world: World, depth: Int) {
+fn explore(world: World, places: [Album?], depth: Int) {
   if depth == 0 { return }
   var steps: List<Step> = [:see(:rae, 0)]
   for actor in [Person.ann, :bo] {
-    for thing in [Thing.cat, :dog] { steps.push(:like_for_rae(actor, thing)) }
+    for thing in [Thing.cat, :dog] {
+      for album in places { steps.push(:like_for_rae(actor, thing, album)) }
+    }
   }
 
   for which in 0..world.model.standing.size { steps.push(:take_back(u8(which))) }
   for step in steps {
     var next = copy world
     next.take_step(step)
-    explore(next, depth - 1)
+    explore(next, places, depth - 1)
   }
 }
 
 test "every history of six steps by two people on two things agrees with the model" {
   set_time_limit(120s)
-  explore(World.new(:either, 2), 6)
+  explore(World.new(:either, 2), [none], 6)
+}
+
+test "so does every history of four steps, with each like in one of two collections or in none" {
+  set_time_limit(120s)
+  explore(World.new(each(Rule.by_collection, :either_with_collections), 2), albums, 4)
 }

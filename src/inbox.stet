@@ -15,6 +15,7 @@ pub data Notification {
   verb: Text,
   actors: List<Named>,  // those whom the text names
   target: Named?,       // none if there are several
+  collection: Named?,   // none unless all of its actions have the same one
   people: Int,
   things: Int,
   actions: Int,
@@ -132,13 +133,23 @@ fn describe(state: State, key: BundleKey, bundle: Bundle) -> Notification {
   }
 
   target: Named? = if things == 1 { newest.action.target } else { none }
-  object: sentence.Object = if target is some(one) { :thing(one.name) } else { :things(things) }
+
+  // A collection is a topic, so a bundle of several topics isn't all in one.
+  has_one_topic = key.target != several or bundle.entries == 1
+  collection: Named? = if has_one_topic { newest.collection() } else { none }
+  object: sentence.Object = if target is some(one) {
+    :thing(one.name)
+  } else {
+    :things(things, collection?.name)
+  }
+
   Notification {
     id: key.id(),
     text: sentence.write(actors.map(actor => actor.name), people - actors.size, verb, object),
     verb: newest.action.verb,
     actors,
     target,
+    collection,
     people,
     things,
     actions: bundle.actions,
@@ -152,10 +163,19 @@ fn count_things(state: State, key: BundleKey, bundle: Bundle) -> Int {
   if key.target == several { bundle.entries } else { 1 }
 }
 
-// All that one person did to one thing. `at` and the names are those of their newest action.
-pub data Line { actor: Named, target: Named, actions: Int, at: Moment, unseen: Bool }
+// All that one person did to one thing, in one collection or in none. `at` and the names are those
+// of their newest action.
+pub data Line {
+  actor: Named,
+  target: Named,
+  collection: Named?,
+  actions: Int,
+  at: Moment,
+  unseen: Bool,
+}
 
 pub data Contents { entries: List<Line>, next: Text? }
+pub Line is Json { writes_null = true }
 pub Contents is Json { writes_null = true }
 
 // Whether a line is true of the actions that are standing in this entry.
@@ -248,6 +268,7 @@ fn describe_line(state: State, newest: Standing, line: Entry) -> Line {
   Line {
     actor: newest.action.actor,
     target: newest.action.target,
+    collection: newest.collection(),
     actions: line.actions,
     at: newest.at,
     unseen: state.inbox(newest.action.recipient).is_unseen(line.newest),

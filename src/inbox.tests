@@ -12,7 +12,7 @@ type Pet = cat | dog
 type Small = Int where 0 <= it <= 3
 
 type Step =
-  | toggle_like(recipient: Person, actor: Person, Pet)
+  | toggle_like(recipient: Person, actor: Person, Pet, is_in_album: Bool)
   | see(Person, mark: Small)
   | befriend(reader: Person, friend: Person, closeness: Small)
   | wait_half_a_window
@@ -20,7 +20,7 @@ type Step =
 // Rae's own likes are no secret from her, wherever they go, and they decide whom she knows best.
 fn Step.is_secret(self) -> Bool {
   match self {
-    :toggle_like(recipient, actor, _) => recipient is not :rae and actor is not :rae
+    :toggle_like(recipient, actor, _, _) => recipient is not :rae and actor is not :rae
     :see(reader, _) | :befriend(reader, _, _) => reader is not :rae
     :wait_half_a_window => false
   }
@@ -30,7 +30,7 @@ data World { state: State = State {}, now: Moment = Moment.epoch() }
 
 fn World.apply(edit self, step: Step) {
   match step {
-    :toggle_like(recipient, actor, thing) => {
+    :toggle_like(recipient, actor, thing, is_in_album) => {
       id = "{recipient}-{actor}-{thing}"
       if bundling.undo(edit @state, id) { return }
 
@@ -40,6 +40,11 @@ fn World.apply(edit self, step: Step) {
         actor: Named { id: actor.name, name: "{actor}, to {recipient}" },
         verb: "like",
         target: Named { id: thing.name, name: "{thing}, to {recipient}" },
+        collection: if is_in_album {
+          Named { id: "pets", name: "Pets, to {recipient}" }
+        } else {
+          none
+        },
       }
 
       expect bundling.submit(edit @state, id, action, @now) is :added
@@ -103,13 +108,14 @@ fn expect_same_to_rae(full: State, bare: State) {
   }
 }
 
-fn play_twice(grouping: Grouping, steps: [Step]) {
+fn play_twice(grouping: Grouping, collections: Bool, steps: [Step]) {
   var full = World {}
   full.state.verbs.put("like", Verb {
     grouping,
     window_seconds: 3600,
     phrase: "liked",
     things: "pets",
+    collections,
   })
 
   var bare = copy full
@@ -122,14 +128,19 @@ fn play_twice(grouping: Grouping, steps: [Step]) {
 
 type Steps = List<Step> where it.size <= 30
 
-test "a reader can't tell what others did in other inboxes" (grouping: Grouping, steps: Steps) {
-  play_twice(grouping, steps)
+test "a reader can't tell what others did in other inboxes" (
+  grouping: Grouping,
+  collections: Bool,
+  steps: Steps,
+) {
+  play_twice(grouping, collections, steps)
 }
 
 // Generated lists are mostly short, so this makes runs in which every inbox has several pages.
 test "a reader can't tell what others did in other busy inboxes" {
   set_time_limit(120s)
   grouping = each(Grouping.all)
+  collections = grouping is :by_target | :either and each(false, true)
   var rng = random.new(Int(grouping))
   steps = List.filled_by<Step>(50, _ => {
     (reader, other) = (Person.all[rng.below(3)], Person.all[rng.below(3)])
@@ -137,9 +148,9 @@ test "a reader can't tell what others did in other busy inboxes" {
       0 => :see(reader, rng.below(4))
       1 | 2 => :befriend(reader, other, rng.below(4))
       3 => :wait_half_a_window
-      else => :toggle_like(reader, other, Pet.all[rng.below(2)])
+      else => :toggle_like(reader, other, Pet.all[rng.below(2)], rng.below(2) == 0)
     }
   })
 
-  play_twice(grouping, steps)
+  play_twice(grouping, collections, steps)
 }

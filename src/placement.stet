@@ -1,9 +1,10 @@
 // Decides which bundle an action belongs in.
 //
 // Actions are bundled within a *round*, which is a stretch of one verb's actions in one inbox. All
-// that one person did to one target in a round is an *entry*, and a bundle is a group of entries.
-// An entry's bundle depends only on what's standing in its round, and not on the order in which
-// that came. So an undo leaves the bundles that its round would have had without the action.
+// that one person did to one thing, or in one collection, in a round is an *entry*, and a bundle is
+// a group of entries. An entry's bundle depends only on what's standing in its round, and not on
+// the order in which that came. So an undo leaves the bundles that its round would have had without
+// the action.
 //
 // In a round that allows collections, an entry is divided into *lines*, one for each of its things,
 // and each bundle's distinct things are stored too. In any other round, an entry is a line, and a
@@ -22,8 +23,12 @@ pub fn Round.is_open(self, verb: Verb, now: Moment) -> Bool {
     and 0s <= now - @opened < Duration.from_seconds(verb.window_seconds)
 }
 
-// One target in one round.
+// One thing or one collection, in one round. `target` is the thing's id, or a `collection_target`.
 pub data Topic is Ordered { reader: Text, round: Int, target: Text }
+
+// What takes the place of a collection's things in a key. No thing's id begins with a dot. With a
+// field for this, the keys that are stored would change, and so would the cursors that show them.
+pub fn collection_target(id: Str) -> Text { ".{id}" }
 
 // A topic and an actor, so that the people on one topic are next to each other.
 pub type EntryKey = (Topic, Text)

@@ -13,23 +13,23 @@ pub fn people_to_name(people: Int) -> Int {
   if people <= 3 { people } else { 2 }
 }
 
-pub type Object = thing(Text) | things(Int)
+pub type Object = thing(Text) | things(Int, collection: Text?)
 
 // `others` is how many people there are besides those in `names`.
 pub fn write(names: [Text], others: Int, verb: Verb, object: Object) -> Text {
   claim if others > 0 and not names.is_empty() { says_others(result, others) }
-  claim if object is :things(count) { says_things(result, count) }
+  claim if object is :things(count, _) { says_things(result, count) }
 
   who = subject(names, others)
   phrase = one_line(verb.phrase)
   what = match object {
-    :thing(name) => shortened(name) else "something"
-    :things(count) => "{count.with_commas()} {one_line(verb.things)}"
+    :thing(name) => object_name(name)
+    :things(count, collection) => "{count.with_commas()} {one_line(verb.things)}{place(collection)}"
   }
 
   line: Text = "{who} {phrase} {what}"
 
-  prove if object is :things(count) {
+  prove if object is :things(count, _) {
     appears_at(line, " " + decimal_with_commas(count) + " ", who.size + 1 + phrase.size)
   }
 
@@ -50,6 +50,12 @@ fn subject(names: [Text], others: Int) -> Text {
   var subjects = names.map(name => shortened(name) else "Someone")
   if others > 0 { subjects.push("{others.with_commas()} others") }
   listed(subjects)
+}
+
+fn object_name(name: Str) -> Text { shortened(name) else "something" }
+
+fn place(collection: Text?) -> Text {
+  if collection is some(name) { " in {object_name(name)}" } else { "" }
 }
 
 fn listed(items: [Text]) -> Text {

@@ -11,7 +11,7 @@ expect liked_cat(["Ann"]) == "Ann liked Cat"
 expect liked_cat(["Ann", "Bo"]) == "Ann and Bo liked Cat"
 expect liked_cat(["Ann", "Bo", "Cy"]) == "Ann, Bo and Cy liked Cat"
 expect liked_cat(["Ann", "Bo"], others: 1238) == "Ann, Bo and 1,238 others liked Cat"
-expect write(["Ann"], 0, like, :things(3)) == "Ann liked 3 of your photos"
+expect write(["Ann"], 0, like, :things(3, none)) == "Ann liked 3 of your photos"
 expect [1, 2, 3, 4, 40].map(people => people_to_name(people)) == [1, 2, 3, 2, 2]
 
 test "a name can't break the line or change its direction" {
@@ -60,7 +60,19 @@ test "a long name is cut between the characters that a person sees" {
   expect write(["Ann"], 0, like, :thing(family.repeat(61))) == "Ann liked {family.repeat(59)}…"
 }
 
+test "a collection's name is cut and cleaned like a thing's" {
+  (name, shown) = each(
+    ("Lisbon", "Lisbon"),
+    (" Lisbon\r\n\u{202e}2027 ", "Lisbon 2027"),
+    ("n".repeat(61), "{"n".repeat(59)}…"),
+    ("\u{3164}", "something"),
+  )
+
+  expect write(["Ann"], 0, like, :things(3, name)) == "Ann liked 3 of your photos in {shown}"
+}
+
 test "any names make one safe line" (actor: Text, target: Text) {
-  line = write([actor], 0, like, :thing(target))
-  expect line.char_list().all(c => not c.is_unsafe_to_print())
+  for object in [Object.thing(target), :things(2, target)] {
+    expect write([actor], 0, like, object).char_list().all(c => not c.is_unsafe_to_print())
+  }
 }

@@ -4,7 +4,7 @@ part membership, valid, proofs/counts, proofs/unseen
 import error
 import server/saved_state { Tx }
 import server/store
-import ./action { Action }
+import ./action { Action, Named }
 import ./placement { several, BundleKey, EntryKey, LineKey, Round, ThingKey, Topic }
 import ./roles { Role }
 import ./verb { Grouping, Verb }
@@ -20,9 +20,18 @@ pub fn Inbox.is_unseen(self, number: Int) -> Bool { number > @seen_through }
 // An action that hasn't been undone.
 pub data Standing { action: Action, at: Moment, number: Int, round: Round }
 
+// The action's collection, as far as its inbox is concerned.
+pub fn Standing.collection(self) -> Named? {
+  if @round.collections { @action.collection } else { none }
+}
+
 pub fn Standing.entry_key(self) -> EntryKey {
-  topic = Topic { reader: @action.recipient, round: @round.number, target: @action.target.id }
-  (topic, @action.actor.id)
+  target: Text = match @collection() {
+    some(collection) => placement.collection_target(collection.id)
+    none => @action.target.id
+  }
+
+  (Topic { reader: @action.recipient, round: @round.number, target }, @action.actor.id)
 }
 
 pub fn Standing.line_key(self) -> LineKey { (@entry_key().0, @action.target.id, @action.actor.id) }
@@ -264,7 +273,7 @@ pub State is saved_state.Stored {
     })
 
     kept_fit =
-      tx.keeps_rule("a bundle is its recipient's, and has one actor or one target", entries_fit)
+      tx.keeps_rule("a bundle is its recipient's, and has one actor or one topic", entries_fit)
     proved require kept_fit
 
     ties_add_up = actions.totals_match(
@@ -353,7 +362,7 @@ fn bundles_count_actions(before: State, after: State) -> Bool {
 }
 
 // Whether the bundle may hold this entry. Two entries that fit one bundle differ only in their
-// actors or only in their targets, so to count its entries is to count distinct people or things.
+// actors or only in their topics, so to count its entries is to count distinct people or topics.
 fn fits(entry: EntryKey, bundle: BundleKey) -> Bool {
   (topic, actor) = entry
   bundle.reader == topic.reader

@@ -1,7 +1,6 @@
 // These tests break each rule in `State.rules` on purpose. The routes never do, so nothing else
 // would notice if a rule were weakened or removed.
 
-import ./action { Named }
 import ./bundling
 
 const like = Verb { grouping: :either, window_seconds: 60, phrase: "liked", things: "photos" }
@@ -89,7 +88,7 @@ test "a bundle counts its entries and their actions" {
   expect broken == "a bundle counts its entries and their actions"
 }
 
-test "a bundle is its recipient's, and has one actor or one target" {
+test "a bundle is its recipient's, and has one actor or one topic" {
   wrong = each(
     BundleKey { ..cat_bundle, reader: "sam" },
     BundleKey { ..cat_bundle, round: 2 },
@@ -106,7 +105,7 @@ test "a bundle is its recipient's, and has one actor or one target" {
     }
   })
 
-  expect broken == "a bundle is its recipient's, and has one actor or one target"
+  expect broken == "a bundle is its recipient's, and has one actor or one topic"
 }
 
 test "only the application issues and revokes tokens" {
