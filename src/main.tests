@@ -551,6 +551,149 @@ test "a reader's idempotency keys aren't kept" {
   })
 }
 
+// ## Collections
+
+fn like_in(collection: Str, actor: Str, target: Str) {
+  expect act_in(collection, "{actor}-{target}", actor, target).status() == 201
+}
+
+// Each of the inbox's notifications has its JSON for this field.
+fn fields(client: TestClient, field: Str) -> List<Text> {
+  page = client.get("/inbox")
+  List.filled_by(page.int_at("bundles.size"), i => page.json_at("bundles.{i}.{field}"))
+}
+
+fn things_in(client: TestClient, position: Int = 0) -> Reply {
+  client.get("{bundle_path(client, position)}/things")
+}
+
+test "two people's likes of a whole album are one notification" {
+  with_server(() => {
+    _ = define_like(collections: true)
+    rae = reader("rae")
+    for i in 1..=30 { like_in(lisbon, "ann", "p{i}") }
+    expect sentences(rae) == ["ANN liked 30 of your photos in Lisbon"]
+    for i in 1..=30 { like_in(lisbon, "bo", "p{i}") }
+    expect sentences(rae) == ["BO and ANN liked 30 of your photos in Lisbon"] and badge_of(rae) == 1
+    expect ["people", "things", "actions", "target", "collection"].flat_map(
+      name => fields(rae, name)
+    ) == ["2", "30", "60", "null", lisbon]
+    expect rae.get("{bundle_path(rae)}?limit=100").int_at("entries.size") == 60
+
+    first = things_in(rae)
+    second = rae.get("{bundle_path(rae)}/things?from={first.text_at("next")}")
+    expect things_on(first) == List.filled_by(20, i => ("p{30 - i}", 2))
+    expect things_on(second) == List.filled_by(10, i => ("p{10 - i}", 2))
+    expect second.json_at("next") == "null"
+  })
+}
+
+test "a lone person's likes in an album leave their bundle for company, and go back" {
+  with_server(() => {
+    _ = define_like(collections: true)
+    rae = reader("rae")
+    for target in ["p1", "p2"] { like_in(lisbon, "ann", target) }
+    _ = like("ann", "cat")
+    expect sentences(rae) == ["ANN liked 3 of your photos"]
+      and fields(rae, "collection") == ["null"]
+    see_all(rae)
+
+    like_in(lisbon, "bo", "p3")
+    expect sentences(rae) == ["BO and ANN liked 3 of your photos in Lisbon", "ANN liked CAT"]
+    expect fields(rae, "unseen") == ["true", "false"] and badge_of(rae) == 1
+    things = things_in(rae)
+    expect things_on(things) == [("p3", 1), ("p2", 1), ("p1", 1)]
+    expect [0, 1, 2].map(i => things.json_at("things.{i}.unseen")) == ["true", "false", "false"]
+
+    album = bundle_path(rae)
+    _ = unlike("bo", "p3")
+    expect sentences(rae) == ["ANN liked 3 of your photos"] and badge_of(rae) == 0
+    expect rae.get(album).status() == 404 and rae.get("{album}/things").status() == 404
+  })
+}
+
+test "an album's bundle names each person once, and has its newest action's name for the album" {
+  with_server(() => {
+    _ = define_like(collections: true)
+    rae = reader("rae")
+    for actor in ["ann", "bo"] { like_in(lisbon, actor, "p1") }
+    expect sentences(rae) == ["BO and ANN liked P1"]
+    expect fields(rae, "target.id") == [`"p1"`] and fields(rae, "collection") == [lisbon]
+
+    like_in(lisbon, "cy", "p2")
+    like_in(lisbon, "di", "p1")
+    like_in(collection_json("lisbon", "Lisbon 2027"), "ann", "p2")
+    expect sentences(rae) == ["ANN, DI and 2 others liked 2 of your photos in Lisbon 2027"]
+    expect fields(rae, "people") == ["4"] and fields(rae, "actions") == ["5"]
+    expect things_on(things_in(rae)) == [("p2", 2), ("p1", 3)]
+
+    _ = [set_closeness("bo", 90), unlike("ann", "p2")]
+    expect sentences(rae) == ["BO, DI and 2 others liked 2 of your photos in Lisbon"]
+    expect things_on(things_in(rae)) == [("p1", 3), ("p2", 1)]
+  })
+}
+
+test "each like of a moved photo goes by its own album, and an album isn't a thing with its id" {
+  with_server(() => {
+    _ = define_like(collections: true)
+    rae = reader("rae")
+    _ = [act_in(lisbon, "a1", "ann", "p1"), act_in(porto, "a2", "ann", "p1")]
+    expect sentences(rae) == ["ANN liked P1"]
+    expect ["things", "actions", "collection"].flat_map(name => fields(rae, name))
+      == ["1", "2", "null"]
+    lines = rae.get(bundle_path(rae))
+    expect lines.int_at("entries.size") == 2
+    expect [0, 1].map(i => lines.json_at("entries.{i}.collection")) == [porto, lisbon]
+    expect things_on(things_in(rae)) == [("p1", 1)]
+
+    like_in(porto, "bo", "p1")
+    expect sentences(rae) == ["BO and ANN liked P1", "ANN liked P1"]
+    expect fields(rae, "collection") == [porto, lisbon]
+
+    _ = like("cy", "porto")
+    expect sentences(rae) == ["CY liked PORTO", "BO and ANN liked P1", "ANN liked P1"]
+    expect badge_of(rae) == 3
+  })
+}
+
+test "an inbox ignores collections until the verb allows them" {
+  with_server(() => {
+    _ = admin().put("/verbs/reply", reply_verb)
+    rae = reader("rae")
+    _ = [act_in(lisbon, "a1", "ann", "p1", "reply"), act_in(lisbon, "a2", "bo", "p2", "reply")]
+    expect sentences(rae) == ["BO replied to P2", "ANN replied to P1"]
+    expect fields(rae, "collection") == ["null", "null"]
+    expect rae.get(bundle_path(rae)).json_at("entries.0.collection") == "null"
+    for id in ["a1", "a2"] {
+      expect app().get("/actions/{id}").json_at("action.collection") == lisbon
+    }
+
+    before = rae.get("/inbox")
+    _ = admin().put("/verbs/reply", reply_verb.replace("}", `,"collections":true}`))
+    _ = [act_in(lisbon, "a3", "ann", "p3", "reply"), act_in(lisbon, "a4", "ann", "p4", "reply")]
+    after = rae.get("/inbox")
+    expect after.int_at("bundles.size") == 3
+    expect after.text_at("bundles.0.text") == "ANN replied to 2 of your photos in Lisbon"
+    for i in 0..2 {
+      expect after.json_at("bundles.{i + 1}") == before.json_at("bundles.{i}")
+    }
+  })
+}
+
+test "a repeat doesn't rename an album, and only its reader may list its things" {
+  with_server(() => {
+    _ = define_like(collections: true)
+    rae = reader("rae")
+    _ = act_in(lisbon, "a1", "ann", "p1")
+    expect act_in(collection_json("lisbon", "Lisboa"), "a1", "ann", "p1").status() == 200
+    expect fields(rae, "collection") == [lisbon]
+
+    path = "{bundle_path(rae)}/things"
+    expect [rae, reader("sam"), app(), anonymous()].map(client => client.get(path).status())
+      == [200, 404, 403, 401]
+  })
+}
+
 // ## Access
 
 test "a reader's token opens their inbox alone, until it's revoked" {
@@ -702,6 +845,44 @@ test "whatever fails, what was acknowledged is kept, and a retry counts once" {
     start([])
     expect sentences(rae) == ["CY and ANN liked CAT", "ANN liked DOG"]
     expect badge_of(rae) == 1
+  })
+}
+
+test "an album's company may come and go at the same time, in any order" {
+  with_server(() => {
+    _ = define_like(collections: true)
+    rae = reader("rae")
+    for (actor, target) in [("ann", "p1"), ("ann", "p2"), ("bo", "p1")] {
+      like_in(lisbon, actor, target)
+    }
+
+    _ = simulate(only: [], () => tasks.map_index(3, i => match i {
+      0 => expect unlike("bo", "p1").status() == 204
+      1 => like_in(lisbon, "cy", "p2")
+      else => expect fields(rae, "things") == ["2"]
+    }))
+
+    expect sentences(rae) == ["CY and ANN liked 2 of your photos in Lisbon"]
+    expect things_on(things_in(rae)) == [("p2", 2), ("p1", 1)]
+  })
+}
+
+test "whatever fails, an album's likes move all together or not at all" {
+  with_server(() => {
+    _ = define_like(collections: true)
+    rae = reader("rae")
+    _ = like("ann", "cat")
+    for target in ["p1", "p2"] { like_in(lisbon, "ann", target) }
+    liked = simulate(() => act_in(lisbon, "bo-p1", "bo", "p1"))
+    power_loss()
+    start([])
+    if app().get("/actions/bo-p1").status() == 200 {
+      expect sentences(rae) == ["BO and ANN liked 2 of your photos in Lisbon", "ANN liked CAT"]
+      expect things_on(things_in(rae)) == [("p1", 2), ("p2", 1)]
+    } else {
+      expect liked.end is not :status(201) and sentences(rae) == ["ANN liked 3 of your photos"]
+      expect things_on(things_in(rae)) == [("p2", 1), ("p1", 1), ("cat", 1)]
+    }
   })
 }
 
