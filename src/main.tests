@@ -12,14 +12,9 @@ with scenarios
 
 const admin_token = "admin-0123456789abcdef"
 const app_token = "app-0123456789abcdef"
+const tokens: [Str] = ["ADMIN_TOKENS=root:{admin_token}", "APP_TOKENS=photos:{app_token}"]
 
-fn with_server(scene: fn()) {
-  scenarios.run(
-    main,
-    settings: ["ADMIN_TOKENS=root:{admin_token}", "APP_TOKENS=photos:{app_token}"],
-    scene,
-  )
-}
+fn with_server(scene: fn()) { scenarios.run(main, settings: tokens, scene) }
 
 fn with_token(name: Str, token: Str) -> TestClient {
   as_user(name).with_header("authorization", "Bearer {token}")
@@ -691,6 +686,45 @@ test "a repeat doesn't rename an album, and only its reader may list its things"
     path = "{bundle_path(rae)}/things"
     expect [rae, reader("sam"), app(), anonymous()].map(client => client.get(path).status())
       == [200, 404, 403, 401]
+  })
+}
+
+// ## Older data
+
+// The last release before collections wrote this. Ann and then Bo liked Rae's cat, which she has
+// seen. Ann liked Sam's dog and owl, and Bo his hat. The verb's window is a hundred years.
+const data_before_collections = embed "data_before_collections/"
+
+fn with_old_data(scene: fn(TestClient, TestClient)) {
+  paths = data_before_collections.map(((name, _)) => "data/{name}")
+  files = List.filled_by<(Str, [u8])>(paths.size, i => (paths[i], data_before_collections[i].1))
+  scenarios.run(main, settings: tokens, files: files, () => {
+    rae = with_token("rae", "953f17866a10fadafe83282110319625")
+    scene(rae, with_token("sam", "f1c8586bcb3e44fd69fb049ecda079fb"))
+  })
+}
+
+test "data from before collections has the same bundles, ids, badge, mark and tokens" {
+  with_old_data((rae, _) => {
+    expect sentences(rae) == ["BO and ANN liked CAT"]
+      and bundle_path(rae) == "/inbox/bundles/1~~cat"
+    expect fields(rae, "collection") == ["null"]
+    expect badge_of(rae) == 0 and rae.get("/inbox").int_at("mark") == 2
+    expect admin().get("/verbs").json_at("verbs.like.collections") == "false"
+    expect things_on(things_in(rae)) == [("cat", 2)]
+
+    expect like("cy", "cat").text_at("bundle") == "1~~cat"
+    expect sentences(rae) == ["CY, BO and ANN liked CAT"] and badge_of(rae) == 1
+  })
+}
+
+test "cursors from before collections go on from where they were" {
+  with_old_data((_, sam) => {
+    rest = sam.get("/inbox?from=3.Y9fK1qEDgHNhbQChAWJvAA")
+    expect rest.int_at("bundles.size") == 1 and rest.text_at("bundles.0.id") == "1~ann~"
+    lines = sam.get("/inbox/bundles/1~ann~?from=1T6QEKECgHNhbQChAW93bABhbm4")
+    expect lines.int_at("entries.size") == 1 and lines.text_at("entries.0.target.id") == "dog"
+    expect things_on(things_in(sam, 1)) == [("owl", 1), ("dog", 1)]
   })
 }
 
