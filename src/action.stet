@@ -14,7 +14,7 @@ pub data Action is Json {
   actor: Named,
   verb: Id,
   target: Named,
-  collection: Named? = none,
+  collection: Box<Named>? = none,  // boxed, so that an action without one takes no room for it
 }
 
 // Names aren't compared, since someone may be renamed between a request and its retry.

@@ -2,6 +2,7 @@
 import codec
 import error
 import json { Json }
+import system
 import server/auth
 import server/http { Request, Response }
 import server/verbs { Verbs }
@@ -15,10 +16,14 @@ import ./ties
 const max_tokens_per_reader = 1000
 
 pub fn add_routes(edit router: http.Router<Text>) {
-  // allow(mass-assignment): the application sets every field of an action
-  router.write("PUT /actions/:id", submit_action)
+  // One of these may move all of a lone person's actions in a collection, however many there are.
+  router.with(http.Options { cpu: 60s, memory: system.no_limit }, group => {
+    // allow(mass-assignment): the application sets every field of an action
+    group.write("PUT /actions/:id", submit_action)
+    group.write("DELETE /actions/:id", undo_action)
+  })
+
   router.read("GET /actions/:id", show_action)
-  router.write("DELETE /actions/:id", undo_action)
   router.write("PUT /readers/:reader/ties/:person", set_tie)
   router.write("POST /readers/:reader/tokens", issue_token)
   router.write("DELETE /readers/:reader/tokens", revoke_tokens)

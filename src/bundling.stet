@@ -1,5 +1,5 @@
 // Submitting and undoing actions, and rewriting the bundles to match. Each takes a few lookups,
-// however large the bundle is.
+// however large the bundle is, and a few more for each line that moves to another bundle.
 part proofs/bundling
 
 import ./action { Action }

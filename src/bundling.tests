@@ -72,7 +72,8 @@ data Shown { notification: inbox.Notification, lines: List<inbox.Line>, things: 
 fn moment(minute: Int) -> Moment { Moment.epoch() + 1000h + 1m * minute }
 
 fn Model.act(edit self, id: Str, action: Action) {
-  Action { recipient: reader, actor, verb, target, collection: sent_in } = action
+  Action { recipient: reader, actor, verb, target, collection: boxed } = action
+  sent_in = boxed?.value
   Verb { grouping, collections, window_seconds, .. } = @verbs[verb]
   is_open = @rounds.get((reader, verb)) is some(last)
     and last.grouping == grouping
@@ -245,7 +246,7 @@ fn World.define(edit self, kind: Kind, verb: Verb) {
 }
 
 fn World.action(self, recipient: Str, actor: Str, verb: Str, target: Str, album: Text?) -> Action {
-  collection = album.map(id => @named(id))
+  collection = album.map(id => Box.of(@named(id)))
   Action { recipient, actor: @named(actor), verb, target: @named(target), collection }
 }
 

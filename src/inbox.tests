@@ -41,7 +41,7 @@ fn World.apply(edit self, step: Step) {
         verb: "like",
         target: Named { id: thing.name, name: "{thing}, to {recipient}" },
         collection: if is_in_album {
-          Named { id: "pets", name: "Pets, to {recipient}" }
+          Box.of(Named { id: "pets", name: "Pets, to {recipient}" })
         } else {
           none
         },

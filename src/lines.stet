@@ -31,7 +31,7 @@ pub fn follow_entries(edit state: State, topic: Topic) {
   }
 }
 
-// Writes or removes a line, and updates its thing in the bundle that it was in and the one it's in.
+// Writes or removes a line, and updates its thing wherever the line was listed or now is.
 fn save(edit state: State, key: LineKey, line: Entry?) {
   was = state.lines.get(key)
   match line {
@@ -39,8 +39,10 @@ fn save(edit state: State, key: LineKey, line: Entry?) {
     none => state.lines.remove(key)
   }
 
-  if was is some(Entry { bundle, .. }) { update_thing(edit state, (bundle, key.1)) }
-  if line is some(Entry { bundle, .. }) { update_thing(edit state, (bundle, key.1)) }
+  (crowd, thing) = (key.0.crowd(), key.1)
+  if was?.newest != line?.newest { update_thing(edit state, (crowd, thing)) }
+  if was?.bundle is some(left) and left != crowd { update_thing(edit state, (left, thing)) }
+  if line?.bundle is some(joined) and joined != crowd { update_thing(edit state, (joined, thing)) }
 }
 
 fn update_thing(edit state: State, key: ThingKey) {

@@ -44,6 +44,11 @@ pub const several = ""
 
 pub data BundleKey is Ordered { reader: Text, round: Int, actor: Text, target: Text }
 
+// The bundle of everyone on the topic, which may not exist.
+pub fn Topic.crowd(self) -> BundleKey {
+  BundleKey { reader: @reader, round: @round, actor: several, target: @target }
+}
+
 // Names a bundle within its inbox. No id has a "~".
 pub fn BundleKey.id(self) -> Text { "{@round}~{@actor}~{@target}" }
 

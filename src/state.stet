@@ -22,7 +22,7 @@ pub data Standing { action: Action, at: Moment, number: Int, round: Round }
 
 // The action's collection, as far as its inbox is concerned.
 pub fn Standing.collection(self) -> Named? {
-  if @round.collections { @action.collection } else { none }
+  if @round.collections { @action.collection?.value } else { none }
 }
 
 pub fn Standing.entry_key(self) -> EntryKey {
@@ -79,10 +79,17 @@ BundleIndexes is store.Indexes<BundleKey, Bundle> {
   }
 }
 
+// A line is *listed* under its bundle. It's also listed under its topic's crowd before there is
+// one, which halves the work of moving a lone person's lines there and back.
 pub LineIndexes is store.Indexes<LineKey, Entry> {
   fn add_keys(edit self, key: LineKey, line: Entry) {
-    @in_bundle.add((line.bundle, line.newest))
-    @on_thing.add((line.bundle, key.1, line.newest))
+    crowd = key.0.crowd()
+    @in_bundle.add((crowd, line.newest))
+    @on_thing.add((crowd, key.1, line.newest))
+    if line.bundle != crowd {
+      @in_bundle.add((line.bundle, line.newest))
+      @on_thing.add((line.bundle, key.1, line.newest))
+    }
   }
 }
 
@@ -114,7 +121,7 @@ pub type State {
   pub actions: store.Table<Text, Standing, store.InMemory, ActionIndexes> = store.Table(),
   pub entries: store.Table<EntryKey, Entry, store.InMemory, EntryIndexes> = store.Table(),
   pub bundles: store.Table<BundleKey, Bundle, store.InMemory, BundleIndexes> = store.Table(),
-  // These two are only for rounds that allow collections.
+  // These two are only for rounds that allow collections. A thing is wherever its lines are listed.
   pub lines: store.Table<LineKey, Entry, store.InMemory, LineIndexes> = store.Table(),
   pub things: store.Table<ThingKey, Thing, store.InMemory, ThingIndexes> = store.Table(),
   // By reader and person. A stranger has no row.
@@ -151,7 +158,7 @@ pub fn State.newest_entries(self, key: BundleKey, count: Int) -> List<EntryKey> 
 // Whether the bundle's lines and things are stored. If not, its entries stand for them.
 pub fn State.has_lines(self, key: BundleKey) -> Bool { @things.count_under(key) > 0 }
 
-// The newest of a bundle's lines about this thing.
+// The newest of the lines about this thing that are listed under this bundle.
 pub fn State.newest_line(self, key: ThingKey) -> LineKey? {
   newest = @lines.all_by(it => it.on_thing).under(key).reversed().limit(1).keys()
   newest.first()

@@ -38,15 +38,23 @@ pub fn put(api: web.Client, path: Url, body: Str) {
 pub const like_verb =
   `{"grouping":"either","window_seconds":86400,"phrase":"liked","things":"of your photos"}`
 
-pub fn define_like() { put(client(admin_token), "/verbs/like", like_verb) }
+pub fn define_like(collections: Bool = false) {
+  put(client(admin_token), "/verbs/like", like_verb.replace("}", ",\"collections\":{collections}}"))
+}
 
-pub fn like_json(recipient: Str, actor: (Text, Text), target: (Text, Text)) -> Text {
-  json.object()
+pub fn like_json(
+  recipient: Str,
+  actor: (Text, Text),
+  target: (Text, Text),
+  collection: (Text, Text)? = none,
+) -> Text {
+  action = json.object()
     .put("recipient", recipient)
     .object("actor", json.object().put("id", actor.0).put("name", actor.1))
     .put("verb", "like")
     .object("target", json.object().put("id", target.0).put("name", target.1))
-    .finish()
+  (id, name) = collection else return action.finish()
+  action.object("collection", json.object().put("id", id).put("name", name)).finish()
 }
 
 pub fn like(app: web.Client, id: Str, recipient: Str, actor: (Text, Text), target: (Text, Text)) {

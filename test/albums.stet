@@ -1,0 +1,86 @@
+// Gives the built server large albums, and times what it does with them. Set LIKES to move more of
+// them, and ID_SIZE for longer ids.
+import exec
+import json
+import web
+import ./support/service {
+  app_token, check_inbox, client, define_like, like_json, put, reader, repeat, start,
+}
+
+// Likes in one album of one reader's. All of its ids are padded to `id_size`.
+data Album { owner: Text, id_size: Int = 0 }
+
+fn Album.id(self, name: Str) -> Text { name.pad_start(@id_size, '-') }
+
+fn Album.like(self, app: web.Client, actor: Str, photo: Int) {
+  target: (Text, Text) = (@id("p{photo}"), "a photo")
+  collection: (Text, Text) = (@id("lisbon"), "Lisbon")
+  action = like_json(@id(@owner), (@id(actor), actor), target, collection)
+  put(app, "/actions/{@owner}-{actor}-{photo}", action)
+}
+
+fn Album.unlike(self, app: web.Client, actor: Str, photo: Int) {
+  _ = app.request("/actions/{@owner}-{actor}-{photo}", web.Request { method: "DELETE" })
+}
+
+// The other scripts run alongside this one, so it's the fastest of three tries that counts.
+fn check_time<E>(what: Str, limit: Duration, work: fn() -> Duration fails E) {
+  taken = [work(), work(), work()].sorted()
+  Console.print("{what} in {taken}")
+  if taken[0] > limit { panic("that's longer than {limit}") }
+}
+
+fn timed<E>(work: fn() fails E) -> Duration {
+  began = Clock.monotonic()
+  work()
+  Clock.monotonic() - began
+}
+
+// Ann alone likes every photo, and then Bo comes and goes.
+fn check_moves(app: web.Client, album: Album, likes: Int) {
+  owner = reader(app, album.id(album.owner))
+  repeat("lone likes", likes, photo => album.like(app, "Ann", photo))
+  liked = "liked {likes.with_commas()} of your photos in Lisbon"
+  check_time("moved them one way, at the slowest,", 100us * likes, () => {
+    there = timed(() => album.like(app, "Bo", 0))
+    check_inbox(owner, 1, ["Bo and Ann {liked}"])
+    back = timed(() => album.unlike(app, "Bo", 0))
+    check_inbox(owner, 1, ["Ann {liked}"])
+    max(there, back)
+  })
+}
+
+// Ann likes 60,000 photos, and 40,000 others like one of them. The first of those moves all of
+// Ann's likes, which takes longer than the server library would usually allow.
+fn check_reads(app: web.Client) {
+  (album, owner) = (Album { owner: "sam" }, reader(app, "sam"))
+  repeat("lone likes", 60_000, photo => album.like(app, "Ann", photo))
+  repeat("moves", 1, _ => album.like(app, "Bo", 0))
+  repeat("fans' likes", 39_997, fan => album.like(app, "Fan{fan}", 0))
+  for actor in ["Cy", "Di"] { album.like(app, actor, 0) }
+  check_inbox(owner, 1, ["Di, Cy and 39,999 others liked 60,000 of your photos in Lisbon"])
+
+  id = json.parse(owner.get("/inbox").body).at("bundles").item(0).at("id").text()
+  things = json.parse(owner.get("/inbox/bundles/{id}/things").body)
+  if things.at("things").item(0).at("people").int() != 40_001 { panic("a photo is miscounted") }
+
+  check_time("read the inbox, the bundle and its things", 100ms, () => timed(() => {
+    _ = owner.get("/inbox")
+    _ = owner.get("/inbox/bundles/{id}?limit=100")
+    _ = owner.get("/inbox/bundles/{id}/things?limit=100")
+  }))
+}
+
+fn number_setting(name: Literal, usual: Int) -> Int {
+  (Env.get(name) else return usual).to_int() else panic("{name} isn't a number")
+}
+
+fn main() {
+  app = client(app_token)
+  server = start()
+  define_like(collections: true)
+  album = Album { owner: "rae", id_size: number_setting("ID_SIZE", 0) }
+  check_moves(app, album, number_setting("LIKES", 10_000))
+  check_reads(app)
+  if exec.stop(server, :term, 10s) is not :exited(0) { panic("the server didn't stop cleanly") }
+}
