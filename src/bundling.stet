@@ -1,10 +1,10 @@
 // Submitting and undoing actions, and rewriting the bundles to match. Each takes a few lookups,
 // however large the bundle is, and a few more for each line that moves to another bundle.
-part proofs/bundling
+part proofs/bundling, proofs/relining
 
 import ./action { Action }
 import ./lines
-import ./placement { BundleKey, EntryKey, Round, Topic }
+import ./placement { BundleKey, EntryKey, LineKey, Round, Topic }
 import ./state {
   bundle_matches, bundles_match, is_placed, numbers_are_unique, numbers_were_given, Bundle, Entries,
   Entry, Standing, State,
@@ -62,6 +62,7 @@ pub fn submit(edit state: State, id: Str, action: Action, now: Moment) -> Submis
     submitting_keeps_entries(old state, rewritten, id, standing)
     moving_keeps_entries(state.actions, rewritten.entries, state.entries, key.0)
     regrouping_places_all(old state, rewritten, state.entries, id, standing)
+    keeping_lines(old state, rewritten, state, id, standing)
   }
 
   :added
@@ -110,13 +111,15 @@ pub fn undo(edit state: State, id: Str) -> Bool {
     undoing_keeps_entries(old state, rewritten, id, standing)
     moving_keeps_entries(state.actions, rewritten.entries, state.entries, key.0)
     regrouping_places_all(old state, rewritten, state.entries, id, standing)
+    keeping_lines(old state, rewritten, state, id, standing)
   }
 
   true
 }
 
 // No other inbox's numbers, rounds or entries have changed, and no tie but the actor's own to the
-// recipient. In a valid state, bundles follow from entries.
+// recipient. In a valid state, bundles follow from entries, and lines and things from those and the
+// actions.
 spec fn spares_others(before: State, after: State, action: Action) -> Bool {
   same_entries = every key: EntryKey {
     key.0.reader == action.recipient or after.entries.row(key) == before.entries.row(key)
@@ -205,6 +208,7 @@ fn take_entry(edit state: State, key: EntryKey) -> Entry {
 fn regroup(edit state: State, topic: Topic, grouping: Grouping) -> Bool {
   claim only_rebundled(old state, state)
   claim is_regrouped((old state).entries, state.entries, topic, grouping)
+  claim result or identical(state, old state)
 
   people = state.entries.count_under(topic)
   if people > 2 { return false }
@@ -213,6 +217,7 @@ fn regroup(edit state: State, topic: Topic, grouping: Grouping) -> Bool {
   var has_moved = false
   for done, key in keys {
     invariant only_rebundled(old state, state)
+    invariant has_moved or identical(state, old state)
 
     invariant only_moved((old state).entries, state.entries, topic)
     invariant state.entries.count_in(:under(topic)) == people

@@ -4,7 +4,7 @@ import ./action { Named }
 import ./placement { several, BundleKey, EntryKey, LineKey, ThingKey }
 import ./sentence
 import ./state {
-  a_bundle_counts_each_once, an_entry_counts_its_actions, entry_matches, is_newest,
+  a_bundle_counts_each_once, a_stored_line_is_a_line, an_entry_is_a_line,
   newest_speaks_for_its_bundle, Bundle, Entry, Standing, State,
 }
 import ./ties
@@ -159,7 +159,8 @@ fn describe(state: State, key: BundleKey, bundle: Bundle) -> Notification {
 }
 
 fn count_things(state: State, key: BundleKey, bundle: Bundle) -> Int {
-  if state.has_lines(key) { return state.things.count_under(key) }
+  stored = state.count_stored_things(key)
+  if stored > 0 { return stored }
   if key.target == several { bundle.entries } else { 1 }
 }
 
@@ -178,30 +179,34 @@ pub data Contents { entries: List<Line>, next: Text? }
 pub Line is Json { writes_null = true }
 pub Contents is Json { writes_null = true }
 
-// Whether a line is true of the actions that are standing in this entry.
-spec fn Line.is_true_of(self, state: State, key: EntryKey) -> Bool {
+// Whether a line is true of the actions that are standing on it, which are in this reader's inbox.
+spec fn Line.is_true_of(self, state: State, reader: Text) -> Bool {
   opaque
-  seen = state.inboxes.row(key.0.reader)?.seen_through else 0
-  shows_the_newest = any id: Text {
+  seen = state.inboxes.row(reader)?.seen_through else 0
+  any id: Text {
     state.actions.row(id) is some(newest)
-      and newest.entry_key() == key
-      and is_newest(state.actions, key, newest.number)
+      and newest.action.recipient == reader
+      and state.is_line(newest, @actions)
       and @actor == newest.action.actor
       and @target == newest.action.target
+      and is_collection_of(@collection, newest)
       and @at == newest.at
       and @unseen == (newest.number > seen)
   }
+}
 
-  shows_the_newest
-    and @actions == state.all_actions().count(standing => standing.entry_key() == key)
+spec fn is_collection_of(shown: Named?, standing: Standing) -> Bool {
+  if standing.round.collections {
+    shown == standing.action.collection?.value
+  } else {
+    shown is none
+  }
 }
 
 // What's in one of the reader's bundles, newest first, or none if they have no such bundle.
 pub fn contents(state: State, reader: Str, id: Str, cursor: Str, limit: Int) -> Contents? {
   claim if state.is_valid() and result is some(Contents { entries, .. }) {
-    every each in entries {
-      any key: EntryKey { key.0.reader == reader and each.is_true_of(state, key) }
-    }
+    every each in entries { each.is_true_of(state, reader) }
   }
 
   bundle = try BundleKey.from_id(reader, id)
@@ -214,11 +219,14 @@ pub fn contents(state: State, reader: Str, id: Str, cursor: Str, limit: Int) -> 
 }
 
 fn page_of_entries(state: State, bundle: BundleKey, cursor: Str, limit: Int) -> Contents {
-  reader = bundle.reader
+  claim every each in result.entries {
+    if state.is_valid() { each.is_true_of(state, bundle.reader) }
+  }
+
   newest_first = state.entries.all_by(it => it.in_bundle).under(bundle).reversed()
-  found = newest_first.page(cursor, limit, (key, entry) => own_entry(reader, key, entry))
+  found = newest_first.page(cursor, limit, (key, entry) => own_entry(bundle.reader, key, entry))
   prove every row in found.items {
-    row.0.0.reader == reader and state.entries.row(row.0) == row.1
+    row.0.0.reader == bundle.reader and state.entries.row(row.0) == row.1
   }
 
   lines = found.items.map(((key, entry)) => describe_entry(state, key, entry))
@@ -227,9 +235,17 @@ fn page_of_entries(state: State, bundle: BundleKey, cursor: Str, limit: Int) -> 
 }
 
 fn page_of_lines(state: State, bundle: BundleKey, cursor: Str, limit: Int) -> Contents {
+  claim every each in result.entries {
+    if state.is_valid() { each.is_true_of(state, bundle.reader) }
+  }
+
   newest_first = state.lines.all_by(it => it.in_bundle).under(bundle).reversed()
   found = newest_first.page(cursor, limit, (key, line) => own_line(bundle.reader, key, line))
-  lines = found.items.map(((key, line)) => describe_line(state, state.newest_on_line(key), line))
+  prove every row in found.items {
+    row.0.0.reader == bundle.reader and state.lines.row(row.0) == row.1
+  }
+
+  lines = found.items.map(((key, line)) => describe_stored_line(state, key, line))
   Contents { entries: lines, next: found.next }
 }
 
@@ -243,6 +259,8 @@ fn own_entry(reader: Str, key: EntryKey, entry: Entry) -> (EntryKey, Entry)? {
 }
 
 fn own_line(reader: Str, key: LineKey, line: Entry) -> (LineKey, Entry)? {
+  claim result == (key, line) and key.0.reader == reader
+
   if key.0.reader != reader { panic("a bundle has only its reader's lines") }
   (key, line)
 }
@@ -253,25 +271,37 @@ fn own_thing(bundle: BundleKey, key: ThingKey) -> ThingKey? {
 }
 
 fn describe_entry(state: State, key: EntryKey, entry: Entry) -> Line {
-  claim if state.is_valid() and state.entries.row(key) == entry { result.is_true_of(state, key) }
+  spec is_stored = state.is_valid() and state.entries.row(key) == entry
+  claim if is_stored { result.is_true_of(state, key.0.reader) }
 
   newest = state.newest_action(key)
-  proof if state.is_valid() and state.entries.row(key) == entry {
-    prove entry_matches(state.actions, key, state.entries.row(key))
-    an_entry_counts_its_actions(state, key, entry)
+  if newest.round.collections {
+    panic("a round that allows collections has lines of its own")
   }
 
-  describe_line(state, newest, entry)
+  proof if is_stored { an_entry_is_a_line(state, entry, newest) }
+  describe_line(state, newest, entry.actions)
 }
 
-fn describe_line(state: State, newest: Standing, line: Entry) -> Line {
+fn describe_stored_line(state: State, key: LineKey, line: Entry) -> Line {
+  spec is_stored = state.is_valid() and state.lines.row(key) == line
+  claim if is_stored { result.is_true_of(state, key.0.reader) }
+
+  newest = state.newest_on_line(key)
+  proof if is_stored { a_stored_line_is_a_line(state, line, newest) }
+  describe_line(state, newest, line.actions)
+}
+
+fn describe_line(state: State, newest: Standing, actions: Int) -> Line {
+  claim if state.is_line(newest, actions) { result.is_true_of(state, newest.action.recipient) }
+
   Line {
     actor: newest.action.actor,
     target: newest.action.target,
     collection: newest.collection(),
-    actions: line.actions,
+    actions,
     at: newest.at,
-    unseen: state.inbox(newest.action.recipient).is_unseen(line.newest),
+    unseen: state.inbox(newest.action.recipient).is_unseen(newest.number),
   }
 }
 
@@ -293,7 +323,7 @@ pub fn list_things(state: State, reader: Str, id: Str, cursor: Str, limit: Int) 
   }
 
   newest_first = state.entries.all_by(it => it.in_bundle).under(bundle).reversed()
-  found = newest_first.page(cursor, limit, (key, entry) => own_entry(reader, key, entry))
+  found = newest_first.page(cursor, limit, (key, entry) => own_entry(bundle.reader, key, entry))
   things = found.items.map(((key, _)) => describe_thing(state, state.newest_action(key), people: 1))
   Things { things, next: found.next }
 }

@@ -1,10 +1,19 @@
 // Keeps the lines and things of the rounds that allow collections. placement.stet says what a line
 // is, and why other rounds need neither.
 import ./placement { LineKey, ThingKey, Topic }
-import ./state { Entry, Standing, State, Thing }
+import ./state {
+  has_listing, is_listed, is_newest_on, things_match, Entries, Entry, Lines, Standing, State, Thing,
+}
 
 // Counts an action that has just arrived, once its entry is in place.
 pub fn add_action(edit state: State, standing: Standing) {
+  claim only_relined(old state, state) and is_recounted((old state).lines, state.lines, standing, 1)
+  claim if standing.round.collections {
+    state.lines.row(standing.line_key()) is some(line)
+      and line.newest == standing.number
+      and state.entries.row(standing.entry_key())?.bundle == line.bundle
+  }
+
   if not standing.round.collections { return }
   key = standing.line_key()
   earlier = state.lines.get(key)?.actions else 0
@@ -14,6 +23,13 @@ pub fn add_action(edit state: State, standing: Standing) {
 
 // Stops counting an action that has just been removed.
 pub fn remove_action(edit state: State, standing: Standing) {
+  claim only_relined(old state, state)
+    and is_recounted((old state).lines, state.lines, standing, -1)
+  claim if standing.round.collections and state.lines.row(standing.line_key()) is some(line) {
+    is_newest_on(state.actions, standing.line_key(), line.newest)
+      and (old state).lines.row(standing.line_key())?.bundle == line.bundle
+  }
+
   if not standing.round.collections { return }
   key = standing.line_key()
   line = state.line(key)
@@ -24,7 +40,17 @@ pub fn remove_action(edit state: State, standing: Standing) {
 
 // Moves each of a topic's lines to the bundle that its entry is now in.
 pub fn follow_entries(edit state: State, topic: Topic) {
-  for key in state.lines.keys_in(:under(topic)) {
+  claim only_relined(old state, state) and only_moved((old state).lines, state.lines, topic)
+  claim every key: LineKey {
+    if key.0 == topic { follows(state.entries, state.lines, key) }
+  }
+
+  keys = state.lines.keys_in(:under(topic))
+  prove every key in keys { key.0 == topic }
+  for done, key in keys {
+    invariant only_relined(old state, state) and only_moved((old state).lines, state.lines, topic)
+    invariant every i in 0..done { follows(state.entries, state.lines, keys[i]) }
+
     line = state.line(key)
     bundle = state.entry((topic, key.2)).bundle
     if line.bundle != bundle { save(edit state, key, Entry { ..line, bundle }) }
@@ -33,6 +59,9 @@ pub fn follow_entries(edit state: State, topic: Topic) {
 
 // Writes or removes a line, and updates its thing wherever the line was listed or now is.
 fn save(edit state: State, key: LineKey, line: Entry?) {
+  claim only_relined(old state, state)
+  claim state.lines.differs_only_at((old state).lines, key) and state.lines.row(key) == line
+
   was = state.lines.get(key)
   match line {
     some(row) => state.lines.put(key, row)
@@ -43,11 +72,64 @@ fn save(edit state: State, key: LineKey, line: Entry?) {
   if was?.newest != line?.newest { update_thing(edit state, (crowd, thing)) }
   if was?.bundle is some(left) and left != crowd { update_thing(edit state, (left, thing)) }
   if line?.bundle is some(joined) and joined != crowd { update_thing(edit state, (joined, thing)) }
+
+  proof if things_match((old state).lines, (old state).things) {
+    prove every each: ThingKey {
+      (state.things.row(each) is not none) == has_listing(state.lines, each)
+    } by {
+      other_listings_stay((old state).lines, state.lines, key, each)
+      prove ((old state).things.row(each) is not none) == has_listing((old state).lines, each)
+    }
+  }
 }
 
 fn update_thing(edit state: State, key: ThingKey) {
+  claim identical(state, State { ..old state, things: state.things })
+  claim state.things.differs_only_at((old state).things, key)
+  claim (state.things.row(key) is not none) == has_listing(state.lines, key)
+
   match state.newest_line(key) {
     some(line) => state.things.put(key, Thing { newest: state.line(line).newest })
     none => state.things.remove(key)
+  }
+}
+
+// Only lines and things have changed, and the things have followed the lines.
+pub spec fn only_relined(before: State, after: State) -> Bool {
+  identical(after, State { ..before, lines: after.lines, things: after.things })
+    and if things_match(before.lines, before.things) { things_match(after.lines, after.things) }
+}
+
+// The count of this action's line has changed by so much, if it has one, and no other line has.
+pub spec fn is_recounted(before: Lines, after: Lines, standing: Standing, change: Int) -> Bool {
+  key = standing.line_key()
+  if standing.round.collections {
+    after.differs_only_at(before, key)
+      and (after.row(key)?.actions else 0) == (before.row(key)?.actions else 0) + change
+  } else {
+    identical(after, before)
+  }
+}
+
+// The two differ at most in which bundles this topic's lines are in.
+pub spec fn only_moved(before: Lines, after: Lines, topic: Topic) -> Bool {
+  every key: LineKey {
+    (was, now) = (before.row(key), after.row(key))
+    now?.actions == was?.actions and now?.newest == was?.newest and (key.0 == topic or now == was)
+  }
+}
+
+pub spec fn follows(entries: Entries, lines: Lines, key: LineKey) -> Bool {
+  if lines.row(key) is some(line) { entries.row((key.0, key.2))?.bundle == line.bundle }
+}
+
+proof fn other_listings_stay(before: Lines, after: Lines, key: LineKey, thing: ThingKey) {
+  require after.differs_only_at(before, key)
+  claim if is_listed(before, key, thing) == is_listed(after, key, thing) {
+    has_listing(before, thing) == has_listing(after, thing)
+  }
+
+  prove every other: LineKey {
+    other == key or is_listed(before, other, thing) == is_listed(after, other, thing)
   }
 }

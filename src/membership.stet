@@ -5,13 +5,30 @@ pub spec fn State.bundle_of(self, standing: Standing) -> BundleKey? {
   @entries.row(standing.entry_key())?.bundle
 }
 
-// Whether someone else acted on the same thing in the same round.
+// This doesn't call `Standing.collection`, or a slip there would change the rules with the code.
+pub spec fn Standing.collection_id(self) -> Text? {
+  if @round.collections and @action.collection is some(collection) { collection.id } else { none }
+}
+
+// Whether the two are in one collection, or else have none and are on one thing.
+spec fn Standing.meets(self, other: Standing) -> Bool {
+  opaque
+  @collection_id() == other.collection_id()
+    and (@collection_id() is not none or @action.target.id == other.action.target.id)
+}
+
+proof fn meeting_is_sharing_a_topic(one: Standing, other: Standing) {
+  about one.meets(other)
+  claim one.meets(other) == (one.entry_key().0.target == other.entry_key().0.target)
+}
+
+// Whether someone else acted in the same collection, or on the same thing, in the same round.
 pub spec fn State.has_company(self, one: Standing) -> Bool {
   opaque
   any id: Text {
     @actions.row(id) is some(other)
       and one.shares_round_with(other)
-      and one.action.target.id == other.action.target.id
+      and one.meets(other)
       and one.action.actor.id != other.action.actor.id
   }
 }
@@ -37,23 +54,44 @@ pub proof fn bundles_follow_their_verb(
 ) {
   spec are_together = state.bundle_of(one) == state.bundle_of(other)
   spec same_actor = one.action.actor.id == other.action.actor.id
-  spec same_target = one.action.target.id == other.action.target.id
+  spec same_topic = one.meets(other)
 
   require state.is_valid(), state.actions.row(ids.0) == one, state.actions.row(ids.1) == other
 
   claim if are_together { one.action.verb == other.action.verb }
   claim are_together
     == (one.shares_round_with(other) and match one.round.grouping {
-      :by_target => same_target
+      :by_target => same_topic
       :by_actor => same_actor
-      :either if state.has_company(one) or state.has_company(other) => same_target
+      :either if state.has_company(one) or state.has_company(other) => same_topic
       :either => same_actor
-      :separate => same_actor and same_target
+      :separate => same_actor and same_topic
     })
 
   company_is_counted(state, ids.0, one)
   company_is_counted(state, ids.1, other)
   prove if one.shares_round_with(other) { one.agrees_with(other.round, other.action.verb) }
+}
+
+// Once two people have acted in a collection, its actions in that round are exactly one bundle.
+pub proof fn a_shared_collection_is_one_bundle(
+  state: State,
+  ids: (Text, Text, Text),
+  one: Standing,
+  other: Standing,
+  third: Standing,
+) {
+  require state.is_valid(), state.actions.row(ids.0) == one, state.actions.row(ids.1) == other
+  require state.actions.row(ids.2) == third, one.round.grouping is :by_target | :either
+  require one.shares_round_with(other), one.action.actor.id != other.action.actor.id
+  require one.collection_id() is not none, one.collection_id() == other.collection_id()
+
+  claim (state.bundle_of(third) == state.bundle_of(one))
+    == (one.shares_round_with(third) and one.collection_id() == third.collection_id())
+
+  prove one.meets(other) and state.has_company(one)
+
+  bundles_follow_their_verb(state, (ids.0, ids.2), one, third)
 }
 
 proof fn company_is_counted(state: State, id: Text, one: Standing) {
@@ -189,17 +227,43 @@ pub spec fn State.things_in(self, key: BundleKey) -> SpecSet<Text> {
   SpecSet<Text>.of(@actions_in(key).map(standing => standing.action.target.id))
 }
 
+pub spec fn stored_things(things: Things, bundle: BundleKey) -> [ThingKey] {
+  opaque
+
+  claim result.all_distinct(thing => thing)
+  claim every thing: ThingKey {
+    result.has(thing) == (thing.0 == bundle and things.row(thing) is not none)
+  }
+
+  things.contents().keys().filter(thing => thing.0 == bundle)
+}
+
+spec fn State.stores_lines(self, key: BundleKey) -> Bool { stored_things(@things, key).size > 0 }
+
 pub proof fn a_bundle_counts_each_once(state: State, key: BundleKey, bundle: Bundle) {
   require state.is_valid(), state.bundles.row(key) == bundle
   claim state.people_in(key).size() == if key.actor == several { bundle.entries } else { 1 }
-  claim state.things_in(key).size() == if key.target == several { bundle.entries } else { 1 }
+  claim state.things_in(key).size()
+    == if state.stores_lines(key) {
+      stored_things(state.things, key).size
+    } else if key.target == several {
+      bundle.entries
+    } else {
+      1
+    }
+
   claim state.actions_in(key).size == bundle.actions
 
   members = state.entries_in(key)
   entries_are_counted(state, key, bundle)
   entries_are_its_actions(state, key)
   counting_values(members, member => member.1, state.people_in(key))
-  counting_values(members, member => member.0.target, state.things_in(key))
+  if state.stores_lines(key) {
+    stored_things_are_counted(state, key)
+  } else {
+    topics_are_things(state, key, bundle)
+  }
+
   actions_are_counted(state, key, bundle)
 }
 
@@ -210,6 +274,30 @@ pub proof fn an_entry_counts_its_actions(state: State, key: EntryKey, entry: Ent
   prove entry_matches(state.actions, key, state.entries.row(key))
 
   unfold state.actions.sum(standing => Int(standing.entry_key() == key)) 2
+}
+
+// Whether this is the newest standing action on its line, which has so many.
+pub spec fn State.is_line(self, newest: Standing, actions: Int) -> Bool {
+  opaque
+  none_is_newer = every id: Text {
+    if @actions.row(id) is some(other) and other.line_key() == newest.line_key() {
+      other.number <= newest.number
+    }
+  }
+
+  none_is_newer
+    and actions == @all_actions().count(standing => standing.line_key() == newest.line_key())
+    and any id: Text { @actions.row(id) == newest }
+}
+
+pub proof fn a_line_is_one_persons_on_one_thing(one: Standing, other: Standing) {
+  claim (one.line_key() == other.line_key())
+    == (one.shares_round_with(other)
+      and one.action.actor.id == other.action.actor.id
+      and one.action.target.id == other.action.target.id
+      and one.collection_id() == other.collection_id())
+
+  meeting_is_sharing_a_topic(one, other)
 }
 
 // What `newest_entry` and then `newest_action` find is the bundle's newest action, and has its

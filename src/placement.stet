@@ -9,6 +9,7 @@
 // In a round that allows collections, an entry is divided into *lines*, one for each of its things,
 // and each bundle's distinct things are stored too. In any other round, an entry is a line, and a
 // bundle of several things has one entry for each.
+import ./id { Id }
 import ./verb { Grouping, Verb }
 
 // A round has the number of the action that opened it. It keeps the grouping that it began with,
@@ -28,7 +29,7 @@ pub data Topic is Ordered { reader: Text, round: Int, target: Text }
 
 // What takes the place of a collection's things in a key. No thing's id begins with a dot. With a
 // field for this, the keys that are stored would change, and so would the cursors that show them.
-pub fn collection_target(id: Str) -> Text { ".{id}" }
+pub fn collection_target(id: Id) -> Text { ".{id}" }
 
 // A topic and an actor, so that the people on one topic are next to each other.
 pub type EntryKey = (Topic, Text)

@@ -1,5 +1,5 @@
 // The stored data, and the rules that every change to it follows.
-part membership, valid, proofs/counts, proofs/unseen
+part membership, valid, proofs/counts, proofs/lines, proofs/unseen
 
 import error
 import server/saved_state { Tx }
@@ -156,10 +156,32 @@ pub fn State.newest_entries(self, key: BundleKey, count: Int) -> List<EntryKey> 
 }
 
 // Whether the bundle's lines and things are stored. If not, its entries stand for them.
-pub fn State.has_lines(self, key: BundleKey) -> Bool { @things.count_under(key) > 0 }
+pub fn State.has_lines(self, key: BundleKey) -> Bool { @count_stored_things(key) > 0 }
+
+pub fn State.count_stored_things(self, bundle: BundleKey) -> Int {
+  claim result == stored_things(@things, bundle).size
+
+  walk = @things.all().under(bundle)
+  spec rows = walk.plan.rows.keys()
+  prove every key in rows { key.0 == bundle and @things.row(key) is not none }
+  prove every key in stored_things(@things, bundle) { rows.has(key) }
+  proof pigeonhole(rows, key => key, stored_things(@things, bundle))
+  proof pigeonhole(stored_things(@things, bundle), key => key, rows)
+  count = walk.count()
+  if count == 1 << 50 {
+    panic("a walk counts no further, but no table is that large")
+  }
+
+  count
+}
 
 // The newest of the lines about this thing that are listed under this bundle.
 pub fn State.newest_line(self, key: ThingKey) -> LineKey? {
+  claim if result is some(found) { is_listed(@lines, found, key) }
+  claim every other: LineKey {
+    if is_listed(@lines, other, key) { result is not none }
+  }
+
   newest = @lines.all_by(it => it.on_thing).under(key).reversed().limit(1).keys()
   newest.first()
 }
@@ -194,16 +216,44 @@ fn newest_id(actions: Actions, key: EntryKey) -> Text {
   }
 
   newest = actions.all_by(it => it.in_entry).under(key).reversed().limit(1).keys()
+
+  // These lead the prover from the index's keys back to the rows.
+  prove every each in newest { actions.row(each) is not none }
+  prove every each in newest {
+    any found_key: (Topic, Text, Int) {
+      (found_key.0, found_key.1) == key
+        and actions.rows_with(it => it.in_entry, found_key).has(each)
+    }
+  }
+
+  prove every each in newest { actions.row(each)?.entry_key() == key }
   newest.first() else panic("no entry is empty")
 }
 
 pub fn State.newest_on_line(self, key: LineKey) -> Standing {
+  claim is_newest_on(@actions, key, result.number)
+  claim result.is_on(key) and any id: Text { @actions.row(id) == result }
+
   @actions.get(newest_id_on_line(@actions, key)) else panic("an index has only its table's rows")
 }
 
 fn newest_id_on_line(actions: Actions, key: LineKey) -> Text {
+  claim actions.row(result) is some(found) and found.is_on(key)
+  claim every id: Text {
+    if actions.row(id) is some(other) and other.is_on(key) {
+      actions.row(result) is some(found) and other.number <= found.number
+    }
+  }
+
   newest = actions.all_by(it => it.on_line).under(key).reversed().limit(1).keys()
-  newest.first() else panic("no line is empty")
+  its_id = newest.first() else panic("no line is empty")
+
+  // The prover doesn't find this by itself, so it's checked.
+  if not (actions.get(its_id) is some(row) and row.round.collections and row.line_key() == key) {
+    panic("an index finds only the rows with its key")
+  }
+
+  its_id
 }
 
 pub fn State.newest_entry(self, key: BundleKey) -> EntryKey {

@@ -8,6 +8,8 @@ pub type Rounds = store.Table<(Text, Text), Round>
 pub type Actions = store.Table<Text, Standing, store.InMemory, ActionIndexes>
 pub type Entries = store.Table<EntryKey, Entry, store.InMemory, EntryIndexes>
 pub type Bundles = store.Table<BundleKey, Bundle, store.InMemory, BundleIndexes>
+pub type Lines = store.Table<LineKey, Entry, store.InMemory, LineIndexes>
+pub type Things = store.Table<ThingKey, Thing, store.InMemory, ThingIndexes>
 
 pub spec fn State.is_valid(self) -> Bool {
   numbers_were_given(@actions, @rounds, @inboxes)
@@ -15,6 +17,9 @@ pub spec fn State.is_valid(self) -> Bool {
     and entries_match(@actions, @entries)
     and bundles_match(@entries, @bundles)
     and actions_are_placed(@actions, @entries)
+    and lines_match(@actions, @lines)
+    and lines_follow(@entries, @lines)
+    and things_match(@lines, @things)
 }
 
 pub proof fn new_state_is_valid() { claim State {}.is_valid() }
@@ -157,6 +162,60 @@ pub spec fn is_placed(entries: Entries, key: EntryKey, grouping: Grouping) -> Bo
       and bundle.actor == (if joins_people { several } else { actor })
       and bundle.target == (if joins_things { several } else { topic.target })
   }
+}
+
+// In a round that allows collections, a line has the count of its standing actions, and the number
+// of the newest. Other rounds have no lines.
+pub spec fn lines_match(actions: Actions, lines: Lines) -> Bool {
+  opaque
+  every key: LineKey { line_matches(actions, key, lines.row(key)) }
+}
+
+pub spec fn line_matches(actions: Actions, key: LineKey, row: Entry?) -> Bool {
+  opaque
+  (row?.actions else 0) == actions.sum(standing => Int(standing.is_on(key))) and match row {
+    some(line) => is_newest_on(actions, key, line.newest)
+    none => every id: Text {
+      if actions.row(id) is some(standing) { not standing.is_on(key) }
+    }
+  }
+}
+
+pub spec fn Standing.is_on(self, key: LineKey) -> Bool { @round.collections and @line_key() == key }
+
+pub spec fn is_newest_on(actions: Actions, key: LineKey, number: Int) -> Bool {
+  stands = any id: Text {
+    actions.row(id) is some(standing) and standing.is_on(key) and standing.number == number
+  }
+
+  stands and every id: Text {
+    if actions.row(id) is some(standing) and standing.is_on(key) { standing.number <= number }
+  }
+}
+
+// Each line is in its entry's bundle.
+pub spec fn lines_follow(entries: Entries, lines: Lines) -> Bool {
+  opaque
+  every key: LineKey {
+    if lines.row(key) is some(line) { entries.row((key.0, key.2))?.bundle == line.bundle }
+  }
+}
+
+// A thing is stored just where one of its lines is listed.
+pub spec fn things_match(lines: Lines, things: Things) -> Bool {
+  opaque
+  every key: ThingKey { (things.row(key) is not none) == has_listing(lines, key) }
+}
+
+pub spec fn has_listing(lines: Lines, thing: ThingKey) -> Bool {
+  opaque
+  any key: LineKey { is_listed(lines, key, thing) }
+}
+
+pub spec fn is_listed(lines: Lines, key: LineKey, thing: ThingKey) -> Bool {
+  lines.row(key) is some(line)
+    and key.1 == thing.1
+    and (line.bundle == thing.0 or key.0.crowd() == thing.0)
 }
 
 // What `State.rules` asks of a change to entries and bundles, even if the data wasn't valid.

@@ -29,7 +29,7 @@ proof fn entries_are_its_actions(state: State, key: BundleKey) {
   }
 }
 
-proof fn counting_values(members: [EntryKey], value: fn(EntryKey) -> Text, values: SpecSet<Text>) {
+proof fn counting_values<T: Exact>(members: [T], value: fn(T) -> Text, values: SpecSet<Text>) {
   require every member in members { values.has(value(member)) }
   require every each in values.keys() {
     any member in members { value(member) == each }

@@ -1,0 +1,216 @@
+// Why a bundle's stored lines and things are those of its actions, and why its entries can stand
+// for them if it has none.
+part of state
+
+proof fn listed_means_inside(state: State, key: LineKey, thing: ThingKey) {
+  require state.is_valid(),
+    state.bundles.row(thing.0) is not none,
+    is_listed(state.lines, key, thing)
+  claim state.lines.row(key)?.bundle == thing.0
+  claim any id: Text { state.is_stored_as(id, thing) }
+
+  prove state.entries.row((key.0, key.2))?.bundle == state.lines.row(key)?.bundle
+
+  if key.0.crowd() == thing.0 { a_crowd_has_its_whole_topic(state, thing.0, key.0) }
+  prove state.entries.row((key.0, key.2))?.bundle == thing.0
+  prove line_matches(state.actions, key, state.lines.row(key))
+  prove every id: Text {
+    if state.actions.row(id) is some(standing) and standing.is_on(key) {
+      state.is_stored_as(id, thing)
+    }
+  }
+}
+
+// Whether this action is on the thing and in its bundle, in a round that allows collections.
+spec fn State.is_stored_as(self, id: Text, thing: ThingKey) -> Bool {
+  @actions.row(id) is some(standing)
+    and standing.round.collections
+    and @bundle_of(standing) == thing.0
+    and standing.action.target.id == thing.1
+}
+
+proof fn a_stored_thing_has_an_action(state: State, thing: ThingKey) {
+  require state.is_valid(),
+    state.bundles.row(thing.0) is not none,
+    state.things.row(thing) is not none
+  claim any id: Text { state.is_stored_as(id, thing) }
+
+  prove has_listing(state.lines, thing)
+  prove every key: LineKey {
+    if is_listed(state.lines, key, thing) {
+      any id: Text { state.is_stored_as(id, thing) }
+    }
+  } by {
+    listed_means_inside(state, key, thing)
+  }
+}
+
+proof fn an_actions_thing_is_stored(state: State, bundle: BundleKey, id: Text, standing: Standing) {
+  spec key = standing.line_key()
+
+  require state.is_valid(), state.actions.row(id) == standing
+  require standing.round.collections, state.bundle_of(standing) == bundle
+
+  claim is_listed(state.lines, key, (bundle, standing.action.target.id))
+  claim state.things.row((bundle, standing.action.target.id)) is not none
+
+  prove line_matches(state.actions, key, state.lines.row(key))
+  prove is_listed(state.lines, key, (bundle, standing.action.target.id))
+  prove has_listing(state.lines, (bundle, standing.action.target.id))
+}
+
+proof fn one_round_has_one_setting(
+  state: State,
+  ids: (Text, Text),
+  one: Standing,
+  other: Standing,
+) {
+  require state.is_valid(), state.actions.row(ids.0) == one, state.actions.row(ids.1) == other
+  require one.shares_round_with(other) or state.bundle_of(one) == state.bundle_of(other)
+  claim one.round.collections == other.round.collections
+
+  company_is_counted(state, ids.0, one)
+  company_is_counted(state, ids.1, other)
+  prove one.shares_round_with(other)
+  prove one.agrees_with(other.round, other.action.verb)
+}
+
+proof fn lines_go_by_the_round(state: State, bundle: BundleKey, id: Text, standing: Standing) {
+  require state.is_valid(), state.actions.row(id) == standing, state.bundle_of(standing) == bundle
+  claim state.stores_lines(bundle) == standing.round.collections
+
+  things = stored_things(state.things, bundle)
+  an_action_is_in_its_recipients_bundle(state, id, standing)
+  if standing.round.collections {
+    an_actions_thing_is_stored(state, bundle, id, standing)
+    prove things.has((bundle, standing.action.target.id))
+  } else if things.size > 0 {
+    prove things[0].0 == bundle
+    a_stored_thing_has_an_action(state, things[0])
+    prove every other_id: Text { not state.is_stored_as(other_id, things[0]) } by {
+      if state.actions.row(other_id) is some(other) and state.bundle_of(other) == bundle {
+        one_round_has_one_setting(state, (id, other_id), standing, other)
+      }
+    }
+  }
+}
+
+proof fn stored_things_are_counted(state: State, bundle: BundleKey) {
+  require state.is_valid(), state.bundles.row(bundle) is not none, state.stores_lines(bundle)
+  claim state.things_in(bundle).size() == stored_things(state.things, bundle).size
+
+  things = stored_things(state.things, bundle)
+  prove every thing in things { thing.0 == bundle }
+  prove every thing in things { state.things_in(bundle).has(thing.1) } by {
+    a_stored_thing_has_an_action(state, thing)
+  }
+
+  prove every id: Text {
+    if state.actions.row(id) is some(standing) and state.bundle_of(standing) == bundle {
+      things.has((bundle, standing.action.target.id))
+    }
+  } by {
+    if state.actions.row(id) is some(standing) {
+      lines_go_by_the_round(state, bundle, id, standing)
+      an_actions_thing_is_stored(state, bundle, id, standing)
+    }
+  }
+
+  prove every standing in state.actions_in(bundle) {
+    things.has((bundle, standing.action.target.id))
+  }
+
+  counting_values(things, thing => thing.1, state.things_in(bundle))
+}
+
+proof fn topics_are_things(state: State, key: BundleKey, bundle: Bundle) {
+  require state.is_valid(), state.bundles.row(key) == bundle, not state.stores_lines(key)
+  claim state.things_in(key).size() == if key.target == several { bundle.entries } else { 1 }
+
+  prove every id: Text {
+    if state.actions.row(id) is some(standing) and state.bundle_of(standing) == key {
+      not standing.round.collections
+    }
+  } by {
+    if state.actions.row(id) is some(standing) { lines_go_by_the_round(state, key, id, standing) }
+  }
+
+  prove every standing in state.actions_in(key) {
+    standing.entry_key().0.target == standing.action.target.id
+  }
+
+  entries_are_counted(state, key, bundle)
+  entries_are_its_actions(state, key)
+  counting_values(state.entries_in(key), member => member.0.target, state.things_in(key))
+}
+
+pub proof fn an_entry_is_a_line(state: State, entry: Entry, newest: Standing) {
+  spec key = newest.entry_key()
+
+  require state.is_valid(), state.entries.row(key) == entry, not newest.round.collections
+  require is_newest(state.actions, key, newest.number),
+    any id: Text { state.actions.row(id) == newest }
+
+  claim state.is_line(newest, entry.actions)
+
+  prove every id: Text {
+    every its_id: Text {
+      if state.actions.row(id) is some(other)
+          and other.entry_key() == key
+          and state.actions.row(its_id) == newest {
+        not other.round.collections
+      }
+    }
+  } by {
+    if state.actions.row(id) is some(other) {
+      one_round_has_one_setting(state, (id, its_id), other, newest)
+    }
+  }
+
+  prove every standing in state.all_actions() {
+    (standing.entry_key() == key) == (standing.line_key() == newest.line_key())
+  }
+
+  prove entry_matches(state.actions, key, state.entries.row(key))
+  an_entry_counts_its_actions(state, key, entry)
+}
+
+pub proof fn a_stored_line_is_a_line(state: State, line: Entry, newest: Standing) {
+  spec key = newest.line_key()
+
+  require state.is_valid(), state.lines.row(key) == line, newest.round.collections
+  require is_newest_on(state.actions, key, newest.number),
+    any id: Text { state.actions.row(id) == newest }
+
+  claim state.is_line(newest, line.actions)
+
+  prove every id: Text {
+    every its_id: Text {
+      if state.actions.row(id) is some(other)
+          and other.line_key() == key
+          and state.actions.row(its_id) == newest {
+        other.round.collections
+      }
+    }
+  } by {
+    if state.actions.row(id) is some(other) {
+      one_round_has_one_setting(state, (id, its_id), other, newest)
+    }
+  }
+
+  prove every standing in state.all_actions() {
+    standing.is_on(key) == (standing.line_key() == key)
+  }
+
+  prove line_matches(state.actions, key, state.lines.row(key))
+  a_line_counts_its_actions(state, key, line)
+}
+
+proof fn a_line_counts_its_actions(state: State, key: LineKey, line: Entry) {
+  require line_matches(state.actions, key, line)
+  claim line.actions == state.all_actions().count(standing => standing.is_on(key))
+
+  prove line.actions == state.actions.sum(standing => Int(standing.is_on(key)))
+
+  unfold state.actions.sum(standing => Int(standing.is_on(key))) 2
+}
