@@ -1,7 +1,9 @@
 # Notes
 
 ## Open questions about the spec
-None.
+- **Should there be a limit on one person's likes in a collection?** Here there's none. They all
+  move in one change when company comes or goes, and other writes wait, for 2 to 3 s at 100,000.
+  One that would take over a minute gets 422, whether it's an action or an undo.
 
 ## Rules that must always hold
 1. Every standing action is in exactly one bundle, and that bundle is in its recipient's inbox.
