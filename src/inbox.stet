@@ -5,7 +5,7 @@ import ./placement { several, BundleKey, EntryKey, LineKey, ThingKey }
 import ./sentence
 import ./state {
   a_bundle_counts_each_once, a_stored_line_is_a_line, an_entry_is_a_line,
-  newest_speaks_for_its_bundle, Bundle, Entry, Standing, State,
+  newest_speaks_for_its_bundle, one_collection_is_one_topic, Bundle, Entry, Standing, State,
 }
 import ./ties
 
@@ -51,6 +51,11 @@ spec fn Notification.is_true_of(self, state: State, key: BundleKey) -> Bool {
   shows_the_newest = any newest in actions {
     newest.at == @at
       and (if @things == 1 { @target == newest.action.target } else { @target is none })
+      and (if state.is_all_in_collection_of(key, newest) {
+        is_collection_of(@collection, newest)
+      } else {
+        @collection is none
+      })
       and every each in actions { each.number <= newest.number }
   }
 
@@ -123,6 +128,7 @@ fn describe(state: State, key: BundleKey, bundle: Bundle) -> Notification {
   proof if state.is_valid() and state.bundles.row(key) == bundle {
     newest_speaks_for_its_bundle(state, key, bundle, newest)
     a_bundle_counts_each_once(state, key, bundle)
+    one_collection_is_one_topic(state, key, bundle, newest)
   }
 
   named = ties.best_known(state, key, sentence.people_to_name(people))

@@ -343,3 +343,41 @@ pub proof fn newest_speaks_for_its_bundle(
     }
   }
 }
+
+pub spec fn State.is_all_in_collection_of(self, key: BundleKey, one: Standing) -> Bool {
+  opaque
+  every each in @actions_in(key) { each.collection_id() == one.collection_id() }
+}
+
+pub proof fn one_collection_is_one_topic(
+  state: State,
+  key: BundleKey,
+  bundle: Bundle,
+  one: Standing,
+) {
+  require state.is_valid(), state.bundles.row(key) == bundle, state.actions_in(key).has(one)
+  claim if one.collection_id() is not none {
+    state.is_all_in_collection_of(key, one) == (key.target != several or bundle.entries == 1)
+  }
+
+  members = state.entries_in(key)
+  entries_are_counted(state, key, bundle)
+  entries_are_its_actions(state, key)
+  prove members.has(one.entry_key())
+  prove every each in state.actions_in(key) {
+    if one.collection_id() is not none {
+      (each.collection_id() == one.collection_id())
+        == (each.entry_key().0.target == one.entry_key().0.target)
+    }
+  } by {
+    meeting_is_sharing_a_topic(each, one)
+  }
+
+  if key.target != several or bundle.entries == 1 {
+    prove every member in members { member.0.target == one.entry_key().0.target }
+  } else {
+    prove fits(members[0], key) and fits(members[1], key)
+    prove every member in members { member.0.target != several and member.1 != several }
+    prove members[0].0.target != members[1].0.target
+  }
+}
