@@ -76,9 +76,6 @@ fn save(edit state: State, key: LineKey, line: Entry?) {
   proof if things_match((old state).lines, (old state).things) {
     prove every each: ThingKey {
       (state.things.row(each) is not none) == has_listing(state.lines, each)
-    } by {
-      other_listings_stay((old state).lines, state.lines, key, each)
-      prove ((old state).things.row(each) is not none) == has_listing((old state).lines, each)
     }
   }
 }
@@ -121,15 +118,4 @@ pub spec fn only_moved(before: Lines, after: Lines, topic: Topic) -> Bool {
 
 pub spec fn follows(entries: Entries, lines: Lines, key: LineKey) -> Bool {
   if lines.row(key) is some(line) { entries.row((key.0, key.2))?.bundle == line.bundle }
-}
-
-proof fn other_listings_stay(before: Lines, after: Lines, key: LineKey, thing: ThingKey) {
-  require after.differs_only_at(before, key)
-  claim if is_listed(before, key, thing) == is_listed(after, key, thing) {
-    has_listing(before, thing) == has_listing(after, thing)
-  }
-
-  prove every other: LineKey {
-    other == key or is_listed(before, other, thing) == is_listed(after, other, thing)
-  }
 }

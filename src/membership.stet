@@ -89,8 +89,6 @@ pub proof fn a_shared_collection_is_one_bundle(
   claim (state.bundle_of(third) == state.bundle_of(one))
     == (one.shares_round_with(third) and one.collection_id() == third.collection_id())
 
-  prove one.meets(other) and state.has_company(one)
-
   bundles_follow_their_verb(state, (ids.0, ids.2), one, third)
 }
 
@@ -105,8 +103,6 @@ proof fn company_is_counted(state: State, id: Text, one: Standing) {
   counting_neighbors(state.entries, key)
   prove every other: EntryKey {
     if are_neighbors(key, other) and state.entries.row(other) is not none { state.has_company(one) }
-  } by {
-    prove entry_matches(state.actions, other, state.entries.row(other))
   }
 
   prove every other_id: Text {
@@ -296,8 +292,6 @@ pub proof fn a_line_is_one_persons_on_one_thing(one: Standing, other: Standing) 
       and one.action.actor.id == other.action.actor.id
       and one.action.target.id == other.action.target.id
       and one.collection_id() == other.collection_id())
-
-  meeting_is_sharing_a_topic(one, other)
 }
 
 // What `newest_entry` and then `newest_action` find is the bundle's newest action, and has its
@@ -364,20 +358,10 @@ pub proof fn one_collection_is_one_topic(
   entries_are_counted(state, key, bundle)
   entries_are_its_actions(state, key)
   prove members.has(one.entry_key())
-  prove every each in state.actions_in(key) {
-    if one.collection_id() is not none {
-      (each.collection_id() == one.collection_id())
-        == (each.entry_key().0.target == one.entry_key().0.target)
-    }
-  } by {
-    meeting_is_sharing_a_topic(each, one)
-  }
 
   if key.target != several or bundle.entries == 1 {
     prove every member in members { member.0.target == one.entry_key().0.target }
   } else {
     prove fits(members[0], key) and fits(members[1], key)
-    prove every member in members { member.0.target != several and member.1 != several }
-    prove members[0].0.target != members[1].0.target
   }
 }

@@ -9,16 +9,7 @@ proof fn listed_means_inside(state: State, key: LineKey, thing: ThingKey) {
   claim state.lines.row(key)?.bundle == thing.0
   claim any id: Text { state.is_stored_as(id, thing) }
 
-  prove state.entries.row((key.0, key.2))?.bundle == state.lines.row(key)?.bundle
-
   if key.0.crowd() == thing.0 { a_crowd_has_its_whole_topic(state, thing.0, key.0) }
-  prove state.entries.row((key.0, key.2))?.bundle == thing.0
-  prove line_matches(state.actions, key, state.lines.row(key))
-  prove every id: Text {
-    if state.actions.row(id) is some(standing) and standing.is_on(key) {
-      state.is_stored_as(id, thing)
-    }
-  }
 }
 
 // Whether this action is on the thing and in its bundle, in a round that allows collections.
@@ -35,7 +26,6 @@ proof fn a_stored_thing_has_an_action(state: State, thing: ThingKey) {
     state.things.row(thing) is not none
   claim any id: Text { state.is_stored_as(id, thing) }
 
-  prove has_listing(state.lines, thing)
   prove every key: LineKey {
     if is_listed(state.lines, key, thing) {
       any id: Text { state.is_stored_as(id, thing) }
@@ -53,26 +43,6 @@ proof fn an_actions_thing_is_stored(state: State, bundle: BundleKey, id: Text, s
 
   claim is_listed(state.lines, key, (bundle, standing.action.target.id))
   claim state.things.row((bundle, standing.action.target.id)) is not none
-
-  prove line_matches(state.actions, key, state.lines.row(key))
-  prove is_listed(state.lines, key, (bundle, standing.action.target.id))
-  prove has_listing(state.lines, (bundle, standing.action.target.id))
-}
-
-proof fn one_round_has_one_setting(
-  state: State,
-  ids: (Text, Text),
-  one: Standing,
-  other: Standing,
-) {
-  require state.is_valid(), state.actions.row(ids.0) == one, state.actions.row(ids.1) == other
-  require one.shares_round_with(other) or state.bundle_of(one) == state.bundle_of(other)
-  claim one.round.collections == other.round.collections
-
-  company_is_counted(state, ids.0, one)
-  company_is_counted(state, ids.1, other)
-  prove one.shares_round_with(other)
-  prove one.agrees_with(other.round, other.action.verb)
 }
 
 proof fn lines_go_by_the_round(state: State, bundle: BundleKey, id: Text, standing: Standing) {
@@ -80,18 +50,10 @@ proof fn lines_go_by_the_round(state: State, bundle: BundleKey, id: Text, standi
   claim state.stores_lines(bundle) == standing.round.collections
 
   things = stored_things(state.things, bundle)
-  an_action_is_in_its_recipients_bundle(state, id, standing)
   if standing.round.collections {
     an_actions_thing_is_stored(state, bundle, id, standing)
-    prove things.has((bundle, standing.action.target.id))
   } else if things.size > 0 {
-    prove things[0].0 == bundle
     a_stored_thing_has_an_action(state, things[0])
-    prove every other_id: Text { not state.is_stored_as(other_id, things[0]) } by {
-      if state.actions.row(other_id) is some(other) and state.bundle_of(other) == bundle {
-        one_round_has_one_setting(state, (id, other_id), standing, other)
-      }
-    }
   }
 }
 
@@ -135,10 +97,6 @@ proof fn topics_are_things(state: State, key: BundleKey, bundle: Bundle) {
     if state.actions.row(id) is some(standing) { lines_go_by_the_round(state, key, id, standing) }
   }
 
-  prove every standing in state.actions_in(key) {
-    standing.entry_key().0.target == standing.action.target.id
-  }
-
   entries_are_counted(state, key, bundle)
   entries_are_its_actions(state, key)
   counting_values(state.entries_in(key), member => member.0.target, state.things_in(key))
@@ -153,25 +111,6 @@ pub proof fn an_entry_is_a_line(state: State, entry: Entry, newest: Standing) {
 
   claim state.is_line(newest, entry.actions)
 
-  prove every id: Text {
-    every its_id: Text {
-      if state.actions.row(id) is some(other)
-          and other.entry_key() == key
-          and state.actions.row(its_id) == newest {
-        not other.round.collections
-      }
-    }
-  } by {
-    if state.actions.row(id) is some(other) {
-      one_round_has_one_setting(state, (id, its_id), other, newest)
-    }
-  }
-
-  prove every standing in state.all_actions() {
-    (standing.entry_key() == key) == (standing.line_key() == newest.line_key())
-  }
-
-  prove entry_matches(state.actions, key, state.entries.row(key))
   an_entry_counts_its_actions(state, key, entry)
 }
 
@@ -192,17 +131,12 @@ pub proof fn a_stored_line_is_a_line(state: State, line: Entry, newest: Standing
         other.round.collections
       }
     }
-  } by {
-    if state.actions.row(id) is some(other) {
-      one_round_has_one_setting(state, (id, its_id), other, newest)
-    }
   }
 
   prove every standing in state.all_actions() {
     standing.is_on(key) == (standing.line_key() == key)
   }
 
-  prove line_matches(state.actions, key, state.lines.row(key))
   a_line_counts_its_actions(state, key, line)
 }
 

@@ -51,13 +51,6 @@ proof fn keeping_lines(
   prove every key: LineKey { lines.follows(rewritten.entries, rewritten.lines, key) } by {
     rewriting_moves_no_line(before, rewritten, id, standing, key)
   }
-
-  moving_keeps_lines(rewritten.actions, rewritten.lines, after.lines, topic)
-  prove every key: LineKey { lines.follows(after.entries, after.lines, key) } by {
-    prove lines.follows(rewritten.entries, rewritten.lines, key)
-    prove key.0 == topic
-      or after.entries.row((key.0, key.2)) == rewritten.entries.row((key.0, key.2))
-  }
 }
 
 proof fn submitting_keeps_lines(before: State, after: State, id: Text, standing: Standing) {
@@ -133,19 +126,5 @@ proof fn rewriting_moves_no_line(
       prove is_placed(before.entries, entry, standing.round.grouping)
       prove after.entries.count_in(:under(entry.0)) == before.entries.count_in(:under(entry.0))
     }
-  }
-}
-
-proof fn moving_keeps_lines(
-  actions: state.Actions,
-  before: state.Lines,
-  after: state.Lines,
-  topic: Topic,
-) {
-  require state.lines_match(actions, before), lines.only_moved(before, after, topic)
-  claim state.lines_match(actions, after)
-
-  prove every key: LineKey { state.line_matches(actions, key, after.row(key)) } by {
-    prove state.line_matches(actions, key, before.row(key))
   }
 }
