@@ -1,9 +1,10 @@
 # Notes
 
 ## Open questions about the spec
-- **Should there be a limit on one person's likes in a collection?** Here there's none. They all
-  move in one change when company comes or goes, and other writes wait, for 2 to 3 s at 100,000.
-  One that would take over a minute gets 422, whether it's an action or an undo.
+- **Should an undo light the badge when it joins a muted notification to another?** Rae has seen "Ann
+  liked dog", and "Bo and Ann liked cat" is muted and unseen. Bo unlikes cat, which leaves "Ann liked
+  2 of your photos", unseen and not muted. The ticket on muting would count that, but rule 4 forbids
+  it. Here rule 4 wins, and the notification is *hushed* (see below).
 
 ## Rules that must always hold
 1. Every standing action is in exactly one bundle, and that bundle is in its recipient's inbox.
@@ -21,6 +22,9 @@
     count, toward whom I know best.
 11. Once two people have acted in a collection, in a round that allows collections, its standing
     actions of that round are exactly one bundle.
+12. A muted notification never counts toward my badge.
+13. Muting a thing and unmuting it leaves my inbox as if I'd never muted it.
+14. Only I can see or change what I've muted.
 
 ## Other rules that a user would notice
 - Counts are for one round, so likes of a photo on either side of a round's end are two bundles.
@@ -36,6 +40,9 @@
   collection and a thing with the same id have nothing to do with each other.
 - Under `either`, many people on one thing or in one collection wins over one person doing many
   things. An action with no collection counts as company only others with none.
+- There's no limit on one person's likes in a collection. They all move in one change when company
+  comes or goes, and other writes wait. A move that would take over a minute gets 422, whether it's
+  an action or an undo.
 - A notification has a `collection` if all of its actions have the same one. If it has several
   things too, its sentence ends with " in " and that name.
 - An opened bundle has a line for each person, thing and collection. A bundle's list of things has
@@ -64,6 +71,14 @@
   `from` that isn't one of their cursors gets the first page.
 - An undo can move an unseen action into a bundle that was seen. The bundle that it came from goes,
   so the badge doesn't rise.
+- A mute is of one thing, in every verb and round, whenever it was acted on. It lasts until it's
+  removed, and has nothing to do with a collection that has the same id. A reader may have 100.
+- A notification is `muted` exactly when its `target` is, and nothing else about it changes. One
+  about several things isn't muted, and lights the badge even if all of those things are.
+- If an undo joins two notifications, and neither counted toward the badge, the joined one is hushed.
+  It doesn't count, though it may be `unseen` and not `muted`. That ends when it gets a new action,
+  an undo joins it to one that counts, or a mute that had kept one of its parts from counting is
+  removed. Muting that thing again doesn't hush it again.
 - An undone action's id can be used again. So that a late retry can't bring the action back, or undo
   its successor, send an `idempotency-key` header. The key of a write that succeeded is remembered
   for a day, however many there are. A retry under it needs the same body, names too, or gets 409.
@@ -73,6 +88,6 @@
 - Readers have no rate limit. If one repeats a slow read, others' quick reads still get their turns,
   but slow ones may get 429.
 - An inbox has no quota, since only the application can add to it. When memory or the disk is nearly
-  full, new actions get 507, while undos and revocations may use the store's reserve. An
-  `idempotency-key` takes memory too, so an undo or a revocation that gets 507 should be sent again
-  without one.
+  full, new actions and mutes get 507, while undos, unmutes and revocations may use the store's
+  reserve. An `idempotency-key` takes memory too, so an undo or a revocation that gets 507 should be
+  sent again without one.
