@@ -543,6 +543,12 @@ test "a reader's idempotency keys aren't kept" {
     _ = [like("ann", "cat"), like("bo", "dog")]
     expect see_through(rae, 1).int_at("badge") == 1
     expect see_through(rae, 2).int_at("badge") == 0
+    for _ in 0..2 {
+      mute_for(rae, "cat")
+      expect muted_by(rae) == ["cat"]
+      unmute_for(rae, "cat")
+      expect muted_by(rae).is_empty()
+    }
   })
 }
 
@@ -689,6 +695,65 @@ test "a repeat doesn't rename an album, and only its reader may list its things"
   })
 }
 
+// ## Muting
+
+fn mute_for(client: TestClient, thing: Str) {
+  expect client.put("/inbox/muted/{thing}", "").status() == 204
+}
+
+fn unmute_for(client: TestClient, thing: Str) {
+  expect client.delete("/inbox/muted/{thing}").status() == 204
+}
+
+fn muted_by(client: TestClient) -> List<Text> {
+  list = client.get("/inbox/muted")
+  List.filled_by(list.int_at("things.size"), i => list.text_at("things.{i}"))
+}
+
+test "a reader's mutes are their own, are listed in byte order, and survive a crash" {
+  with_server(() => {
+    _ = define_like(collections: true)
+    (rae, sam) = (reader("rae"), reader("sam"))
+    _ = [like("ann", "cat"), like_for_sam("ann", "cat")]
+    for thing in ["dog", "cat", "Owl"] { mute_for(rae, thing) }
+    unmute_for(sam, "cat")
+    for _ in 0..2 {
+      expect rae.get("/inbox/muted").body == `{"things":["Owl","cat","dog"]}`
+      expect muted_by(sam).is_empty() and muted_by(reader("ra")).is_empty()
+      power_loss()
+      start([])
+    }
+  })
+}
+
+test "a reader may have 100 things muted" {
+  with_server(() => {
+    rae = reader("rae")
+    for i in 1..=100 { mute_for(rae, "t{i}") }
+    expect rae.put("/inbox/muted/t101", "").status() == 409
+    expect muted_by(rae) == List.filled_by<Text>(100, i => "t{i + 1}").sorted()
+    mute_for(reader("ra"), "t101")
+
+    mute_for(rae, "t1")
+    unmute_for(rae, "t500")
+    expect muted_by(rae).size == 100
+    unmute_for(rae, "t1")
+    mute_for(rae, "t101")
+  })
+}
+
+test "only a valid id can be muted or unmuted" {
+  with_server(() => {
+    rae = reader("rae")
+    for thing in [".a", "a~b", "a".repeat(201)] {
+      expect rae.put("/inbox/muted/{thing}", "").status() == 404
+      expect rae.delete("/inbox/muted/{thing}").status() == 404
+    }
+
+    mute_for(rae, "a".repeat(200))
+  })
+}
+
 // ## Older data
 
 // The last release before collections wrote this. Ann and then Bo liked Rae's cat, which she has
@@ -769,6 +834,9 @@ test "each route is for one role" {
       ("reader", "GET", "/inbox/bundles/1~~cat/things"),
       ("reader", "GET", "/inbox/badge"),
       ("reader", "PUT", "/inbox/seen"),
+      ("reader", "GET", "/inbox/muted"),
+      ("reader", "PUT", "/inbox/muted/cat"),
+      ("reader", "DELETE", "/inbox/muted/cat"),
     ] {
       expect anonymous().call(method, path, "").status() == 401
       for (role, client) in clients {

@@ -6,7 +6,9 @@ import server/rules
 import server/verbs { Verbs }
 import ./access { Reader }
 import ./badge
+import ./id { Id }
 import ./inbox
+import ./muting
 import ./state { database }
 
 pub fn add_routes(edit router: http.Router<Text>) {
@@ -15,6 +17,9 @@ pub fn add_routes(edit router: http.Router<Text>) {
   router.read("GET /inbox/bundles/:id/things", show_things)
   router.read("GET /inbox/badge", show_badge)
   router.write("PUT /inbox/seen", mark_seen)
+  router.read("GET /inbox/muted", show_muted)
+  router.write("PUT /inbox/muted/:thing", mute)
+  router.write("DELETE /inbox/muted/:thing", unmute)
 }
 
 type PageSize = Int where 1 <= it <= 100
@@ -41,7 +46,8 @@ fn show_badge(reader: Reader) -> Badge { Badge { badge: database.state().badge(r
 
 data Seen is Json { mark: Size }
 
-// A repeat is harmless, so no idempotency key is kept, and a reader can't fill the store with them.
+// A repeat of any write below is harmless, so no idempotency key is kept, and a reader can't fill
+// the store with them.
 fn mark_seen(reader: Reader, request: Request, seen: Seen) -> Response {
   database.write(request, rules.caller(reader.caller).ignore_idempotency_key(), (state, _) => {
     badge.mark_seen(edit state, reader.id, seen.mark) catch badge.NotYetGiven(_) {
@@ -49,5 +55,29 @@ fn mark_seen(reader: Reader, request: Request, seen: Seen) -> Response {
     }
 
     http.json_of(200, Badge { badge: state.badge(reader.id) })
+  })
+}
+
+data Muted is Json { things: List<Text> }
+
+fn show_muted(reader: Reader) -> Muted {
+  Muted { things: database.state().muted_things(reader.id) }
+}
+
+fn mute(reader: Reader, request: Request, thing: Id) -> Response {
+  database.write(request, rules.caller(reader.caller).ignore_idempotency_key(), (state, _) => {
+    muting.mute(edit state, reader.id, thing) catch muting.TooManyMuted(_) {
+      fail error.conflict("Unmute something first.", code: "too_many_muted")
+    }
+
+    http.empty(204)
+  })
+}
+
+fn unmute(reader: Reader, request: Request, thing: Id) -> Response {
+  database.write(request, rules.caller(reader.caller).ignore_idempotency_key(), (state, tx) => {
+    tx.allow_when_full()
+    muting.unmute(edit state, reader.id, thing)
+    http.empty(204)
   })
 }

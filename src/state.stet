@@ -103,6 +103,8 @@ pub type Closeness = Int where 0 <= it <= 100
 // reader's own standing actions in that person's inbox.
 pub data Tie { closeness: Closeness = 0, actions: Size = 0 }
 
+pub data Mute {}
+
 pub data Token { reader: Text }
 pub data TokenIndexes { reader: store.Index<Text> }
 
@@ -126,6 +128,8 @@ pub type State {
   pub things: store.Table<ThingKey, Thing, store.InMemory, ThingIndexes> = store.Table(),
   // By reader and person. A stranger has no row.
   pub ties: store.Table<(Text, Text), Tie> = store.Table(),
+  // By reader and thing.
+  pub mutes: store.Table<(Text, Text), Mute> = store.Table(),
   // Readers' tokens, by their hash in hex.
   pub tokens: store.Table<Text, Token, store.InMemory, TokenIndexes> = store.Table(),
 }
@@ -137,6 +141,13 @@ pub const database = saved_state.Database<State>.new()
 pub fn State.inbox(self, reader: Str) -> Inbox { @inboxes.get(reader) else Inbox {} }
 
 pub fn State.tie(self, reader: Str, person: Str) -> Tie { @ties.get((reader, person)) else Tie {} }
+
+pub fn State.has_muted(self, reader: Str, thing: Str) -> Bool { @mutes.has((reader, thing)) }
+
+// Their ids, in byte order.
+pub fn State.muted_things(self, reader: Str) -> List<Text> {
+  @mutes.keys_in(:under(reader)).map(key => key.1)
+}
 
 // How many of the reader's bundles are unseen. The index counts them without visiting each.
 // The store has no claim about that count, so it's only tested to be the size of `unseen_bundles`.
@@ -287,6 +298,7 @@ pub State is saved_state.Stored {
       lines: _,
       things: _,
       ties,
+      mutes,
       tokens,
     } = after
 
@@ -307,6 +319,10 @@ pub State is saved_state.Stored {
 
     same_tokens = tokens.all_changes(before.tokens, (_, _, _) => false)
     tx.guard_rule("only the application issues and revokes tokens", same_tokens or is_application)
+
+    own_mutes =
+      mutes.all_changes(before.mutes, (key, _, _) => tx.user_id == Role.reader.account(key.0))
+    tx.guard_rule("only a reader changes what they've muted", own_mutes)
 
     // An action has one entry, and an entry names one bundle. A count is never 0, so the next two
     // rules also say that those rows exist, and that none is left empty.

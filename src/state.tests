@@ -113,6 +113,17 @@ test "only the application issues and revokes tokens" {
     == "only the application issues and revokes tokens"
 }
 
+test "only a reader changes what they've muted" {
+  rule = "only a reader changes what they've muted"
+  var before = State {}
+  before.mutes.put(("sam", "dog"), Mute {})
+  expect broken_rule(before, :reader, state => state.mutes.put(("rae", "cat"), Mute {})) is none
+  expect broken_rule(before, :reader, state => state.mutes.put(("sam", "cat"), Mute {})) == rule
+  expect broken_rule(before, :reader, state => state.mutes.remove(("sam", "dog"))) == rule
+  expect broken_rule(before, :application, state => state.mutes.put(("rae", "cat"), Mute {}))
+    == rule
+}
+
 test "a tie counts its reader's standing actions" {
   expect broken_rule(with_two_likes(), :application, state => state.ties.remove(("ann", "rae")))
     == "a tie counts its reader's standing actions"
