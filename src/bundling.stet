@@ -3,6 +3,7 @@
 part proofs/bundling, proofs/relining
 
 import ./action { Action }
+import ./labels
 import ./lines
 import ./placement { BundleKey, EntryKey, LineKey, Round, Topic }
 import ./state {
@@ -57,12 +58,18 @@ pub fn submit(edit state: State, id: Str, action: Action, now: Moment) -> Submis
   place_entry(edit state, key, round.grouping, actions: earlier + 1, newest: number)
   lines.add_action(edit state, standing)
   spec rewritten = state
-  if regroup(edit state, key.0, round.grouping) { lines.follow_entries(edit state, key.0) }
+  has_moved = regroup(edit state, key.0, round.grouping)
+  if has_moved { lines.follow_entries(edit state, key.0) }
   proof if (old state).is_valid() {
     submitting_keeps_entries(old state, rewritten, id, standing)
     moving_keeps_entries(state.actions, rewritten.entries, state.entries, key.0)
     regrouping_places_all(old state, rewritten, state.entries, id, standing)
     keeping_lines(old state, rewritten, state, id, standing)
+  }
+
+  labels.renew(edit state, state.entry(key).bundle)
+  if has_moved and companions_own_bundle(state, key) is some(left) {
+    labels.renew(edit state, left)
   }
 
   :added
@@ -88,6 +95,8 @@ pub fn undo(edit state: State, id: Str) -> Bool {
   }
 
   standing = state.actions.get(id) else return false
+  key = standing.entry_key()
+  heir = heir_of(state, key, standing.round.grouping)
   state.actions.remove(id)
   prove if (old state).is_valid() {
     numbers_were_given(state.actions, state.rounds, state.inboxes)
@@ -97,7 +106,6 @@ pub fn undo(edit state: State, id: Str) -> Bool {
   Action { actor, recipient, .. } = standing.action
   ties.count_action(edit state, reader: actor.id, person: recipient, change: -1)
 
-  key = standing.entry_key()
   left = take_entry(edit state, key).actions - 1
   if left > 0 {
     newest = state.newest_action(key).number
@@ -114,7 +122,22 @@ pub fn undo(edit state: State, id: Str) -> Bool {
     keeping_lines(old state, rewritten, state, id, standing)
   }
 
+  labels.renew(edit state, heir)
   true
+}
+
+// Where the rest of this entry's bundle will be, once one of the entry's actions is undone.
+fn heir_of(state: State, key: EntryKey, grouping: Grouping) -> BundleKey {
+  Entry { bundle, actions, .. } = state.entry(key)
+  if grouping is not :either or actions > 1 { return bundle }
+  companions_own_bundle(state, key) else bundle
+}
+
+// If just one other person is on this entry's topic, the bundle that `either` gives them alone.
+fn companions_own_bundle(state: State, key: EntryKey) -> BundleKey? {
+  if state.entries.count_under(key.0) != 2 { return none }
+  companion = try state.entries.keys_in(:under(key.0)).first_where(other => other != key)
+  placement.bundle_for(companion, :either, people: 1)
 }
 
 // No other inbox's numbers, rounds or entries have changed, and no tie but the actor's own to the
@@ -166,6 +189,7 @@ fn place_entry(edit state: State, key: EntryKey, grouping: Grouping, actions: In
       entries: bundle.entries + 1,
       actions: bundle.actions + actions,
       newest: max(bundle.newest, newest),
+      label: none,
     }
   })
 }
@@ -187,6 +211,7 @@ fn take_entry(edit state: State, key: EntryKey) -> Entry {
       entries: bundle.entries - 1,
       actions: bundle.actions - entry.actions,
       newest: state.entry(state.newest_entry(entry.bundle)).newest,
+      label: none,
     })
   }
 

@@ -338,6 +338,8 @@ fn World.open(self, reader: Str, notification: inbox.Notification) -> Shown {
     (listed.things, listed.next)
   })
 
+  key = BundleKey.from_id(reader, notification.id) else panic("it was just listed")
+  expect @state.bundle(key).label == (notification.target.map(it => "{it.id}") else "")
   Shown { notification: inbox.Notification { ..notification, id: "" }, lines, things }
 }
 
@@ -457,6 +459,32 @@ test "any page's mark covers just what had arrived by the first, whatever happen
 
     marked.expect_agreement()
     world.apply(if rng.below(10) == 0 { :wait_half_an_hour } else { busy_step(edit rng) })
+  }
+}
+
+fn World.drop_labels(edit self) {
+  for key in @state.bundles.all().keys() {
+    _ = @state.bundles.update(key, bundle => { bundle.label = none })
+  }
+}
+
+test "bundles with no labels get the right ones, and agree with the model meanwhile" {
+  set_time_limit(120s)
+  rule = each(Rule.all)
+  var world = World.new(rule, 4), rng = random.new(Int(rule))
+  for _ in 0..100 {
+    world.apply(busy_step(edit rng))
+    var older = copy world
+    older.drop_labels()
+    step = busy_step(edit rng)
+    world.apply(step)
+    older.apply(step)
+    loop {
+      expect inbox.page(older.state, "rae", "", 100) == inbox.page(world.state, "rae", "", 100)
+      if not labels.add_missing(edit older.state, 2) { break }
+    }
+
+    older.expect_agreement()
   }
 }
 

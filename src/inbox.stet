@@ -124,7 +124,7 @@ fn describe(state: State, key: BundleKey, bundle: Bundle) -> Notification {
   newest = state.newest_action(state.newest_entry(key))
   verb = state.verbs.get(newest.action.verb) else panic("a verb is never removed")
   people: Int = if key.actor == several { bundle.entries } else { 1 }
-  things = count_things(state, key, bundle)
+  things = state.count_things(key, bundle)
   proof if state.is_valid() and state.bundles.row(key) == bundle {
     newest_speaks_for_its_bundle(state, key, bundle, newest)
     a_bundle_counts_each_once(state, key, bundle)
@@ -162,12 +162,6 @@ fn describe(state: State, key: BundleKey, bundle: Bundle) -> Notification {
     at: newest.at,
     unseen: state.inbox(key.reader).is_unseen(bundle.newest),
   }
-}
-
-fn count_things(state: State, key: BundleKey, bundle: Bundle) -> Int {
-  stored = state.count_stored_things(key)
-  if stored > 0 { return stored }
-  if key.target == several { bundle.entries } else { 1 }
 }
 
 // All that one person did to one thing, in one collection or in none. `at` and the names are those

@@ -5,10 +5,12 @@ import settings
 import system
 import server/config
 import server/http
+import server/rules
 import server/saved_state
 import ./access { Credentials }
 import ./admin_routes
 import ./app_routes
+import ./labels
 import ./reader_routes
 import ./state { database }
 
@@ -17,6 +19,15 @@ fn add_routes(edit router: http.Router<Text>) {
   app_routes.add_routes(edit router)
   reader_routes.add_routes(edit router)
   router.health("/healthz", () => true)
+}
+
+// A store that's too full for this still has to open, so that undos can make room.
+fn label_old_bundles() {
+  {
+    while database.change(rules.no_caller(), (state, _) => labels.add_missing(edit state, 1000)) {}
+  } catch e {
+    Log.line("couldn't label every old bundle, so badges may be slow until the next start: {e}")
+  }
 }
 
 fn main() {
@@ -36,6 +47,7 @@ fn main() {
   // Check the settings first, since opening the data may upgrade it, and that can't be undone.
   http_config.validate(host)
   with saved_state.Store = database.open(store_options) {
+    label_old_bundles()
     cores.each(config.core_count(port), _ => {
       http.serve(
         host,

@@ -39,8 +39,14 @@ pub fn Standing.line_key(self) -> LineKey { (@entry_key().0, @action.target.id, 
 // placement.stet says what these are, and a line's row is an Entry too. `newest` is the highest
 // number among their standing actions.
 pub data Entry { bundle: BundleKey, actions: Count, newest: Int }
-pub data Bundle { entries: Count, actions: Count, newest: Int }
 pub data Thing { newest: Int }
+
+pub data Bundle {
+  entries: Count,
+  actions: Count,
+  newest: Int,
+  label: Text? = none,  // its `State.subject`, if labels.stet has worked that out
+}
 
 pub data ActionIndexes {
   in_entry: store.Index<(Topic, Text, Int)>,
@@ -48,7 +54,12 @@ pub data ActionIndexes {
 }
 
 pub data EntryIndexes { in_bundle: store.Index<(BundleKey, Int)> }
-pub data BundleIndexes { in_inbox: store.Index<(Text, Int)> }
+
+pub data BundleIndexes {
+  in_inbox: store.Index<(Text, Int)>,
+  on_thing: store.Index<(Text, Text, Int)>,
+  unlabeled: store.Index<(Text, Int)>,
+}
 
 pub data LineIndexes {
   in_bundle: store.Index<(BundleKey, Int)>,
@@ -73,9 +84,13 @@ pub EntryIndexes is store.Indexes<EntryKey, Entry> {
   }
 }
 
-BundleIndexes is store.Indexes<BundleKey, Bundle> {
+pub BundleIndexes is store.Indexes<BundleKey, Bundle> {
   fn add_keys(edit self, key: BundleKey, bundle: Bundle) {
     @in_inbox.add((key.reader, bundle.newest))
+    match bundle.label {
+      some(thing) => if thing != several { @on_thing.add((key.reader, thing, bundle.newest)) }
+      none => @unlabeled.add((key.reader, bundle.newest))
+    }
   }
 }
 
@@ -184,6 +199,18 @@ pub fn State.count_stored_things(self, bundle: BundleKey) -> Int {
   }
 
   count
+}
+
+pub fn State.count_things(self, key: BundleKey, bundle: Bundle) -> Int {
+  stored = @count_stored_things(key)
+  if stored > 0 { return stored }
+  if key.target == several { bundle.entries } else { 1 }
+}
+
+// The id of the one thing that a bundle is about, or else `several`.
+pub fn State.subject(self, key: BundleKey) -> Text {
+  if @count_things(key, @bundle(key)) > 1 { return several }
+  @newest_action(@newest_entry(key)).action.target.id
 }
 
 // The newest of the lines about this thing that are listed under this bundle.

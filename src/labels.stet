@@ -1,0 +1,18 @@
+// Labels each bundle with what it's about, so that an index can count the bundles of one thing. A
+// label only saves time: rewriting a bundle drops it, and a bundle without one is still read right.
+import ./placement { BundleKey }
+import ./state { Bundle, State }
+
+// Does nothing if the bundle has gone.
+pub fn renew(edit state: State, key: BundleKey) {
+  bundle = state.bundles.get(key) else return
+  label = state.subject(key)
+  state.bundles.put(key, Bundle { ..bundle, label })
+}
+
+// Labels up to `count` of the bundles that an older release wrote. Returns whether it found any.
+pub fn add_missing(edit state: State, count: Int) -> Bool {
+  keys = state.bundles.all_by(it => it.unlabeled).limit(count).keys()
+  for key in keys { renew(edit state, key) }
+  not keys.is_empty()
+}
