@@ -4,6 +4,7 @@ import random
 import ./action { Named }
 import ./badge
 import ./inbox
+import ./muting
 
 type Person = rae | ann | bo | cy | di
 type Reader = rae | ann
@@ -29,6 +30,8 @@ type Step =
   | send_again(u8)                       // with today's names
   | take_back(u8)
   | see(Reader, behind: Small)
+  | mute(Reader, Thing)
+  | unmute(Reader, Thing)
   | befriend(Reader, Person, closeness: Small)
   | redefine(Kind, Rule)
   | set_window(Kind, extra_half_hours: Small)
@@ -61,6 +64,7 @@ data Model {
   verbs: Map<Text, Verb> = Map(),
   rounds: Map<(Text, Text), Started> = Map(),
   closeness: Map<(Text, Text), Int> = Map(),
+  muted: Set<(Text, Text)> = Set(),
   received: Map<Text, Int> = Map(),
   minute: Int = 0,
   steps: Int = 0,
@@ -146,6 +150,11 @@ fn Model.bundles(self, reader: Str) -> List<List<Done>> {
   grouped(newest_first, (a, b) => @are_together(a, b))
 }
 
+fn Model.is_muted(self, group: [Done]) -> Bool {
+  group.all(done => done.has_target_of(group[0]))
+    and @muted.has((group[0].reader, group[0].target.id))
+}
+
 fn Model.inbox(self, reader: Str) -> List<Shown> { @bundles(reader).map(group => @show(group)) }
 
 // `group` is newest first, and the sort is stable, so the newest wins a tie.
@@ -189,6 +198,7 @@ fn Model.show(self, group: [Done]) -> Shown {
     actions: group.size,
     at: moment(minute),
     unseen: group.any(done => not done.is_seen),
+    muted: @is_muted(group),
   }
 
   by_line =
@@ -280,6 +290,14 @@ fn World.apply(edit self, step: Step) {
       for edit done in @model.standing {
         if done.reader == reader.name and done.order <= mark { done.is_seen = true }
       }
+    }
+    :mute(reader, thing) => {
+      muting.mute(edit @state, reader.name, thing.name)
+      @model.muted.add((reader.name, thing.name))
+    }
+    :unmute(reader, thing) => {
+      muting.unmute(edit @state, reader.name, thing.name)
+      _ = @model.muted.swap_remove((reader.name, thing.name))
     }
     :befriend(reader, person, closeness) => {
       ties.set_closeness(edit @state, reader.name, person.name, closeness)
@@ -378,11 +396,13 @@ const albums: List<Album?> = [none, some(:lisbon), some(:cat)]
 fn busy_step(edit rng: random.Rng) -> Step {
   person = Person.all[rng.below(Person.all.size)]
   thing = Thing.all[rng.below(Thing.all.size)]
-  match rng.below(12) {
+  match rng.below(14) {
     0 => :see(:rae, rng.below(3))
     1 => :befriend(:rae, person, rng.below(3))
     2 => :act(:ann, :rae, :reply, thing, none)
     3..=6 => :take_back(u8(rng.below(256)))
+    7 => :mute(:rae, thing)
+    8 => :unmute(:rae, thing)
     else => :like_for_rae(person, thing, albums[rng.below(albums.size)])
   }
 }

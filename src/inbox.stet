@@ -21,6 +21,7 @@ pub data Notification {
   actions: Int,
   at: Moment,  // of the newest action
   unseen: Bool,
+  muted: Bool,
 }
 
 // `mark` is what to send back, to say that all that had arrived by the first page has been seen.
@@ -161,6 +162,7 @@ fn describe(state: State, key: BundleKey, bundle: Bundle) -> Notification {
     actions: bundle.actions,
     at: newest.at,
     unseen: state.inbox(key.reader).is_unseen(bundle.newest),
+    muted: target is some(thing) and state.has_muted(key.reader, thing.id),
   }
 }
 

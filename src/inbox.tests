@@ -4,6 +4,7 @@ import random
 import ./action { Action }
 import ./badge
 import ./bundling
+import ./muting
 import ./verb { Grouping, Verb }
 
 // The others' rows are on both sides of Rae's, and their ids begin as hers does.
@@ -14,6 +15,7 @@ type Small = Int where 0 <= it <= 3
 type Step =
   | toggle_like(recipient: Person, actor: Person, Pet, is_in_album: Bool)
   | see(Person, mark: Small)
+  | toggle_mute(Person, Pet)
   | befriend(reader: Person, friend: Person, closeness: Small)
   | wait_half_a_window
 
@@ -21,7 +23,7 @@ type Step =
 fn Step.is_secret(self) -> Bool {
   match self {
     :toggle_like(recipient, actor, _, _) => recipient is not :rae and actor is not :rae
-    :see(reader, _) | :befriend(reader, _, _) => reader is not :rae
+    :see(reader, _) | :toggle_mute(reader, _) | :befriend(reader, _, _) => reader is not :rae
     :wait_half_a_window => false
   }
 }
@@ -54,6 +56,11 @@ fn World.apply(edit self, step: Step) {
       reader.name,
       mark,
     ) catch badge.NotYetGiven(_) {}
+    :toggle_mute(reader, thing) => if @state.has_muted(reader.name, thing.name) {
+      muting.unmute(edit @state, reader.name, thing.name)
+    } else {
+      muting.mute(edit @state, reader.name, thing.name)
+    }
     :befriend(reader, friend, closeness) => {
       ties.set_closeness(edit @state, reader.name, friend.name, closeness)
     }
@@ -88,6 +95,7 @@ fn badge_after_mark(state: State, mark: Int) -> Int? {
 }
 
 fn expect_same_to_rae(full: State, bare: State) {
+  expect full.muted_things("rae") == bare.muted_things("rae")
   (ids, cursors) = ids_and_cursors(full)
   for cursor in cursors {
     for limit in [1, 100] {
@@ -142,12 +150,13 @@ test "a reader can't tell what others did in other busy inboxes" {
   grouping = each(Grouping.all)
   collections = grouping is :by_target | :either and each(false, true)
   var rng = random.new(Int(grouping))
-  steps = List.filled_by<Step>(50, _ => {
+  steps = List.filled_by<Step>(60, _ => {
     (reader, other) = (Person.all[rng.below(3)], Person.all[rng.below(3)])
-    match rng.below(12) {
+    match rng.below(14) {
       0 => :see(reader, rng.below(4))
       1 | 2 => :befriend(reader, other, rng.below(4))
       3 => :wait_half_a_window
+      4 | 5 => :toggle_mute(reader, Pet.all[rng.below(2)])
       else => :toggle_like(reader, other, Pet.all[rng.below(2)], rng.below(2) == 0)
     }
   })

@@ -857,7 +857,7 @@ fn second_pages(client: TestClient) -> List<Text> {
   first_pages.map(path => "{path}&from={client.get(path).text_at("next")}")
 }
 
-type Hidden = likes | undo | mark | closeness
+type Hidden = likes | undo | mark | closeness | mute
 
 test "no reply tells a reader what happened in another inbox" {
   set_time_limit(120s)
@@ -878,6 +878,7 @@ test "no reply tells a reader what happened in another inbox" {
       :undo => app().delete("/actions/sam-bo-cat")
       :mark => see_through(sam, 3)
       :closeness => app().put("/readers/sam/ties/ann", `{"closeness":9}`)
+      :mute => sam.put("/inbox/muted/cat", "")
     })
 
     // Rae's next number, and the marks that she may send, follow only her own inbox.
