@@ -5,6 +5,7 @@ part proofs/bundling, proofs/relining
 import ./action { Action }
 import ./labels
 import ./lines
+import ./muting
 import ./placement { BundleKey, EntryKey, LineKey, Round, Topic }
 import ./state {
   bundle_matches, bundles_match, is_placed, numbers_are_unique, numbers_were_given, Bundle, Entries,
@@ -97,6 +98,7 @@ pub fn undo(edit state: State, id: Str) -> Bool {
   standing = state.actions.get(id) else return false
   key = standing.entry_key()
   heir = heir_of(state, key, standing.round.grouping)
+  mutes = muting.mutes_over_both(state, state.entry(key).bundle, heir)
   state.actions.remove(id)
   prove if (old state).is_valid() {
     numbers_were_given(state.actions, state.rounds, state.inboxes)
@@ -123,6 +125,7 @@ pub fn undo(edit state: State, id: Str) -> Bool {
   }
 
   labels.renew(edit state, heir)
+  if mutes is some(things) { muting.hush(edit state, heir, things) }
   true
 }
 
@@ -170,7 +173,7 @@ fn join_round(edit state: State, action: Action, verb: Verb, number: Int, now: M
   round
 }
 
-// Adds an entry, and counts it in its bundle.
+// Adds an entry, and counts it in its bundle, which is then no longer hushed.
 fn place_entry(edit state: State, key: EntryKey, grouping: Grouping, actions: Int, newest: Int) {
   claim only_rebundled(old state, state)
   claim state.entries.differs_only_at((old state).entries, key)
@@ -190,6 +193,7 @@ fn place_entry(edit state: State, key: EntryKey, grouping: Grouping, actions: In
       actions: bundle.actions + actions,
       newest: max(bundle.newest, newest),
       label: none,
+      hushed_by: [],
     }
   })
 }
@@ -212,6 +216,7 @@ fn take_entry(edit state: State, key: EntryKey) -> Entry {
       actions: bundle.actions - entry.actions,
       newest: state.entry(state.newest_entry(entry.bundle)).newest,
       label: none,
+      hushed_by: bundle.hushed_by,
     })
   }
 

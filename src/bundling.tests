@@ -4,7 +4,6 @@ import random
 import ./action { Named }
 import ./badge
 import ./inbox
-import ./muting
 
 type Person = rae | ann | bo | cy | di
 type Reader = rae | ann
@@ -54,6 +53,7 @@ data Done {
   round: Int,
   grouping: Grouping,
   is_seen: Bool = false,
+  hushed_by: List<Text> = [],  // the same throughout its bundle
   order: Int,
 }
 
@@ -104,10 +104,41 @@ fn Model.act(edit self, id: Str, action: Action) {
     grouping,
     order,
   })
+
+  @hush(@bundles(reader)[0], [])
+}
+
+fn Model.take_back(edit self, position: Int) -> Done {
+  earlier = @bundles(@standing[position].reader)
+  undone = @standing.remove(position)
+  for group in @bundles(undone.reader) {
+    parts = earlier.filter(part => part.any(done => done.is_in(group)))
+    mutes = parts.filter(part => is_unseen(part)).flat_map(part => @mutes_behind(part))
+    @hush(group, if parts.any(part => @counts(part)) { [] } else { mutes })
+  }
+
+  undone
+}
+
+fn Model.mutes_behind(self, group: [Done]) -> List<Text> {
+  if @is_muted(group) { [group[0].target.id] } else { group[0].hushed_by }
+}
+
+fn Model.hush(edit self, group: [Done], mutes: List<Text>) {
+  for edit done in @standing {
+    if done.is_in(group) { done.hushed_by = mutes }
+  }
+}
+
+fn is_unseen(group: [Done]) -> Bool { group.any(done => not done.is_seen) }
+
+fn Model.counts(self, group: [Done]) -> Bool {
+  is_unseen(group) and not @is_muted(group) and group[0].hushed_by.is_empty()
 }
 
 fn Model.mark(self, reader: Str) -> Int { @received.get(reader) else 0 }
 
+fn Done.is_in(self, group: [Done]) -> Bool { group.any(other => other.id == @id) }
 fn Done.has_actor_of(self, other: Done) -> Bool { @actor.id == other.actor.id }
 fn Done.has_target_of(self, other: Done) -> Bool { @target.id == other.target.id }
 fn Done.has_collection_of(self, other: Done) -> Bool { @collection?.id == other.collection?.id }
@@ -197,7 +228,7 @@ fn Model.show(self, group: [Done]) -> Shown {
     things,
     actions: group.size,
     at: moment(minute),
-    unseen: group.any(done => not done.is_seen),
+    unseen: is_unseen(group),
     muted: @is_muted(group),
   }
 
@@ -279,7 +310,7 @@ fn World.apply(edit self, step: Step) {
       expect submit(edit @state, done.id, action, now) is :repeated
     }
     :take_back(which) => if not @model.standing.is_empty() {
-      done = @model.standing.remove(Int(which) % @model.standing.size)
+      done = @model.take_back(Int(which) % @model.standing.size)
       badge_before = @state.badge(done.reader)
       expect undo(edit @state, done.id)
       expect @state.badge(done.reader) <= badge_before
@@ -298,6 +329,9 @@ fn World.apply(edit self, step: Step) {
     :unmute(reader, thing) => {
       muting.unmute(edit @state, reader.name, thing.name)
       _ = @model.muted.swap_remove((reader.name, thing.name))
+      for edit done in @model.standing {
+        if done.reader == reader.name and done.hushed_by.has(thing.name) { done.hushed_by = [] }
+      }
     }
     :befriend(reader, person, closeness) => {
       ties.set_closeness(edit @state, reader.name, person.name, closeness)
@@ -333,10 +367,10 @@ fn all_pages<T: Copy + Owned>(size: Int, fetch: fn(Str) -> (List<T>, Text?)) -> 
   panic("the pages never end")
 }
 
-fn World.real_inbox(self, reader: Str, unseen: Int) -> List<Shown> {
+fn World.real_inbox(self, reader: Str, counted: Int) -> List<Shown> {
   notifications = all_pages(@page_size, cursor => {
     page = inbox.page(@state, reader, cursor, @page_size)
-    expect page.badge == unseen and page.mark == @model.mark(reader)
+    expect page.badge == counted and page.mark == @model.mark(reader)
     (page.bundles, page.next)
   })
 
@@ -369,9 +403,9 @@ fn World.take_step(edit self, step: Step) {
 fn World.expect_agreement(self) {
   for reader in Reader.all {
     expected = @model.inbox(reader.name)
-    unseen = expected.count(shown => shown.notification.unseen)
-    expect @real_inbox(reader.name, unseen) == expected
-    expect @state.badge(reader.name) == unseen
+    counted = @model.bundles(reader.name).count(group => @model.counts(group))
+    expect @real_inbox(reader.name, counted) == expected
+    expect @state.badge(reader.name) == counted
   }
 }
 
@@ -480,6 +514,53 @@ test "any page's mark covers just what had arrived by the first, whatever happen
     marked.expect_agreement()
     world.apply(if rng.below(10) == 0 { :wait_half_an_hour } else { busy_step(edit rng) })
   }
+}
+
+// Ann's likes mostly stay while Bo's come and go, so undos often join one bundle to another.
+fn World.fickle_step(self, edit rng: random.Rng) -> Step {
+  (thing, album) = (Thing.all[rng.below(3)], albums[max(rng.below(6) - 3, 0)])
+  match rng.below(16) {
+    0 => :see(:rae, rng.below(3))
+    1..=3 => :mute(:rae, thing)
+    4 => :unmute(:rae, thing)
+    5..=8 => :take_back(u8(rng.below(256)))
+    9..=11 => :like_for_rae(:ann, thing, album)
+    else => match @model.standing.find_where(done => done.actor.id == "bo") {
+      some(position) if rng.below(2) == 0 => :take_back(u8(position))
+      else => :like_for_rae(:bo, thing, album)
+    }
+  }
+}
+
+fn World.has_a_hushed_bundle(self) -> Bool {
+  page = inbox.page(@state, "rae", "", 100)
+  page.badge < page.bundles.count(shown => shown.unseen and not shown.muted)
+}
+
+test "hushed bundles agree with the model, and an unmuted thing might never have been muted" {
+  set_time_limit(120s)
+  rule = each(Rule.either, :either_with_collections)
+  var times_hushed = 0
+  for seed in 0..100 {
+    var world = World.new(rule, 4), rng = random.new(seed), history = List<Step>()
+    for _ in 0..60 {
+      step = world.fickle_step(edit rng)
+      world.take_step(step)
+      history.push(step)
+      if world.has_a_hushed_bundle() { times_hushed += 1 }
+      :unmute(reader, thing) = step else continue
+
+      // If the rows are the same, then no later step can tell the two apart either.
+      history.retain(earlier => earlier != step and earlier != Step.mute(reader, thing))
+      var never_muted = World.new(rule, 4)
+      for earlier in history { never_muted.apply(earlier) }
+      expect inbox.page(world.state, "rae", "", 100)
+        == inbox.page(never_muted.state, "rae", "", 100)
+      expect world.state.bundles.all().to_list() == never_muted.state.bundles.all().to_list()
+    }
+  }
+
+  expect times_hushed >= 50
 }
 
 fn World.drop_labels(edit self) {

@@ -720,6 +720,8 @@ test "a reader's mutes are their own, are listed in byte order, and survive a cr
     for _ in 0..2 {
       expect rae.get("/inbox/muted").body == `{"things":["Owl","cat","dog"]}`
       expect muted_by(sam).is_empty() and muted_by(reader("ra")).is_empty()
+      expect badge_of(rae) == 0 and fields(rae, "muted") == ["true"]
+      expect badge_of(sam) == 1 and fields(sam, "muted") == ["false"]
       power_loss()
       start([])
     }
@@ -751,6 +753,44 @@ test "only a valid id can be muted or unmuted" {
     }
 
     mute_for(rae, "a".repeat(200))
+  })
+}
+
+// Rae has seen that Ann liked the dog. Then Ann's like of the muted cat joins that one.
+fn with_hushed_bundle(scene: fn(TestClient)) {
+  with_server(() => {
+    _ = define_like(collections: true)
+    rae = reader("rae")
+    _ = like("ann", "dog")
+    see_all(rae)
+    mute_for(rae, "cat")
+    _ = [like("bo", "cat"), like("ann", "cat")]
+    expect sentences(rae) == ["ANN and BO liked CAT", "ANN liked DOG"] and badge_of(rae) == 0
+    expect unlike("bo", "cat").status() == 204
+    scene(rae)
+  })
+}
+
+test "an undo that joins a muted notification to another doesn't light the badge" {
+  with_hushed_bundle(rae => {
+    kill()
+    start([])
+    expect sentences(rae) == ["ANN liked 2 of your photos"] and badge_of(rae) == 0
+    expect fields(rae, "unseen") == ["true"] and fields(rae, "muted") == ["false"]
+    mute_for(rae, "dog")
+    unmute_for(rae, "dog")
+    _ = [like("cy", "cat"), unlike("cy", "cat")]
+    expect badge_of(rae) == 0
+  })
+}
+
+test "a hushed notification counts again once it has news, or its thing is unmuted" {
+  has_news = each(true, false)
+  with_hushed_bundle(rae => {
+    if has_news { _ = like("ann", "owl") } else { unmute_for(rae, "cat") }
+    expect badge_of(rae) == 1
+    for thing in ["cat", "dog", "owl"] { mute_for(rae, thing) }
+    expect badge_of(rae) == 1
   })
 }
 

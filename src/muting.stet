@@ -1,5 +1,10 @@
 // The things that a reader has muted.
-import ./state { Mute, State }
+//
+// An undo can join a muted bundle to another. The result is about several things, so it isn't
+// muted, and yet an undo must never light the badge. So if neither part counted toward the badge,
+// the result is *hushed*, until it gets a new action or one of the mutes behind that is removed.
+import ./placement { BundleKey }
+import ./state { Bundle, Mute, State }
 
 const max_muted = 100
 
@@ -11,4 +16,34 @@ pub fn mute(edit state: State, reader: Str, thing: Str) {
   state.mutes.insert((reader, thing), Mute {})
 }
 
-pub fn unmute(edit state: State, reader: Str, thing: Str) { state.mutes.remove((reader, thing)) }
+pub fn unmute(edit state: State, reader: Str, thing: Str) {
+  if not state.has_muted(reader, thing) { return }
+  state.mutes.remove((reader, thing))
+  for key in state.bundles.all_by(it => it.hushed).under(reader).keys() {
+    bundle = state.bundle(key)
+    if bundle.hushed_by.has(thing) { state.bundles.put(key, Bundle { ..bundle, hushed_by: [] }) }
+  }
+}
+
+// The muted things that keep these two bundles off the badge, or none if either counts toward it.
+pub fn mutes_over_both(state: State, one: BundleKey, other: BundleKey) -> List<Text>? {
+  var things = try mutes_over(state, one)
+  for thing in try mutes_over(state, other) { things.push_unique(thing) }
+  things
+}
+
+// A bundle that's seen, or doesn't exist, needs no mute.
+fn mutes_over(state: State, key: BundleKey) -> List<Text>? {
+  bundle = state.bundles.get(key) else return []
+  if not state.inbox(key.reader).is_unseen(bundle.newest) { return [] }
+  if state.is_muted(key) { return [state.subject(key)] }
+  if bundle.hushed_by.is_empty() { none } else { bundle.hushed_by }
+}
+
+// Keeps a bundle off the badge for the sake of these muted things, if it's still there.
+pub fn hush(edit state: State, key: BundleKey, things: [Text]) {
+  bundle = state.bundles.get(key) else return
+  if not things.is_empty() and not state.is_muted(key) {
+    state.bundles.put(key, Bundle { ..bundle, hushed_by: things })
+  }
+}

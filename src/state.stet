@@ -45,7 +45,8 @@ pub data Bundle {
   entries: Count,
   actions: Count,
   newest: Int,
-  label: Text? = none,  // its `State.subject`, if labels.stet has worked that out
+  label: Text? = none,         // its `State.subject`, if labels.stet has worked that out
+  hushed_by: List<Text> = [],  // the muted things that it's hushed for, as muting.stet explains
 }
 
 pub data ActionIndexes {
@@ -59,6 +60,7 @@ pub data BundleIndexes {
   in_inbox: store.Index<(Text, Int)>,
   on_thing: store.Index<(Text, Text, Int)>,
   unlabeled: store.Index<(Text, Int)>,
+  hushed: store.Index<(Text, Int)>,
 }
 
 pub data LineIndexes {
@@ -84,10 +86,12 @@ pub EntryIndexes is store.Indexes<EntryKey, Entry> {
   }
 }
 
+// A bundle is in at most one of the last three, so the badge never takes it off twice.
 pub BundleIndexes is store.Indexes<BundleKey, Bundle> {
   fn add_keys(edit self, key: BundleKey, bundle: Bundle) {
     @in_inbox.add((key.reader, bundle.newest))
     match bundle.label {
+      _ if not bundle.hushed_by.is_empty() => @hushed.add((key.reader, bundle.newest))
       some(thing) => if thing != several { @on_thing.add((key.reader, thing, bundle.newest)) }
       none => @unlabeled.add((key.reader, bundle.newest))
     }
@@ -164,11 +168,27 @@ pub fn State.muted_things(self, reader: Str) -> List<Text> {
   @mutes.keys_in(:under(reader)).map(key => key.1)
 }
 
-// How many of the reader's bundles are unseen. The index counts them without visiting each.
-// The store has no claim about that count, so it's only tested to be the size of `unseen_bundles`.
+pub fn State.is_muted(self, key: BundleKey) -> Bool {
+  thing = @subject(key)
+  thing != several and @has_muted(key.reader, thing)
+}
+
+// How many of the reader's bundles are unseen, and neither muted nor hushed. The indexes count them
+// without visiting any that has a label. The store has no claim about those counts, so this is only
+// tested.
 pub fn State.badge(self, reader: Str) -> Int {
-  bundles = @bundles.all_by(it => it.in_inbox).under(reader)
-  bundles.after((reader, @inbox(reader).seen_through)).count()
+  seen = @inbox(reader).seen_through
+  unseen = @bundles.all_by(it => it.in_inbox).under(reader).after((reader, seen)).count()
+  things = @muted_things(reader)
+  if things.is_empty() { return unseen }
+
+  hushed = @bundles.all_by(it => it.hushed).under(reader).after((reader, seen)).count()
+  unlabeled = @bundles.all_by(it => it.unlabeled).under(reader).after((reader, seen)).keys()
+  muted = unlabeled.count(key => @is_muted(key)) + things.sum(thing => {
+    @bundles.all_by(it => it.on_thing).under((reader, thing)).after((reader, thing, seen)).count()
+  })
+
+  unseen - muted - hushed
 }
 
 // The `count` newest of a bundle's entries, newest first.
