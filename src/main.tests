@@ -710,6 +710,89 @@ fn muted_by(client: TestClient) -> List<Text> {
   List.filled_by(list.int_at("things.size"), i => list.text_at("things.{i}"))
 }
 
+test "a muted photo's likes are still shown, and count toward the badge once it's unmuted" {
+  with_server(() => {
+    _ = define_like(collections: true)
+    rae = reader("rae")
+    for actor in ["ann", "bo"] { _ = like(actor, "cat") }
+    expect sentences(rae) == ["BO and ANN liked CAT"]
+    expect fields(rae, "muted") == ["false"] and badge_of(rae) == 1
+
+    mute_for(rae, "cat")
+    expect fields(rae, "muted") == ["true"] and fields(rae, "unseen") == ["true"]
+    expect rae.get("/inbox").int_at("badge") == 0 and badge_of(rae) == 0
+
+    _ = [like("cy", "dog"), like("di", "cat")]
+    expect sentences(rae) == ["DI, BO and ANN liked CAT", "CY liked DOG"]
+    expect fields(rae, "muted") == ["true", "false"] and badge_of(rae) == 1
+    unmute_for(rae, "cat")
+    expect badge_of(rae) == 2
+  })
+}
+
+test "a photo can be muted before it's liked, and its likes can be seen meanwhile" {
+  with_server(() => {
+    _ = define_like(collections: true)
+    rae = reader("rae")
+    mute_for(rae, "cat")
+    _ = like("ann", "cat")
+    expect sentences(rae) == ["ANN liked CAT"] and badge_of(rae) == 0
+    expect fields(rae, "muted") == ["true"] and fields(rae, "unseen") == ["true"]
+    _ = like("bo", "cat")
+    expect badge_of(rae) == 0
+
+    _ = see_through(rae, 2)
+    unmute_for(rae, "cat")
+    expect sentences(rae) == ["BO and ANN liked CAT"] and badge_of(rae) == 0
+    expect fields(rae, "muted") == ["false"] and fields(rae, "unseen") == ["false"]
+    _ = like("cy", "cat")
+    expect badge_of(rae) == 1
+  })
+}
+
+test "a mute covers every verb and round" {
+  with_server(() => {
+    _ = define_like(collections: true)
+    _ = admin().put("/verbs/reply", verb_json("separate", "replied to", "posts", 86_400))
+    rae = reader("rae")
+    mute_for(rae, "cat")
+    _ = [act_in("null", "a1", "ann", "cat", "reply"), act_in("null", "a2", "bo", "cat", "reply")]
+    _ = [like("cy", "cat"), act_in("null", "a3", "di", "dog", "reply")]
+    expect sentences(rae)
+      == ["DI replied to DOG", "CY liked CAT", "BO replied to CAT", "ANN replied to CAT"]
+    expect fields(rae, "unseen") == ["true", "true", "true", "true"]
+    expect fields(rae, "muted") == ["false", "true", "true", "true"] and badge_of(rae) == 1
+    expect see_through(rae, 1).int_at("badge") == 1
+    unmute_for(rae, "cat")
+    expect badge_of(rae) == 3
+
+    mute_for(rae, "cat")
+    move_clock(24h)
+    expect like("ed", "cat").text_at("bundle") == "5~ed~" and badge_of(rae) == 1
+  })
+}
+
+test "an album's notification is muted only while it's about one muted photo" {
+  with_server(() => {
+    _ = define_like(collections: true)
+    rae = reader("rae")
+    for thing in ["p1", "lisbon"] { mute_for(rae, thing) }
+    for actor in ["ann", "bo"] { like_in(lisbon, actor, "p1") }
+    expect sentences(rae) == ["BO and ANN liked P1"]
+    expect fields(rae, "muted") == ["true"] and badge_of(rae) == 0
+
+    like_in(lisbon, "cy", "p2")
+    expect sentences(rae) == ["CY, BO and ANN liked 2 of your photos in Lisbon"]
+    expect fields(rae, "muted") == ["false"] and badge_of(rae) == 1
+    things = things_in(rae)
+    expect things_on(things) == [("p2", 1), ("p1", 2)]
+    expect [0, 1].map(i => things.json_at("things.{i}.unseen")) == ["true", "true"]
+
+    _ = unlike("cy", "p2")
+    expect fields(rae, "muted") == ["true"] and badge_of(rae) == 0
+  })
+}
+
 test "a reader's mutes are their own, are listed in byte order, and survive a crash" {
   with_server(() => {
     _ = define_like(collections: true)
@@ -800,10 +883,14 @@ test "a hushed notification counts again once it has news, or its thing is unmut
 // seen. Ann liked Sam's dog and owl, and Bo his hat. The verb's window is a hundred years.
 const data_before_collections = embed "data_before_collections/"
 
+fn with_data(folder: [(Str, [u8])], scene: fn()) {
+  paths = folder.map(((name, _)) => "data/{name}")
+  files = List.filled_by<(Str, [u8])>(paths.size, i => (paths[i], folder[i].1))
+  scenarios.run(main, settings: tokens, files: files, scene)
+}
+
 fn with_old_data(scene: fn(TestClient, TestClient)) {
-  paths = data_before_collections.map(((name, _)) => "data/{name}")
-  files = List.filled_by<(Str, [u8])>(paths.size, i => (paths[i], data_before_collections[i].1))
-  scenarios.run(main, settings: tokens, files: files, () => {
+  with_data(data_before_collections, () => {
     rae = with_token("rae", "953f17866a10fadafe83282110319625")
     scene(rae, with_token("sam", "f1c8586bcb3e44fd69fb049ecda079fb"))
   })
@@ -830,6 +917,30 @@ test "cursors from before collections go on from where they were" {
     lines = sam.get("/inbox/bundles/1~ann~?from=1T6QEKECgHNhbQChAW93bABhbm4")
     expect lines.int_at("entries.size") == 1 and lines.text_at("entries.0.target.id") == "dog"
     expect things_on(things_in(sam, 1)) == [("owl", 1), ("dog", 1)]
+  })
+}
+
+// The last release before muting wrote this, and nobody has seen any of it. Ann and then Bo liked
+// Rae's cat. Sam has bundles of each other kind, four of the cat alone and two with the dog too.
+const data_before_muting = embed "data_before_muting/"
+
+test "data from before muting has nothing muted, and a mute covers what's in it" {
+  with_data(data_before_muting, () => {
+    rae = with_token("rae", "50adb68e96d05f4b91c5b0469c9ce2c5")
+    expect sentences(rae) == ["BO and ANN liked CAT"] and fields(rae, "id") == [`"1~~cat"`]
+    expect fields(rae, "muted") == ["false"] and badge_of(rae) == 1 and muted_by(rae).is_empty()
+    mute_for(rae, "cat")
+    expect badge_of(rae) == 0
+
+    sam = with_token("sam", "52bdc9a9840eb9c0d85acea9fa0ac12f")
+    expect badge_of(sam) == 6
+    mute_for(sam, "cat")
+    for _ in 0..2 {
+      expect fields(sam, "muted") == ["false", "true", "true", "false", "true", "true"]
+      expect badge_of(sam) == 2
+      power_loss()
+      start([])
+    }
   })
 }
 
@@ -1026,6 +1137,37 @@ test "whatever fails, an album's likes move all together or not at all" {
       expect liked.end is not :status(201) and sentences(rae) == ["ANN liked 3 of your photos"]
       expect things_on(things_in(rae)) == [("p2", 1), ("p1", 1), ("cat", 1)]
     }
+  })
+}
+
+test "mutes, a like and an undo at the same time keep to the limit, and light no badge" {
+  set_time_limit(120s)
+  with_server(() => {
+    _ = define_like()
+    rae = reader("rae")
+    for i in 1..=99 { mute_for(rae, "t{i}") }
+    _ = [like("ann", "t1"), like("bo", "t1"), like("ann", "t2")]
+    statuses = simulate(only: [], () => tasks.map_index(4, i => match i {
+      0 => like("cy", "t1").status()
+      1 => unlike("bo", "t1").status()
+      else => rae.put("/inbox/muted/last{i}", "").status()
+    }))
+
+    expect statuses[..2] == [201, 204] and statuses[2..].sorted() == [204, 409]
+    expect muted_by(rae).size == 100 and badge_of(rae) == 0
+  })
+}
+
+test "whatever fails, an acknowledged mute or unmute is kept, and the badge follows it" {
+  with_hushed_bundle(rae => {
+    (muted, unmuted) =
+      simulate(() => (rae.put("/inbox/muted/owl", ""), rae.delete("/inbox/muted/cat")))
+    power_loss()
+    start([])
+    things = muted_by(rae)
+    if muted.end is :status(204) { expect things.has("owl") }
+    if unmuted.end is :status(204) { expect not things.has("cat") }
+    expect badge_of(rae) == if things.has("cat") { 0 } else { 1 }
   })
 }
 

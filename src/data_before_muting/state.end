@@ -1,0 +1,2 @@
+
+3763518121 7415 20 2 2745
