@@ -4,7 +4,8 @@ import exec
 import json
 import web
 import ./support/service {
-  app_token, check_inbox, client, define_like, like_json, put, reader, repeat, start,
+  app_token, check_inbox, check_time, client, define_like, like_json, put, reader, repeat, start,
+  timed,
 }
 
 // Likes in one album of one reader's. All of its ids are padded to `id_size`.
@@ -21,19 +22,6 @@ fn Album.like(self, app: web.Client, actor: Str, photo: Int) {
 
 fn Album.unlike(self, app: web.Client, actor: Str, photo: Int) {
   _ = app.request("/actions/{@owner}-{actor}-{photo}", web.Request { method: "DELETE" })
-}
-
-// The other scripts run alongside this one, so it's the fastest of three tries that counts.
-fn check_time<E>(what: Str, limit: Duration, work: fn() -> Duration fails E) {
-  taken = [work(), work(), work()].sorted()
-  Console.print("{what} in {taken}")
-  if taken[0] > limit { panic("that's longer than {limit}") }
-}
-
-fn timed<E>(work: fn() fails E) -> Duration {
-  began = Clock.monotonic()
-  work()
-  Clock.monotonic() - began
 }
 
 // Ann alone likes every photo, and then Bo comes and goes.

@@ -89,8 +89,10 @@ fn main() {
   server = start([exec.Variable { name: "STET_MEMORY", value: "48M" }])
   define_like()
   rae = reader(app, "rae")
+  _ = rae.request("/inbox/muted/cat", web.Request { method: "PUT" })
   fill(app)
   use_up_keys(app)
+  if not had_room(rae, "DELETE", "/inbox/muted/cat") { panic("there was no room to unmute") }
   undo_all(app)
   check_inbox(rae, 0, [])
   if exec.stop(server, :term, 10s) is not :exited(0) { panic("the server didn't stop cleanly") }

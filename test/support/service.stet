@@ -79,3 +79,16 @@ pub fn repeat<E>(what: Str, times: Int, step: concurrent fn(Int) fails E, at_onc
   _ = tasks.map_index(times, at_once, step)
   Console.print("{times} {what} in {Clock.monotonic() - began}")
 }
+
+// The other scripts run alongside this one, so it's the fastest of three tries that counts.
+pub fn check_time<E>(what: Str, limit: Duration, work: fn() -> Duration fails E) {
+  taken = [work(), work(), work()].sorted()
+  Console.print("{what} in {taken}")
+  if taken[0] > limit { panic("that's longer than {limit}") }
+}
+
+pub fn timed<E>(work: fn() fails E) -> Duration {
+  began = Clock.monotonic()
+  work()
+  Clock.monotonic() - began
+}
