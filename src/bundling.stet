@@ -66,6 +66,7 @@ pub fn submit(edit state: State, id: Str, action: Action, now: Moment) -> Submis
     moving_keeps_entries(state.actions, rewritten.entries, state.entries, key.0)
     regrouping_places_all(old state, rewritten, state.entries, id, standing)
     keeping_lines(old state, rewritten, state, id, standing)
+    keeping_labels(old state, state, id, standing)
   }
 
   labels.renew(edit state, state.entry(key).bundle)
@@ -122,6 +123,7 @@ pub fn undo(edit state: State, id: Str) -> Bool {
     moving_keeps_entries(state.actions, rewritten.entries, state.entries, key.0)
     regrouping_places_all(old state, rewritten, state.entries, id, standing)
     keeping_lines(old state, rewritten, state, id, standing)
+    keeping_labels(old state, state, id, standing)
   }
 
   labels.renew(edit state, heir)

@@ -4,7 +4,7 @@
 // muted, and yet an undo must never light the badge. So if neither part counted toward the badge,
 // the result is *hushed*, until it gets a new action or one of the mutes behind that is removed.
 import ./placement { BundleKey }
-import ./state { Bundle, Mute, State }
+import ./state { have_same_counts, same_counts_still_match, Bundle, Mute, State }
 
 const max_muted = 100
 
@@ -17,12 +17,19 @@ pub fn mute(edit state: State, reader: Str, thing: Str) {
 }
 
 pub fn unmute(edit state: State, reader: Str, thing: Str) {
+  claim only_hushed(old state, state)
+  claim if (old state).is_valid() { state.is_valid() }
+
   if not state.has_muted(reader, thing) { return }
   state.mutes.remove((reader, thing))
   for key in state.bundles.all_by(it => it.hushed).under(reader).keys() {
+    invariant only_hushed(old state, state)
+
     bundle = state.bundle(key)
     if bundle.hushed_by.has(thing) { state.bundles.put(key, Bundle { ..bundle, hushed_by: [] }) }
   }
+
+  proof if (old state).is_valid() { hushing_keeps_valid(old state, state) }
 }
 
 // The muted things that keep these two bundles off the badge, or none if either counts toward it.
@@ -42,8 +49,29 @@ fn mutes_over(state: State, key: BundleKey) -> List<Text>? {
 
 // Keeps a bundle off the badge for the sake of these muted things, if it's still there.
 pub fn hush(edit state: State, key: BundleKey, things: [Text]) {
+  claim only_hushed(old state, state) and identical(state.mutes, (old state).mutes)
+  claim state.bundles.differs_only_at((old state).bundles, key)
+  claim if (old state).is_valid() { state.is_valid() }
+
   bundle = state.bundles.get(key) else return
   if not things.is_empty() and not state.is_muted(key) {
     state.bundles.put(key, Bundle { ..bundle, hushed_by: things })
+    proof if (old state).is_valid() { hushing_keeps_valid(old state, state) }
   }
+}
+
+// Nothing has changed but what's muted and what's hushed.
+pub spec fn only_hushed(before: State, after: State) -> Bool {
+  identical(after, State { ..before, mutes: after.mutes, bundles: after.bundles })
+    and have_same_counts(before.bundles, after.bundles)
+    and every key: BundleKey {
+      after.bundles.row(key)?.label == before.bundles.row(key)?.label
+    }
+}
+
+proof fn hushing_keeps_valid(before: State, after: State) {
+  require before.is_valid(), only_hushed(before, after)
+  claim after.is_valid()
+
+  same_counts_still_match(before.entries, before.bundles, after.bundles)
 }

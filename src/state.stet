@@ -1,5 +1,5 @@
 // The stored data, and the rules that every change to it follows.
-part membership, valid, proofs/counts, proofs/lines, proofs/unseen
+part membership, valid, proofs/counts, proofs/labels, proofs/lines, proofs/unseen
 
 import error
 import server/saved_state { Tx }
@@ -229,8 +229,19 @@ pub fn State.count_things(self, key: BundleKey, bundle: Bundle) -> Int {
 
 // The id of the one thing that a bundle is about, or else `several`.
 pub fn State.subject(self, key: BundleKey) -> Text {
-  if @count_things(key, @bundle(key)) > 1 { return several }
-  @newest_action(@newest_entry(key)).action.target.id
+  claim if @is_valid() { is_subject(@actions, @entries, key, result) }
+
+  bundle = @bundle(key)
+  proof if @is_valid() {
+    a_bundle_counts_each_once(self, key, bundle)
+    a_bundle_has_an_action(self, key)
+    one_thing_is_the_subject(self, key, @actions_in(key)[0])
+  }
+
+  if @count_things(key, bundle) > 1 { return several }
+  newest = @newest_action(@newest_entry(key))
+  proof if @is_valid() { one_thing_is_the_subject(self, key, newest) }
+  newest.action.target.id
 }
 
 // The newest of the lines about this thing that are listed under this bundle.

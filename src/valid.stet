@@ -20,6 +20,7 @@ pub spec fn State.is_valid(self) -> Bool {
     and lines_match(@actions, @lines)
     and lines_follow(@entries, @lines)
     and things_match(@lines, @things)
+    and labels_match(@actions, @entries, @bundles)
 }
 
 pub proof fn new_state_is_valid() { claim State {}.is_valid() }
@@ -216,6 +217,32 @@ pub spec fn is_listed(lines: Lines, key: LineKey, thing: ThingKey) -> Bool {
   lines.row(key) is some(line)
     and key.1 == thing.1
     and (line.bundle == thing.0 or key.0.crowd() == thing.0)
+}
+
+// No label is out of date. Data from before labels has none, so this is true of it too.
+pub spec fn labels_match(actions: Actions, entries: Entries, bundles: Bundles) -> Bool {
+  opaque
+  every key: BundleKey {
+    if bundles.row(key)?.label is some(label) { is_subject(actions, entries, key, label) }
+  }
+}
+
+// The bundle is about this thing alone, or if that's `several`, about no thing alone.
+pub spec fn is_subject(actions: Actions, entries: Entries, key: BundleKey, subject: Text) -> Bool {
+  opaque
+  every thing: Text {
+    is_about(actions, entries, key, thing) == (thing == subject and subject != several)
+  }
+}
+
+// Every standing action in the bundle is on this thing.
+pub spec fn is_about(actions: Actions, entries: Entries, key: BundleKey, thing: Text) -> Bool {
+  opaque
+  every id: Text {
+    if actions.row(id) is some(standing) and entries.row(standing.entry_key())?.bundle == key {
+      standing.action.target.id == thing
+    }
+  }
 }
 
 // What `State.rules` asks of a change to entries and bundles, even if the data wasn't valid.
