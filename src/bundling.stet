@@ -1,6 +1,6 @@
 // Submitting and undoing actions, and rewriting the bundles to match. Each takes a few lookups,
 // however large the bundle is, and a few more for each line that moves to another bundle.
-part proofs/bundling, proofs/relining
+part proofs/bundling, proofs/hushing, proofs/relining
 
 import ./action { Action }
 import ./labels
@@ -96,10 +96,16 @@ pub fn undo(edit state: State, id: Str) -> Bool {
     }
   }
 
+  claim every reader: Text {
+    if (old state).is_valid() {
+      state.lit_bundles(reader).size <= (old state).lit_bundles(reader).size
+    }
+  }
+
   standing = state.actions.get(id) else return false
   key = standing.entry_key()
-  heir = heir_of(state, key, standing.round.grouping)
-  mutes = muting.mutes_over_both(state, state.entry(key).bundle, heir)
+  (source, heir) = (state.entry(key).bundle, heir_of(state, key, standing.round.grouping))
+  mutes = muting.mutes_over_both(state, source, heir)
   state.actions.remove(id)
   prove if (old state).is_valid() {
     numbers_were_given(state.actions, state.rounds, state.inboxes)
@@ -124,15 +130,34 @@ pub fn undo(edit state: State, id: Str) -> Bool {
     regrouping_places_all(old state, rewritten, state.entries, id, standing)
     keeping_lines(old state, rewritten, state, id, standing)
     keeping_labels(old state, state, id, standing)
+    prove every other: EntryKey {
+      inherits((old state).entries, state.entries, source, heir, other)
+    } by {
+      an_entry_goes_to_the_heir(old state, rewritten, state, id, standing, source, heir, other)
+    }
+
+    prove is_inherited((old state).entries, state.entries, source, heir)
+    prove every each: BundleKey {
+      each == source or each == heir or is_untouched(rewritten.entries, state.entries, each)
+    }
+
+    an_heir_is_no_newer(old state, state, source, heir)
   }
 
   labels.renew(edit state, heir)
   if mutes is some(things) { muting.hush(edit state, heir, things) }
+  proof if (old state).is_valid() {
+    only_the_heir_can_light(old state, state, id, standing, source, heir)
+    no_more_are_lit(old state, state, source, heir)
+  }
+
   true
 }
 
 // Where the rest of this entry's bundle will be, once one of the entry's actions is undone.
 fn heir_of(state: State, key: EntryKey, grouping: Grouping) -> BundleKey {
+  claim is_heir(state.entries, key, grouping, result)
+
   Entry { bundle, actions, .. } = state.entry(key)
   if grouping is not :either or actions > 1 { return bundle }
   companions_own_bundle(state, key) else bundle
@@ -140,8 +165,14 @@ fn heir_of(state: State, key: EntryKey, grouping: Grouping) -> BundleKey {
 
 // If just one other person is on this entry's topic, the bundle that `either` gives them alone.
 fn companions_own_bundle(state: State, key: EntryKey) -> BundleKey? {
+  claim (result is not none) == (state.entries.count_in(:under(key.0)) == 2)
+  claim if result is some(bundle) and state.entries.has(key) {
+    is_companions_own(state.entries, key, bundle)
+  }
+
   if state.entries.count_under(key.0) != 2 { return none }
-  companion = try state.entries.keys_in(:under(key.0)).first_where(other => other != key)
+  both = state.entries.keys_in(:under(key.0))
+  companion = if both[0] == key { both[1] } else { both[0] }
   placement.bundle_for(companion, :either, people: 1)
 }
 
@@ -183,6 +214,7 @@ fn place_entry(edit state: State, key: EntryKey, grouping: Grouping, actions: In
   claim state.entries.row(key) is some(entry)
     and entry.actions == actions
     and entry.newest == newest
+    and state.bundles.differs_only_at((old state).bundles, entry.bundle)
   claim is_placed(state.entries, key, grouping)
 
   people = state.entries.count_under(key.0) + 1
@@ -205,6 +237,7 @@ fn take_entry(edit state: State, key: EntryKey) -> Entry {
   claim only_rebundled(old state, state)
   claim state.entries.differs_only_at((old state).entries, key) and state.entries.row(key) is none
   claim (old state).entries.row(key) == result
+  claim state.bundles.differs_only_at((old state).bundles, result.bundle)
 
   entry = state.entry(key)
   bundle = state.bundle(entry.bundle)
@@ -241,6 +274,7 @@ fn regroup(edit state: State, topic: Topic, grouping: Grouping) -> Bool {
   claim only_rebundled(old state, state)
   claim is_regrouped((old state).entries, state.entries, topic, grouping)
   claim result or identical(state, old state)
+  claim spares_untouched(old state, state)
 
   people = state.entries.count_under(topic)
   if people > 2 { return false }
@@ -254,6 +288,11 @@ fn regroup(edit state: State, topic: Topic, grouping: Grouping) -> Bool {
     invariant only_moved((old state).entries, state.entries, topic)
     invariant state.entries.count_in(:under(topic)) == people
     invariant every i in 0..done { is_placed(state.entries, keys[i], grouping) }
+    invariant every i in done..keys.size {
+      state.entries.row(keys[i]) == (old state).entries.row(keys[i])
+    }
+
+    invariant spares_untouched(old state, state)
 
     if state.entry(key).bundle == placement.bundle_for(key, grouping, people) { continue }
     spec unmoved = state.entries

@@ -116,7 +116,7 @@ spec fn are_neighbors(one: EntryKey, other: EntryKey) -> Bool {
   one.0 == other.0 and one.1 != other.1
 }
 
-proof fn counting_neighbors(entries: Entries, key: EntryKey) {
+pub proof fn counting_neighbors(entries: Entries, key: EntryKey) {
   require entries.row(key) is not none
   claim (entries.count_in(:under(key.0)) > 1)
     == any other: EntryKey { are_neighbors(key, other) and entries.row(other) is not none }
@@ -148,6 +148,32 @@ spec fn State.is_newest_in(self, key: BundleKey, id: Text) -> Bool {
 }
 
 // ## The badge
+
+// The bundles that count toward it.
+pub spec fn State.lit_bundles(self, reader: Text) -> [BundleKey] {
+  opaque
+
+  claim result.all_distinct(key => key)
+  claim every key: BundleKey { result.has(key) == (key.reader == reader and @is_lit(key)) }
+
+  @bundles.contents().keys().filter(key => key.reader == reader and @is_lit(key))
+}
+
+pub spec fn State.is_lit(self, key: BundleKey) -> Bool {
+  opaque
+  @is_unseen(key) and not @is_about_a_muted_thing(key) and @bundles.row(key)?.hushed_by.size == 0
+}
+
+pub spec fn State.is_unseen(self, key: BundleKey) -> Bool {
+  @bundles.row(key) is some(bundle)
+    and bundle.newest > (@inboxes.row(key.reader)?.seen_through else 0)
+}
+
+pub spec fn State.is_about_a_muted_thing(self, key: BundleKey) -> Bool {
+  any thing: Text {
+    @mutes.row((key.reader, thing)) is not none and is_about(@actions, @entries, key, thing)
+  }
+}
 
 pub spec fn State.unseen_bundles(self, reader: Text) -> [BundleKey] {
   opaque

@@ -34,6 +34,12 @@ pub fn unmute(edit state: State, reader: Str, thing: Str) {
 
 // The muted things that keep these two bundles off the badge, or none if either counts toward it.
 pub fn mutes_over_both(state: State, one: BundleKey, other: BundleKey) -> List<Text>? {
+  claim if state.is_valid() {
+    (result is none) == (state.is_lit(one) or state.is_lit(other))
+  }
+
+  claim if result?.size == 0 { not state.is_unseen(one) and not state.is_unseen(other) }
+
   var things = try mutes_over(state, one)
   for thing in try mutes_over(state, other) { things.push_unique(thing) }
   things
@@ -41,6 +47,9 @@ pub fn mutes_over_both(state: State, one: BundleKey, other: BundleKey) -> List<T
 
 // A bundle that's seen, or doesn't exist, needs no mute.
 fn mutes_over(state: State, key: BundleKey) -> List<Text>? {
+  claim if state.is_valid() { (result is none) == state.is_lit(key) }
+  claim (result?.size == 0) == not state.is_unseen(key)
+
   bundle = state.bundles.get(key) else return []
   if not state.inbox(key.reader).is_unseen(bundle.newest) { return [] }
   if state.is_muted(key) { return [state.subject(key)] }
@@ -51,6 +60,7 @@ fn mutes_over(state: State, key: BundleKey) -> List<Text>? {
 pub fn hush(edit state: State, key: BundleKey, things: [Text]) {
   claim only_hushed(old state, state) and identical(state.mutes, (old state).mutes)
   claim state.bundles.differs_only_at((old state).bundles, key)
+  claim if (old state).is_valid() and things.size > 0 { not state.is_lit(key) }
   claim if (old state).is_valid() { state.is_valid() }
 
   bundle = state.bundles.get(key) else return

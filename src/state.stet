@@ -169,13 +169,15 @@ pub fn State.muted_things(self, reader: Str) -> List<Text> {
 }
 
 pub fn State.is_muted(self, key: BundleKey) -> Bool {
+  claim if @is_valid() { result == @is_about_a_muted_thing(key) }
+
   thing = @subject(key)
   thing != several and @has_muted(key.reader, thing)
 }
 
 // How many of the reader's bundles are unseen, and neither muted nor hushed. The indexes count them
 // without visiting any that has a label. The store has no claim about those counts, so this is only
-// tested.
+// tested to be the size of `lit_bundles`.
 pub fn State.badge(self, reader: Str) -> Int {
   seen = @inbox(reader).seen_through
   unseen = @bundles.all_by(it => it.in_inbox).under(reader).after((reader, seen)).count()
@@ -444,8 +446,8 @@ pub State is saved_state.Stored {
 
     tx.guard_rule("only its reader marks an inbox as seen", only_by_reader)
 
-    // It's proved below that there are no more unseen bundles than before. So this can only fail if
-    // the index miscounts them, which the store has no claim about, or if the data was already
+    // `bundling.undo` is proved to leave no more `lit_bundles` than before. So this can only fail
+    // if the badge miscounts them, which is only tested, or if the data was already
     // invalid.
     no_badge_lit = actions.all_changes(before.actions, (_, was, now) => {
       reader = (was else return true).action.recipient
