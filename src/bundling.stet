@@ -176,9 +176,9 @@ fn companions_own_bundle(state: State, key: EntryKey) -> BundleKey? {
   placement.bundle_for(companion, :either, people: 1)
 }
 
-// No other inbox's numbers, rounds or entries have changed, and no tie but the actor's own to the
-// recipient. In a valid state, bundles follow from entries, and lines and things from those and the
-// actions.
+// No other inbox's numbers, rounds or entries have changed, no mute, and no tie but the actor's own
+// to the recipient. In a valid state, bundles follow from entries, and lines and things from those
+// and the actions.
 spec fn spares_others(before: State, after: State, action: Action) -> Bool {
   same_entries = every key: EntryKey {
     key.0.reader == action.recipient or after.entries.row(key) == before.entries.row(key)
@@ -188,6 +188,7 @@ spec fn spares_others(before: State, after: State, action: Action) -> Bool {
     and after.inboxes.differs_only_at(before.inboxes, action.recipient)
     and after.rounds.differs_only_at(before.rounds, (action.recipient, action.verb))
     and after.ties.differs_only_at(before.ties, (action.actor.id, action.recipient))
+    and identical(after.mutes, before.mutes)
 }
 
 fn take_number(edit state: State, reader: Str) -> Int {

@@ -5,7 +5,8 @@ import ./placement { several, BundleKey, EntryKey, LineKey, ThingKey }
 import ./sentence
 import ./state {
   a_bundle_counts_each_once, a_stored_line_is_a_line, an_entry_is_a_line,
-  newest_speaks_for_its_bundle, one_collection_is_one_topic, Bundle, Entry, Standing, State,
+  newest_speaks_for_its_bundle, one_collection_is_one_topic, one_thing_is_the_subject, Bundle,
+  Entry, Standing, State,
 }
 import ./ties
 
@@ -66,6 +67,7 @@ spec fn Notification.is_true_of(self, state: State, key: BundleKey) -> Bool {
     and says_the_rest
     and is_one_kind
     and shows_the_newest
+    and @muted == state.is_about_a_muted_thing(key)
     and @unseen == any each in actions { each.number > seen }
 }
 
@@ -121,6 +123,8 @@ fn own_bundle(reader: Str, key: BundleKey, bundle: Bundle) -> (BundleKey, Bundle
 
 fn describe(state: State, key: BundleKey, bundle: Bundle) -> Notification {
   claim if state.is_valid() and state.bundles.row(key) == bundle { result.is_true_of(state, key) }
+  claim result.muted
+    == (result.target is some(thing) and state.mutes.row((key.reader, thing.id)) is not none)
 
   newest = state.newest_action(state.newest_entry(key))
   verb = state.verbs.get(newest.action.verb) else panic("a verb is never removed")
@@ -130,6 +134,7 @@ fn describe(state: State, key: BundleKey, bundle: Bundle) -> Notification {
     newest_speaks_for_its_bundle(state, key, bundle, newest)
     a_bundle_counts_each_once(state, key, bundle)
     one_collection_is_one_topic(state, key, bundle, newest)
+    one_thing_is_the_subject(state, key, newest)
   }
 
   named = ties.best_known(state, key, sentence.people_to_name(people))

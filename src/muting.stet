@@ -11,12 +11,21 @@ const max_muted = 100
 pub data TooManyMuted {}
 
 pub fn mute(edit state: State, reader: Str, thing: Str) {
+  claim fails
+    == (not (old state).has_muted(reader, thing)
+      and (old state).mutes.count_in(:under(reader)) >= 100)
+  claim state.has_muted(reader, thing) == succeeds
+  claim state.mutes.differs_only_at((old state).mutes, (reader, thing))
+  claim identical(state, State { ..old state, mutes: state.mutes })
+
   if state.has_muted(reader, thing) { return }
   if state.mutes.count_under(reader) >= max_muted { fail TooManyMuted {} }
   state.mutes.insert((reader, thing), Mute {})
 }
 
 pub fn unmute(edit state: State, reader: Str, thing: Str) {
+  claim not state.has_muted(reader, thing)
+  claim state.mutes.differs_only_at((old state).mutes, (reader, thing))
   claim only_hushed(old state, state)
   claim if (old state).is_valid() { state.is_valid() }
 

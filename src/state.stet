@@ -165,6 +165,10 @@ pub fn State.has_muted(self, reader: Str, thing: Str) -> Bool { @mutes.has((read
 
 // Their ids, in byte order.
 pub fn State.muted_things(self, reader: Str) -> List<Text> {
+  claim every thing: Text {
+    result.has(thing) == (@mutes.row((reader, thing)) is not none)
+  }
+
   @mutes.keys_in(:under(reader)).map(key => key.1)
 }
 

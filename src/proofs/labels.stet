@@ -1,7 +1,7 @@
 // Why `State.subject` is right, and why labeling or hushing a bundle keeps the state valid.
 part of state
 
-proof fn one_thing_is_the_subject(state: State, key: BundleKey, one: Standing) {
+pub proof fn one_thing_is_the_subject(state: State, key: BundleKey, one: Standing) {
   spec things = state.things_in(key)
 
   require state.actions_in(key).has(one)
