@@ -89,7 +89,7 @@ pub fn undo(edit state: State, id: Str) -> Bool {
     none => identical(state, old state)
   }
 
-  // It lights nobody's badge.
+  // It leaves nobody more unseen bundles, and lights nobody's badge.
   claim every reader: Text {
     if (old state).is_valid() {
       state.unseen_bundles(reader).size <= (old state).unseen_bundles(reader).size

@@ -1,7 +1,7 @@
 // Labels each bundle with what it's about, so that an index can count the bundles of one thing. A
 // label only saves time: rewriting a bundle drops it, and a bundle without one is still read right.
 import ./placement { BundleKey }
-import ./state { have_same_counts, same_counts_still_match, Bundle, State }
+import ./state { have_same_counts, Bundle, State }
 
 // Does nothing if the bundle has gone.
 pub fn renew(edit state: State, key: BundleKey) {
@@ -10,9 +10,6 @@ pub fn renew(edit state: State, key: BundleKey) {
   bundle = state.bundles.get(key) else return
   label = state.subject(key)
   state.bundles.put(key, Bundle { ..bundle, label })
-  proof if (old state).is_valid() {
-    same_counts_still_match(state.entries, (old state).bundles, state.bundles)
-  }
 }
 
 // Labels up to `count` of the bundles that an older release wrote. Returns whether it found any.
@@ -20,11 +17,7 @@ pub fn add_missing(edit state: State, count: Int) -> Bool {
   claim only_labeled(old state, state)
 
   keys = state.bundles.all_by(it => it.unlabeled).limit(count).keys()
-  for key in keys {
-    invariant only_labeled(old state, state)
-
-    renew(edit state, key)
-  }
+  for key in keys { renew(edit state, key) }
 
   not keys.is_empty()
 }

@@ -116,7 +116,7 @@ spec fn are_neighbors(one: EntryKey, other: EntryKey) -> Bool {
   one.0 == other.0 and one.1 != other.1
 }
 
-pub proof fn counting_neighbors(entries: Entries, key: EntryKey) {
+proof fn counting_neighbors(entries: Entries, key: EntryKey) {
   require entries.row(key) is not none
   claim (entries.count_in(:under(key.0)) > 1)
     == any other: EntryKey { are_neighbors(key, other) and entries.row(other) is not none }

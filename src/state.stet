@@ -240,7 +240,6 @@ pub fn State.subject(self, key: BundleKey) -> Text {
   bundle = @bundle(key)
   proof if @is_valid() {
     a_bundle_counts_each_once(self, key, bundle)
-    a_bundle_has_an_action(self, key)
     one_thing_is_the_subject(self, key, @actions_in(key)[0])
   }
 

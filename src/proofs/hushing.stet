@@ -94,7 +94,6 @@ proof fn an_entry_goes_to_the_heir(
   a_round_is_placed_alike(before, after, id, standing, other)
   prove after.entries.count_in(:under(key.0))
     == before.entries.count_in(:under(key.0)) - Int(before.entries.row(key)?.actions == 1)
-  state.counting_neighbors(before.entries, key)
 }
 
 proof fn a_round_is_placed_alike(
@@ -144,7 +143,6 @@ proof fn only_the_heir_can_light(
   } by {
     if key == source {
       prove bundle_matches(after.entries, key, after.bundles.row(key))
-      prove after.bundles.row(key) is none
     } else {
       untouched_keeps_its_subject(before, after, id, standing, key)
     }
@@ -168,11 +166,6 @@ proof fn an_heir_is_no_newer(before: State, after: State, source: BundleKey, hei
       if after.actions.row(id) is some(one) and after.bundle_of(one) == heir {
         before.bundles.row(source) is some(first) and one.number <= first.newest
           or before.bundles.row(heir) is some(second) and one.number <= second.newest
-      }
-    } by {
-      if after.actions.row(id) is some(one) {
-        state.an_action_is_in_its_recipients_bundle(before, id, one)
-        prove inherits(before.entries, after.entries, source, heir, one.entry_key())
       }
     }
   }
