@@ -1158,6 +1158,21 @@ test "mutes, a like and an undo at the same time keep to the limit, and light no
   })
 }
 
+test "an unmute that races with a joining undo leaves nothing hushed" {
+  with_server(() => {
+    _ = define_like()
+    rae = reader("rae")
+    for thing in ["cat", "dog"] { mute_for(rae, thing) }
+    _ = [like("ann", "cat"), like("bo", "cat"), like("ann", "dog")]
+    _ = simulate(only: [], () => tasks.map_index(2, i => match i {
+      0 => expect unlike("bo", "cat").status() == 204
+      else => unmute_for(rae, "cat")
+    }))
+
+    expect sentences(rae) == ["ANN liked 2 of your photos"] and badge_of(rae) == 1
+  })
+}
+
 test "whatever fails, an acknowledged mute or unmute is kept, and the badge follows it" {
   with_hushed_bundle(rae => {
     (muted, unmuted) =
