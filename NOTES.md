@@ -1,10 +1,10 @@
 # Notes
 
 ## Open questions about the spec
-- **Should an undo light the badge when it joins a muted notification to another?** Rae has seen "Ann
-  liked dog", and "Bo and Ann liked cat" is muted and unseen. Bo unlikes cat, which leaves "Ann liked
-  2 of your photos", unseen and not muted. The ticket on muting would count that, but rule 4 forbids
-  it. Here rule 4 wins, and the notification is *hushed* (see below).
+- **Should an undo light the badge when it joins a muted notification to another?** Rae has seen
+  "Ann liked dog", and "Bo and Ann liked cat" is muted and unseen. Bo unlikes cat, which leaves "Ann
+  liked 2 of your photos", unseen and not muted. The ticket on muting would count that, but rule 4
+  forbids it. Here rule 4 wins, and the notification is *hushed* (see below).
 
 ## Rules that must always hold
 1. Every standing action is in exactly one bundle, and that bundle is in its recipient's inbox.
@@ -75,10 +75,10 @@
   removed, and has nothing to do with a collection that has the same id. A reader may have 100.
 - A notification is `muted` exactly when its `target` is, and nothing else about it changes. One
   about several things isn't muted, and lights the badge even if all of those things are.
-- If an undo joins two notifications, and neither counted toward the badge, the joined one is hushed.
-  It doesn't count, though it may be `unseen` and not `muted`. That ends when it gets a new action,
-  an undo joins it to one that counts, or a mute that had kept one of its parts from counting is
-  removed. Muting that thing again doesn't hush it again.
+- If an undo joins two notifications, and neither counted toward the badge, the joined one is
+  hushed. It doesn't count, though it may be `unseen` and not `muted`. That ends when it gets a new
+  action, an undo joins it to one that counts, or a mute that had kept one of its parts from
+  counting is removed. Muting that thing again doesn't hush it again.
 - An undone action's id can be used again. So that a late retry can't bring the action back, or undo
   its successor, send an `idempotency-key` header. The key of a write that succeeded is remembered
   for a day, however many there are. A retry under it needs the same body, names too, or gets 409.
