@@ -72,3 +72,81 @@ The ticket, README.md or NOTES.md allows each of these. I saw each, and it could
 - A kill during a move of 100,000 likes, which left none of it. A journal cut short, and a second
   server on the same folder, were both refused at startup.
 - I didn't try a full disk or a change of the clock.
+
+## 2027-01-07, a second review, of 3ad1812
+This one looked where the first didn't. It found three more bugs, and the first can lose a like.
+
+### Bugs
+**1. An `idempotency-key` is ignored if the retry uses an application token with another name. A late
+retry then removes a standing like, or brings back one that was undone.**
+
+Input, with `APP_TOKENS=web:…,worker:…` and `like` as `either`:
+1. As `web`, `PUT /actions/b` (Bo likes rae's dog) with the key `k3`, and `DELETE` it with `k4`.
+2. As `web`, `PUT /actions/b` again with `k5`, since Bo has liked it again.
+3. As `worker`, retry the `DELETE` with `k4`. Then `GET /actions/b`.
+
+Right answer: 200, with Bo's like standing. NOTES.md says that "there's one application", that all of
+`APP_TOKENS` share one set of action ids, and that with a key "a late retry can't bring the action
+back, or undo its successor". Neither it nor README.md says that a retry needs the same token's name.
+
+What it did: the retry got 204, and the like was gone (404). Likewise, `worker`'s retry of a `PUT`
+that `web` had sent and undone brought the like back, and the badge went from 0 to 1. That happened
+with a single token too, once it was renamed from `photos` to `photos-2027` at a restart. Two tokens
+with the same name gave the right answers.
+
+**2. A server that's about a quarter full answers 500 to a like in a large album.**
+
+Input, with `STET_MEMORY=256M`, and `like` as `either` with collections: Ann likes 100,000 photos in
+Lisbon, in rae's inbox. After a restart the process takes 70 MB. Then Bo likes one of them.
+
+Right answer: 201, and "Bo and Ann liked 100,000 of your photos in Lisbon". The ticket and NOTES.md
+say that there's no limit on one person's likes in a collection. NOTES.md refuses a new action for
+room only when memory or the disk is "nearly full", and then with 507.
+
+What it did: 500, three times out of three, and nothing was saved. Other likes got 201 meanwhile. With
+94,000 it worked, and from 118,000 the answer was 507. With ids of 200 bytes, 10,000 likes were enough
+for the 500. With 20,000 of those, and Bo there first, his unlike got 507, "ask for less at a time",
+even after a restart, with the memory half full. So the first review's bug 2 needs no full server.
+README.md doesn't say that a move can take more memory than all of the data.
+
+**3. While anyone else is writing, a move that takes well under a minute is refused.**
+
+Input, with no `STET_MEMORY`, `like` as `either` with collections, and ids of 200 bytes:
+1. In rae's inbox, Bo likes a photo in Lisbon, and Ann likes 300,000 there.
+2. Send one like a second to sam's inbox, and meanwhile undo Bo's like.
+
+Right answer: 204, and Ann alone. NOTES.md says that "other writes wait", and that only a move of over
+a minute is refused, with 422. Once sam's likes stopped, this undo got 204 in 21 s.
+
+What it did: 503 after 17 to 21 s, three times out of three, so Bo stayed in the notification. Each try
+held up sam's like for 10 s. It did the same with 600,000 likes and ids of 36 bytes, and with 200,000
+long ones it failed once and then worked. A second person's like got 503 too, with 250,000.
+
+### For the owner to decide
+NOTES.md allows each of these. I saw each, and it could hurt a user.
+- **An undo that overtakes its like is forgotten.** It gets 404, even with a key, and the like then
+  arrives and stands. The application has to order the two itself, or retry after a 404.
+- **Undos don't make room on a full disk.** On a disk of 24 MB, about 4,900 undos used up the reserve,
+  and the other 5,500 got 507, as nearly all did again after a restart. Marks and new tokens get 507
+  as soon as the disk is full, so readers can't clear a badge or get a token. The first review's bug 2
+  shows there too, with ten likes to move.
+- **A clock that jumps ahead and comes back forgets the idempotency keys.** After a few seconds at a
+  year ahead, a retry under a key that was 20 s old brought back an undone like.
+
+### What I tried
+- A full disk and a changed clock, both faked by a tracer around the built server. Reads went on with
+  the disk full, counts were right after kills, and writes came back once there was room. Steps back
+  of 30 s to 58 years, and one of 200 years ahead, gave the rounds that NOTES.md describes. At 300
+  years ahead the runtime stops, which I don't count.
+- 184,500 requests, 64 at a time, with every like and undo sent twice under its key, among mutes and
+  reads. After each of 30 kills or SIGTERMs and the retries, the bundles and counts matched a model.
+- 64 first likes at once, in each of 500 inboxes, which always shared a round. Of 1,300 tokens asked
+  for 128 at a time, exactly 1,000 were issued.
+- Moves at 47 sizes around the memory limit, each followed by a kill. None was left half done, failed
+  another caller's request, or kept the server from starting.
+- A reader with 100,000 ties. With a muted photo that all of them liked, the inbox took 0.1 s and the
+  badge a millisecond. With five such photos, the inbox took 0.4 s.
+- Names with joiners, flags, combining marks and right-to-left text, JSON with repeated or misspelled
+  fields, and odd keys and token settings.
+- A data folder reached through a link, which worked, and one replaced while in use, after which
+  writes got 503.
