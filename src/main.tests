@@ -4,7 +4,7 @@ import tasks
 import server/access_test { Customer }
 import server/request_search
 import server/scenarios {
-  Reply, TestClient, anonymous, as_user, kill, move_clock, power_loss, start,
+  Reply, TestClient, anonymous, as_user, checkpoint, kill, move_clock, power_loss, start,
 }
 import server/two_worlds
 
@@ -217,6 +217,8 @@ test "a collection has a target's limits" {
   })
 }
 
+// ## Idempotency keys
+
 test "a late retry under its idempotency key doesn't bring back what was undone" {
   with_server(() => {
     _ = define_like()
@@ -225,6 +227,69 @@ test "a late retry under its idempotency key doesn't bring back what was undone"
     _ = unlike("ann", "cat")
     _ = client.put("/actions/ann-cat", action_json("ann", "cat"))
     expect app().get("/actions/ann-cat").status() == 404
+  })
+}
+
+// A token of the application's, under this name.
+fn token_of(name: Str) -> Text { "{name}-0123456789abcdef" }
+
+fn restart_with_tokens(names: [Text]) {
+  kill()
+  start(["APP_TOKENS={names.map(name => "{name}:{token_of(name)}").join(",")}"])
+}
+
+fn through(name: Str, key: Str) -> TestClient {
+  with_token(name, token_of(name)).with_header("idempotency-key", key)
+}
+
+// The application's tokens are named web and worker.
+fn with_two_tokens(scene: fn(TestClient)) {
+  with_server(() => {
+    _ = define_like(collections: true)
+    rae = reader("rae")
+    restart_with_tokens(["web", "worker"])
+    scene(rae)
+  })
+}
+
+test "an unlike that's retried through another token doesn't undo the next like" {
+  with_two_tokens(rae => {
+    expect through("web", "k3").put("/actions/b", action_json("bo", "dog")).status() == 201
+    expect through("web", "k4").delete("/actions/b").status() == 204
+    expect through("web", "k5").put("/actions/b", action_json("bo", "dog")).status() == 201
+    expect through("worker", "k4").delete("/actions/b").status() == 204
+    expect with_token("web", token_of("web")).get("/actions/b").status() == 200
+    expect sentences(rae) == ["BO liked DOG"] and badge_of(rae) == 1
+  })
+}
+
+test "a like that's retried through another token, or a renamed one, stays undone" {
+  with_two_tokens(rae => {
+    web = with_token("web", token_of("web"))
+    first = through("web", "k3").put("/actions/b", action_json("bo", "dog"))
+    expect web.delete("/actions/b").status() == 204
+    retry = through("worker", "k3").put("/actions/b", action_json("bo", "dog"))
+    expect retry.status() == 201 and retry.body == first.body
+    expect web.get("/actions/b").status() == 404
+    expect sentences(rae).is_empty() and badge_of(rae) == 0
+
+    expect through("worker", "k3").put("/actions/c", action_json("cy", "dog")).status() == 409
+    expect admin().with_header("idempotency-key", "k3").put("/verbs/reply", reply_verb).status()
+      == 201
+
+    restart_with_tokens(["web-2027"])
+    expect through("web-2027", "k3").put("/actions/b", action_json("bo", "dog")).status() == 201
+    expect sentences(rae).is_empty()
+  })
+}
+
+test "the log names the token behind each write" {
+  with_two_tokens(_ => {
+    for name in ["web", "worker"] {
+      since = checkpoint()
+      _ = through(name, name).put("/actions/{name}", action_json("bo", "dog"))
+      expect since.was_logged("PUT /actions/:id caller {name} ")
+    }
   })
 }
 
