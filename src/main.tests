@@ -1,10 +1,12 @@
 // These tests run the real server on a simulated network, disk and clock.
 import json
+import random
 import tasks
 import server/access_test { Customer }
 import server/request_search
 import server/scenarios {
   Reply, TestClient, anonymous, as_user, checkpoint, kill, move_clock, power_loss, start,
+  stored_rows,
 }
 import server/two_worlds
 
@@ -280,6 +282,59 @@ test "a like that's retried through another token, or a renamed one, stays undon
     restart_with_tokens(["web-2027"])
     expect through("web-2027", "k3").put("/actions/b", action_json("bo", "dog")).status() == 201
     expect sentences(rae).is_empty()
+  })
+}
+
+// Every write that the application can make.
+table Write | method: Str | path: Str {
+  like      | "PUT"       | "/actions/b"
+  unlike    | "DELETE"    | "/actions/b"
+  befriend  | "PUT"       | "/readers/rae/ties/bo"
+  sign_in   | "POST"      | "/readers/sam/tokens"
+  sign_out  | "DELETE"    | "/readers/sam/tokens"
+}
+
+fn Write.send(self, client: TestClient) -> Int {
+  body: Text = match self {
+    :like => action_json("bo", "dog")
+    :befriend => `{"closeness":9}`
+    :unlike | :sign_in | :sign_out => ""
+  }
+
+  client.call(@method, @path, body).status()
+}
+
+fn written_rows() -> List<scenarios.StoredRow> {
+  ["actions", "inboxes", "ties", "tokens"].flat_map(name => stored_rows(name))
+}
+
+test "a key takes effect once, whichever token sends it and whatever that's called by then" {
+  set_time_limit(120s)
+  var rng = random.new(each(0..5))
+  with_two_tokens(_ => {
+    var names: List<Text> = ["web", "worker"], used = List<(Write, Int)>()
+    for step in 0..60 {
+      if rng.below(15) == 0 {
+        names = List.filled_by(1 + rng.below(3), i => "token-{step}-{i}")
+        restart_with_tokens(names)
+      }
+
+      // Keys are numbered as they're used, so the last of these is new.
+      key = if rng.below(2) == 0 { used.size } else { rng.below(used.size + 1) }
+      client = through(names[rng.below(names.size)], "k{key}")
+      any_write = Write.all[rng.below(Write.all.size)]
+      (first, status) = used.get(key) else {
+        answer = any_write.send(client)
+        expect answer < 300 or any_write is :unlike and answer == 404
+        if answer < 300 { used.push((any_write, answer)) }
+        continue
+      }
+
+      // A reader's token isn't kept to be shown again.
+      (write, before) = (if rng.below(4) == 0 { any_write } else { first }, written_rows())
+      expect write.send(client) == if write != first or write is :sign_in { 409 } else { status }
+      expect written_rows() == before
+    }
   })
 }
 
