@@ -25,6 +25,8 @@
 12. A muted notification never counts toward my badge.
 13. Muting a thing and unmuting it leaves my inbox as if I'd never muted it.
 14. Only I can see or change what I've muted.
+15. Within its day, a retry under a key never takes effect twice, whichever of the application's
+    tokens sends it.
 
 ## Other rules that a user would notice
 - Counts are for one round, so likes of a photo on either side of a round's end are two bundles.
@@ -53,8 +55,9 @@
   service runs, a step back of up to a minute only pauses its time.
 - Two actions by one person on one thing count as one person, who stays until both are undone.
 - An action has one recipient, so the application submits one for each person to be told.
-- There's one application. All of `APP_TOKENS` share one set of action ids, so any of them can undo
-  another's actions.
+- There's one application. All of `APP_TOKENS` share one set of action ids and one of idempotency
+  keys, whatever they're called, so any of them can undo or retry another's writes. Each
+  administrator's name has keys of its own. The log names the token behind each write.
 - A reader's action in their own inbox is shown like any other.
 - Names come from the newest standing action that has them in the bundle. A repeat of an action
   doesn't rename anything. One that changes the collection's id, or adds or drops it, gets 409.

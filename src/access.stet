@@ -20,11 +20,13 @@ pub fn Credentials.from_settings() -> Credentials {
 
 pub fn Credentials.sign_in(self, request: http.SignInRequest) -> auth.SignIn<Text> {
   if auth.verify_token(request.bearer(), @administrators) is some(proof) {
-    return sign_in_as(:administrator, proof)
+    return sign_in_as(:administrator, proof.id, proof)
   }
 
+  // Idempotency keys belong to an account, so the one application has one account, whatever its
+  // tokens are called. The log takes a token's name from the proof.
   if auth.verify_token(request.bearer(), @applications) is some(proof) {
-    return sign_in_as(:application, proof)
+    return sign_in_as(:application, "", proof)
   }
 
   auth.by_hash(request.bearer(), hash => {
@@ -33,8 +35,8 @@ pub fn Credentials.sign_in(self, request: http.SignInRequest) -> auth.SignIn<Tex
   })
 }
 
-fn sign_in_as(role: Role, proof: auth.Proof) -> auth.SignIn<Text> {
-  auth.by_proof_lookup(proof, proved => :found(role.account(proved.id), role.number))
+fn sign_in_as(role: Role, name: Str, proof: auth.Proof) -> auth.SignIn<Text> {
+  auth.by_proof_lookup(proof, _ => :found(role.account(name), role.number))
 }
 
 fn check_role(caller: SignedIn<Text>, role: Role) {
