@@ -3,25 +3,10 @@
 import exec
 import json
 import web
+import ./support/album { Album }
 import ./support/service {
-  app_token, check_inbox, check_time, client, define_like, like_json, put, reader, repeat, start,
+  app_token, check_inbox, check_time, client, define_like, number_setting, reader, repeat, start,
   timed,
-}
-
-// Likes in one album of one reader's. All of its ids are padded to `id_size`.
-data Album { owner: Text, id_size: Int = 0 }
-
-fn Album.id(self, name: Str) -> Text { name.pad_start(@id_size, '-') }
-
-fn Album.like(self, app: web.Client, actor: Str, photo: Int) {
-  target: (Text, Text) = (@id("p{photo}"), "a photo")
-  collection: (Text, Text) = (@id("lisbon"), "Lisbon")
-  action = like_json(@id(@owner), (@id(actor), actor), target, collection)
-  put(app, "/actions/{@owner}-{actor}-{photo}", action)
-}
-
-fn Album.unlike(self, app: web.Client, actor: Str, photo: Int) {
-  _ = app.request("/actions/{@owner}-{actor}-{photo}", web.Request { method: "DELETE" })
 }
 
 // Ann alone likes every photo, and then Bo comes and goes.
@@ -57,10 +42,6 @@ fn check_reads(app: web.Client) {
     _ = owner.get("/inbox/bundles/{id}?limit=100")
     _ = owner.get("/inbox/bundles/{id}/things?limit=100")
   }))
-}
-
-fn number_setting(name: Literal, usual: Int) -> Int {
-  (Env.get(name) else return usual).to_int() else panic("{name} isn't a number")
 }
 
 fn main() {

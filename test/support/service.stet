@@ -92,3 +92,7 @@ pub fn timed<E>(work: fn() fails E) -> Duration {
   work()
   Clock.monotonic() - began
 }
+
+pub fn number_setting(name: Literal, usual: Int) -> Int {
+  (Env.get(name) else return usual).to_int() else panic("{name} isn't a number")
+}
