@@ -1,6 +1,7 @@
 // Compares the tables with a model that keeps only a list of standing actions, and works out each
 // inbox afresh from the README's words. The model calls none of the server's code.
 import random
+import server/store
 import ./action { Named }
 import ./badge
 import ./inbox
@@ -614,4 +615,88 @@ test "every history of six steps by two people on two things agrees with the mod
 test "so does every history of four steps, with each like in one of two collections or in none" {
   set_time_limit(120s)
   explore(World.new(each(Rule.by_collection, :either_with_collections), 2), albums, 4)
+}
+
+// ## What a change costs
+
+fn count_edits<K: store.SavedKey, V: Copy + Owned + Equal, By: store.Indexes<K, V>>(
+  before: store.Table<K, V, store.InMemory, By>,
+  after: store.Table<K, V, store.InMemory, By>,
+) -> Int {
+  var count = 0
+  _ = after.all_changes(before, (_, _, _) => {
+    count += 1
+    true
+  })
+
+  count
+}
+
+// This names every table, so that a new one can't be left out.
+fn rows_edited(before: State, after: State) -> Int {
+  State {
+    verbs,
+    inboxes,
+    rounds,
+    actions,
+    entries,
+    bundles,
+    lines: all_lines,
+    things,
+    ties: all_ties,
+    mutes,
+    tokens,
+  } = after
+
+  count_edits(before.verbs, verbs)
+    + count_edits(before.inboxes, inboxes)
+    + count_edits(before.rounds, rounds)
+    + count_edits(before.actions, actions)
+    + count_edits(before.entries, entries)
+    + count_edits(before.bundles, bundles)
+    + count_edits(before.lines, all_lines)
+    + count_edits(before.things, things)
+    + count_edits(before.ties, all_ties)
+    + count_edits(before.mutes, mutes)
+    + count_edits(before.tokens, tokens)
+}
+
+const crowded_places: List<Text?> = [none, some("lisbon"), some("porto")]
+
+fn like_in(place: Text?, actor: Str, thing: Str) -> Action {
+  Action {
+    recipient: "rae",
+    actor: Named { id: actor, name: "Someone" },
+    verb: "like",
+    target: Named { id: thing, name: "something" },
+    collection: place.map(id => Box.of(Named { id, name: "an album" })),
+  }
+}
+
+// Ann has liked 300 things in each place, some of them in two, and 300 fans have liked the cat.
+fn crowded_state(rule: Rule) -> State {
+  var state = World.new(rule, 1).state
+  for i in 0..300 {
+    _ = submit(edit state, "fan-{i}", like_in(none, "fan{i}", "cat"), moment(0))
+    for at, place in crowded_places {
+      _ = submit(edit state, "{at}-{i}", like_in(place, "ann", "p{200 * at + i}"), moment(0))
+    }
+  }
+
+  state
+}
+
+// A full store only takes a small change, and other writes wait for a large one.
+test "an action or an undo edits a few rows, however large its bundles are" {
+  set_time_limit(120s)
+  rule = each(Rule.all)
+  var state = crowded_state(rule), rng = random.new(Int(rule))
+  for _ in 0..200 {
+    actor = ["ann", "bo", "cy"][rng.below(3)]
+    action = like_in(crowded_places[rng.below(3)], actor, ["cat", "p200"][rng.below(2)])
+    id = "step-{rng.below(4)}"
+    before = copy state
+    if not undo(edit state, id) { expect submit(edit state, id, action, moment(0)) is :added }
+    expect rows_edited(before, state) <= 12
+  }
 }

@@ -127,7 +127,7 @@ pub data Mute {}
 pub data Token { reader: Text }
 pub data TokenIndexes { reader: store.Index<Text> }
 
-TokenIndexes is store.Indexes<Text, Token> {
+pub TokenIndexes is store.Indexes<Text, Token> {
   fn add_keys(edit self, _hash: Text, token: Token) { @reader.add(token.reader) }
 }
 
