@@ -617,6 +617,38 @@ test "so does every history of four steps, with each like in one of two collecti
   explore(World.new(each(Rule.by_collection, :either_with_collections), 2), albums, 4)
 }
 
+// The other histories are too short to have more lines than personal.stet reads at once.
+test "a lone person's many lines and things come in order, from albums of every size" {
+  set_time_limit(120s)
+  (albums_used, page_size) = (each(2, 400), each(1, 100))
+  var state = World.new(:either_with_collections, 1).state, rng = random.new(albums_used)
+  var newest_first = List<(Text?, Text)>()
+  for i in 0..1000 {
+    place: Text? = if rng.below(4) == 0 { none } else { "album{rng.below(albums_used)}" }
+    thing = "p{rng.below(300)}"
+    _ = submit(edit state, "{i}", like_in(place, "ann", thing), moment(0))
+    if place != "album0" { newest_first.insert(0, (place, thing)) }
+  }
+
+  _ = submit(edit state, "company", like_in("album0", "bo", "cat"), moment(0))
+  shown_lines = all_pages(page_size, cursor => {
+    page = inbox.contents(state, "rae", "1~ann~", cursor, page_size) else panic("Ann is alone")
+    (
+      page.entries.map(each => (each.collection.map(it => "{it.id}"), "{each.target.id}")),
+      page.next,
+    )
+  })
+
+  shown_things = all_pages(page_size, cursor => {
+    page = inbox.list_things(state, "rae", "1~ann~", cursor, page_size) else panic("Ann is alone")
+    (page.things.map(each => "{each.target.id}"), page.next)
+  })
+
+  expect shown_lines == Set.of(newest_first).keys()
+  expect shown_things == Set.of(newest_first.map(each => each.1)).keys()
+  expect inbox.page(state, "rae", "", 2).bundles[1].things == shown_things.size
+}
+
 // ## What a change costs
 
 fn count_edits<K: store.SavedKey, V: Copy + Owned + Equal, By: store.Indexes<K, V>>(

@@ -1,6 +1,7 @@
 // What a reader is shown. Sentences aren't stored, so an undo can't leave one out of date.
 import json { Json }
 import ./action { Named }
+import ./personal
 import ./placement { several, BundleKey, EntryKey, LineKey, ThingKey }
 import ./sentence
 import ./state {
@@ -246,30 +247,24 @@ fn page_of_lines(state: State, bundle: BundleKey, cursor: Str, limit: Int) -> Co
     if state.is_valid() { each.is_true_of(state, bundle.reader) }
   }
 
-  newest_first = state.lines.all_by(it => it.in_bundle).under(bundle).reversed()
-  found = newest_first.page(cursor, limit, (key, line) => own_line(bundle.reader, key, line))
-  prove every row in found.items {
-    row.0.0.reader == bundle.reader and state.lines.row(row.0) == row.1
+  found = if bundle.is_personal() {
+    personal.page_of_lines(state, bundle, cursor, limit)
+  } else {
+    newest_first = state.lines.all_by(it => it.in_bundle).under(bundle).reversed()
+    newest_first.page<LineKey>(cursor, limit, (key, _) => key)
   }
 
-  lines = found.items.map(((key, line)) => describe_stored_line(state, key, line))
+  lines = found.items.map(key => describe_stored_line(state, bundle.reader, key))
   Contents { entries: lines, next: found.next }
 }
 
-// These three check a row as `own_bundle` does.
+// These two check a row as `own_bundle` does.
 
 fn own_entry(reader: Str, key: EntryKey, entry: Entry) -> (EntryKey, Entry)? {
   claim result == (key, entry) and key.0.reader == reader
 
   if key.0.reader != reader { panic("a bundle has only its reader's entries") }
   (key, entry)
-}
-
-fn own_line(reader: Str, key: LineKey, line: Entry) -> (LineKey, Entry)? {
-  claim result == (key, line) and key.0.reader == reader
-
-  if key.0.reader != reader { panic("a bundle has only its reader's lines") }
-  (key, line)
 }
 
 fn own_thing(bundle: BundleKey, key: ThingKey) -> ThingKey? {
@@ -290,12 +285,12 @@ fn describe_entry(state: State, key: EntryKey, entry: Entry) -> Line {
   describe_line(state, newest, entry.actions)
 }
 
-fn describe_stored_line(state: State, key: LineKey, line: Entry) -> Line {
-  spec is_stored = state.is_valid() and state.lines.row(key) == line
-  claim if is_stored { result.is_true_of(state, key.0.reader) }
+fn describe_stored_line(state: State, reader: Str, key: LineKey) -> Line {
+  claim if state.is_valid() { result.is_true_of(state, reader) }
 
-  newest = state.newest_on_line(key)
-  proof if is_stored { a_stored_line_is_a_line(state, line, newest) }
+  if key.0.reader != reader { panic("a bundle has only its reader's lines") }
+  (line, newest) = (state.line(key), state.newest_on_line(key))
+  proof if state.is_valid() { a_stored_line_is_a_line(state, line, newest) }
   describe_line(state, newest, line.actions)
 }
 
@@ -336,16 +331,20 @@ pub fn list_things(state: State, reader: Str, id: Str, cursor: Str, limit: Int) 
 }
 
 fn page_of_things(state: State, bundle: BundleKey, cursor: Str, limit: Int) -> Things {
+  if bundle.is_personal() {
+    lines = personal.page_of_things(state, bundle, cursor, limit)
+    things = lines.items.map(line => describe_thing(state, state.newest_on_line(line), people: 1))
+    return Things { things, next: lines.next }
+  }
+
   newest_first = state.things.all_by(it => it.in_bundle).under(bundle).reversed()
   found = newest_first.page(cursor, limit, (key, _) => own_thing(bundle, key))
-  Things { things: found.items.map(key => describe_stored_thing(state, key)), next: found.next }
+  Things { things: found.items.map(key => describe_crowds_thing(state, key)), next: found.next }
 }
 
-fn describe_stored_thing(state: State, key: ThingKey) -> Thing {
+fn describe_crowds_thing(state: State, key: ThingKey) -> Thing {
   line = state.newest_line(key) else panic("every thing has a line")
-
-  // A bundle of several people has one topic, and all of that topic's lines.
-  people = if key.0.actor == several { state.lines.count_under((line.0, line.1)) } else { 1 }
+  people = state.lines.count_under((line.0, line.1))
   describe_thing(state, state.newest_on_line(line), people)
 }
 

@@ -733,6 +733,29 @@ test "a lone person's likes in an album leave their bundle for company, and go b
   })
 }
 
+test "a lone person's likes in several albums come in pages, by their own cursors alone" {
+  with_server(() => {
+    _ = define_like(collections: true)
+    rae = reader("rae")
+    for i in 1..=4 {
+      like_in(if i % 2 == 0 { lisbon } else { porto }, "ann", "p{i}")
+    }
+
+    _ = [like("ann", "cat"), act_in(lisbon, "again", "ann", "p1")]
+    for target in ["dog", "owl"] { _ = like("bo", target) }
+    (lines, things) = (bundle_path(rae, 1), "{bundle_path(rae, 1)}/things")
+    first = rae.get("{things}?limit=2")
+    expect things_on(first) == [("p1", 1), ("cat", 1)]
+    rest = rae.get("{things}?from={first.text_at("next")}")
+    expect things_on(rest) == [("p4", 1), ("p3", 1), ("p2", 1)] and rest.json_at("next") == "null"
+
+    others = [lines, "{bundle_path(rae, 0)}/things", "/inbox"]
+    for cursor in others.map(path => rae.get("{path}?limit=1").text_at("next")) + ["3", "3.", "x"] {
+      expect rae.get("{things}?limit=2&from={cursor}").body == first.body
+    }
+  })
+}
+
 test "an album's bundle names each person once, and has its newest action's name for the album" {
   with_server(() => {
     _ = define_like(collections: true)

@@ -51,10 +51,13 @@ pub data Bundle {
 
 pub data ActionIndexes {
   in_entry: store.Index<(Topic, Text, Int)>,
-  on_line: store.Index<(Topic, Text, Text, Int)>,
+  on_thing: store.Index<(Text, Int, Text, Text, Text, Int)>,
 }
 
-pub data EntryIndexes { in_bundle: store.Index<(BundleKey, Int)> }
+pub data EntryIndexes {
+  in_bundle: store.Index<(BundleKey, Int)>,
+  with_several_lines: store.Index<(BundleKey, Int)>,  // in a personal bundle, those that may have
+}
 
 pub data BundleIndexes {
   in_inbox: store.Index<(Text, Int)>,
@@ -75,14 +78,18 @@ pub ActionIndexes is store.Indexes<Text, Standing> {
     (topic, actor) = standing.entry_key()
     @in_entry.add((topic, actor, standing.number))
     if standing.round.collections {
-      @on_line.add((topic, standing.action.target.id, actor, standing.number))
+      thing = standing.action.target.id
+      @on_thing.add((topic.reader, topic.round, actor, thing, topic.target, standing.number))
     }
   }
 }
 
 pub EntryIndexes is store.Indexes<EntryKey, Entry> {
-  fn add_keys(edit self, _key: EntryKey, entry: Entry) {
+  fn add_keys(edit self, key: EntryKey, entry: Entry) {
     @in_bundle.add((entry.bundle, entry.newest))
+    if entry.bundle.is_personal() and key.0.is_collection() and entry.actions > 1 {
+      @with_several_lines.add((entry.bundle, entry.newest))
+    }
   }
 }
 
@@ -260,6 +267,17 @@ pub fn State.newest_line(self, key: ThingKey) -> LineKey? {
   newest.first()
 }
 
+// Whether one of a personal bundle's actions on this thing passes the test. It finds none unless
+// the bundle's round allows collections.
+pub fn State.has_action_on(self, key: BundleKey, thing: Str, passes: fn(Standing) -> Bool) -> Bool {
+  for row in @actions.all_by(it => it.on_thing).under((key.reader, key.round, key.actor, thing)) {
+    standing = row.value()
+    if passes(standing) and @entry(standing.entry_key()).bundle == key { return true }
+  }
+
+  false
+}
+
 // The rest of these follow a key that was read from another row, so a miss is a bug.
 
 pub fn State.entry(self, key: EntryKey) -> Entry {
@@ -319,7 +337,9 @@ fn newest_id_on_line(actions: Actions, key: LineKey) -> Text {
     }
   }
 
-  newest = actions.all_by(it => it.on_line).under(key).reversed().limit(1).keys()
+  (topic, thing, actor) = key
+  line = (topic.reader, topic.round, actor, thing, topic.target)
+  newest = actions.all_by(it => it.on_thing).under(line).reversed().limit(1).keys()
   its_id = newest.first() else panic("no line is empty")
 
   // The prover doesn't find this by itself, so it's checked.
