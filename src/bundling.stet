@@ -1,5 +1,5 @@
 // Submitting and undoing actions, and rewriting the bundles to match. Each takes a few lookups,
-// however large the bundle is, and a few more for each line that moves to another bundle.
+// however large the bundle is. tallies.stet may take more, but none edits more than a few rows.
 part proofs/bundling, proofs/hushing, proofs/relining
 
 import ./action { Action }
@@ -11,6 +11,7 @@ import ./state {
   bundle_matches, bundles_match, is_placed, numbers_are_unique, numbers_were_given, Bundle, Entries,
   Entry, Standing, State,
 }
+import ./tallies
 import ./ties
 import ./verb { Grouping, Verb }
 
@@ -46,6 +47,8 @@ pub fn submit(edit state: State, id: Str, action: Action, now: Moment) -> Submis
   number = take_number(edit state, action.recipient)
   round = join_round(edit state, action, verb, number, now)
   standing = Standing { action, at: now, number, round }
+  effect = tallies.effect_of(state, standing)
+  tally = effect.map(it => (it.bundle, state.tally(it.bundle) + it.things))
   state.actions.insert(id, standing)
   prove if (old state).is_valid() {
     numbers_were_given(state.actions, state.rounds, state.inboxes)
@@ -60,15 +63,15 @@ pub fn submit(edit state: State, id: Str, action: Action, now: Moment) -> Submis
   lines.add_action(edit state, standing)
   spec rewritten = state
   has_moved = regroup(edit state, key.0, round.grouping)
-  if has_moved { lines.follow_entries(edit state, key.0) }
   proof if (old state).is_valid() {
     submitting_keeps_entries(old state, rewritten, id, standing)
     moving_keeps_entries(state.actions, rewritten.entries, state.entries, key.0)
     regrouping_places_all(old state, rewritten, state.entries, id, standing)
-    keeping_lines(old state, rewritten, state, id, standing)
+    keeping_lines(old state, rewritten, id, standing)
     keeping_labels(old state, state, id, standing)
   }
 
+  if tally is some((bundle, things)) { tallies.save(edit state, bundle, things) }
   labels.renew(edit state, state.entry(key).bundle)
   if has_moved and companions_own_bundle(state, key) is some(left) {
     labels.renew(edit state, left)
@@ -106,6 +109,7 @@ pub fn undo(edit state: State, id: Str) -> Bool {
   key = standing.entry_key()
   (source, heir) = (state.entry(key).bundle, heir_of(state, key, standing.round.grouping))
   mutes = muting.mutes_over_both(state, source, heir)
+  tally = state.tally(heir)
   state.actions.remove(id)
   prove if (old state).is_valid() {
     numbers_were_given(state.actions, state.rounds, state.inboxes)
@@ -123,13 +127,20 @@ pub fn undo(edit state: State, id: Str) -> Bool {
 
   lines.remove_action(edit state, standing)
   spec rewritten = state
-  if regroup(edit state, key.0, standing.round.grouping) { lines.follow_entries(edit state, key.0) }
+  _ = regroup(edit state, key.0, standing.round.grouping)
   proof if (old state).is_valid() {
     undoing_keeps_entries(old state, rewritten, id, standing)
     moving_keeps_entries(state.actions, rewritten.entries, state.entries, key.0)
     regrouping_places_all(old state, rewritten, state.entries, id, standing)
-    keeping_lines(old state, rewritten, state, id, standing)
+    keeping_lines(old state, rewritten, id, standing)
     keeping_labels(old state, state, id, standing)
+  }
+
+  if tallies.effect_of(state, standing) is some(effect) {
+    tallies.save(edit state, heir, tally - effect.things)
+  }
+
+  proof if (old state).is_valid() {
     prove every other: EntryKey {
       inherits((old state).entries, state.entries, source, heir, other)
     } by {
@@ -229,6 +240,7 @@ fn place_entry(edit state: State, key: EntryKey, grouping: Grouping, actions: In
       newest: max(bundle.newest, newest),
       label: none,
       hushed_by: [],
+      tally: bundle.tally,
     }
   })
 }
@@ -253,6 +265,7 @@ fn take_entry(edit state: State, key: EntryKey) -> Entry {
       newest: state.entry(state.newest_entry(entry.bundle)).newest,
       label: none,
       hushed_by: bundle.hushed_by,
+      tally: bundle.tally,
     })
   }
 

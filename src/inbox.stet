@@ -130,10 +130,10 @@ fn describe(state: State, key: BundleKey, bundle: Bundle) -> Notification {
   newest = state.newest_action(state.newest_entry(key))
   verb = state.verbs.get(newest.action.verb) else panic("a verb is never removed")
   people: Int = if key.actor == several { bundle.entries } else { 1 }
-  things = state.count_things(key, bundle)
+  things = state.count_things(key, bundle, newest.round)
   proof if state.is_valid() and state.bundles.row(key) == bundle {
     newest_speaks_for_its_bundle(state, key, bundle, newest)
-    a_bundle_counts_each_once(state, key, bundle)
+    a_bundle_counts_each_once(state, key, bundle, newest)
     one_collection_is_one_topic(state, key, bundle, newest)
     one_thing_is_the_subject(state, key, newest)
   }

@@ -1,24 +1,19 @@
 // Keeps the lines and things of the rounds that allow collections. placement.stet says what a line
 // is, and why other rounds need neither.
-import ./placement { LineKey, ThingKey, Topic }
-import ./state {
-  has_listing, is_listed, is_newest_on, things_match, Entries, Entry, Lines, Standing, State, Thing,
-}
+import ./placement { LineKey, ThingKey }
+import ./state { has_listing, is_newest_on, things_match, Line, Lines, Standing, State, Thing }
 
-// Counts an action that has just arrived, once its entry is in place.
+// Counts an action that has just arrived.
 pub fn add_action(edit state: State, standing: Standing) {
   claim only_relined(old state, state) and is_recounted((old state).lines, state.lines, standing, 1)
   claim if standing.round.collections {
-    state.lines.row(standing.line_key()) is some(line)
-      and line.newest == standing.number
-      and state.entries.row(standing.entry_key())?.bundle == line.bundle
+    state.lines.row(standing.line_key())?.newest == standing.number
   }
 
   if not standing.round.collections { return }
   key = standing.line_key()
   earlier = state.lines.get(key)?.actions else 0
-  bundle = state.entry(standing.entry_key()).bundle
-  save(edit state, key, Entry { bundle, actions: earlier + 1, newest: standing.number })
+  save(edit state, key, Line { actions: earlier + 1, newest: standing.number })
 }
 
 // Stops counting an action that has just been removed.
@@ -27,7 +22,6 @@ pub fn remove_action(edit state: State, standing: Standing) {
     and is_recounted((old state).lines, state.lines, standing, -1)
   claim if standing.round.collections and state.lines.row(standing.line_key()) is some(line) {
     is_newest_on(state.actions, standing.line_key(), line.newest)
-      and (old state).lines.row(standing.line_key())?.bundle == line.bundle
   }
 
   if not standing.round.collections { return }
@@ -35,47 +29,25 @@ pub fn remove_action(edit state: State, standing: Standing) {
   line = state.line(key)
   if line.actions == 1 { return save(edit state, key, none) }
   newest = state.newest_on_line(key).number
-  save(edit state, key, Entry { ..line, actions: line.actions - 1, newest })
+  save(edit state, key, Line { actions: line.actions - 1, newest })
 }
 
-// Moves each of a topic's lines to the bundle that its entry is now in.
-pub fn follow_entries(edit state: State, topic: Topic) {
-  claim only_relined(old state, state) and only_moved((old state).lines, state.lines, topic)
-  claim every key: LineKey {
-    if key.0 == topic { follows(state.entries, state.lines, key) }
-  }
-
-  keys = state.lines.keys_in(:under(topic))
-  prove every key in keys { key.0 == topic }
-  for done, key in keys {
-    invariant only_relined(old state, state) and only_moved((old state).lines, state.lines, topic)
-    invariant every i in 0..done { follows(state.entries, state.lines, keys[i]) }
-
-    line = state.line(key)
-    bundle = state.entry((topic, key.2)).bundle
-    if line.bundle != bundle { save(edit state, key, Entry { ..line, bundle }) }
-  }
-}
-
-// Writes or removes a line, and updates its thing wherever the line was listed or now is.
-fn save(edit state: State, key: LineKey, line: Entry?) {
+// Writes or removes a line, and updates its thing.
+fn save(edit state: State, key: LineKey, line: Line?) {
   claim only_relined(old state, state)
   claim state.lines.differs_only_at((old state).lines, key) and state.lines.row(key) == line
 
-  was = state.lines.get(key)
   match line {
     some(row) => state.lines.put(key, row)
     none => state.lines.remove(key)
   }
 
-  (crowd, thing) = (key.0.crowd(), key.1)
-  if was?.newest != line?.newest { update_thing(edit state, (crowd, thing)) }
-  if was?.bundle is some(left) and left != crowd { update_thing(edit state, (left, thing)) }
-  if line?.bundle is some(joined) and joined != crowd { update_thing(edit state, (joined, thing)) }
-
+  update_thing(edit state, (key.0.crowd(), key.1))
   proof if things_match((old state).lines, (old state).things) {
     prove every each: ThingKey {
-      (state.things.row(each) is not none) == has_listing(state.lines, each)
+      if not each.0.is_personal() {
+        (state.things.row(each) is not none) == has_listing(state.lines, each)
+      }
     }
   }
 }
@@ -106,16 +78,4 @@ pub spec fn is_recounted(before: Lines, after: Lines, standing: Standing, change
   } else {
     identical(after, before)
   }
-}
-
-// The two differ at most in which bundles this topic's lines are in.
-pub spec fn only_moved(before: Lines, after: Lines, topic: Topic) -> Bool {
-  every key: LineKey {
-    (was, now) = (before.row(key), after.row(key))
-    now?.actions == was?.actions and now?.newest == was?.newest and (key.0 == topic or now == was)
-  }
-}
-
-pub spec fn follows(entries: Entries, lines: Lines, key: LineKey) -> Bool {
-  if lines.row(key) is some(line) { entries.row((key.0, key.2))?.bundle == line.bundle }
 }

@@ -1087,6 +1087,35 @@ test "data from before muting has nothing muted, and a mute covers what's in it"
   })
 }
 
+// The last release before tallies wrote this. Ann is alone on p1 and p2 in Lisbon, p2 and p3 in
+// Porto, and the cat. Di has liked the dog. In Rome, Ann has liked p1, and Bo p4.
+const data_before_tallies = embed "data_before_tallies/"
+
+test "data from before tallies has the same counts, which follow as company comes and goes" {
+  with_data(data_before_tallies, () => {
+    rae = with_token("rae", "0442188ae37a56a65c407ac7066231ba")
+    rome = "BO and ANN liked 2 of your photos in Rome"
+    expect sentences(rae) == [rome, "DI liked DOG", "ANN liked 4 of your photos"]
+    expect things_on(things_in(rae, 2)) == [("cat", 1), ("p3", 1), ("p2", 1), ("p1", 1)]
+    rest = rae.get("/inbox/bundles/1~~.rome?from=NlMHiqEIgHJhZQChAS5yb21lAHA0AGJv")
+    expect rest.int_at("entries.size") == 1 and rest.text_at("entries.0.actor.id") == "ann"
+
+    like_in(porto, "cy", "p3")
+    expect sentences(rae)[3] == "ANN liked 3 of your photos"
+    for id in ["cy-p3", "bo-p4-rome", "di-dog"] {
+      expect app().delete("/actions/{id}").status() == 204
+    }
+
+    _ = like("di", "owl")
+    for _ in 0..2 {
+      expect sentences(rae) == ["DI liked OWL", "ANN liked 4 of your photos"]
+      expect things_on(things_in(rae, 1)) == [("p1", 1), ("cat", 1), ("p3", 1), ("p2", 1)]
+      power_loss()
+      start([])
+    }
+  })
+}
+
 // ## Access
 
 test "a reader's token opens their inbox alone, until it's revoked" {

@@ -262,7 +262,12 @@ pub spec fn stored_things(things: Things, bundle: BundleKey) -> [ThingKey] {
 
 spec fn State.stores_lines(self, key: BundleKey) -> Bool { stored_things(@things, key).size > 0 }
 
-pub proof fn a_bundle_counts_each_once(state: State, key: BundleKey, bundle: Bundle) {
+pub proof fn a_bundle_counts_each_once(
+  state: State,
+  key: BundleKey,
+  bundle: Bundle,
+  one: Standing,
+) {
   require state.is_valid(), state.bundles.row(key) == bundle
   claim state.people_in(key).size() == if key.actor == several { bundle.entries } else { 1 }
   claim state.things_in(key).size()

@@ -7,8 +7,9 @@
 // the action.
 //
 // In a round that allows collections, an entry is divided into *lines*, one for each of its things,
-// and each bundle's distinct things are stored too. In any other round, an entry is a line, and a
-// bundle of several things has one entry for each.
+// and each topic's distinct things are stored too. Neither says which bundle it's in, so an entry
+// moves without them. In any other round, an entry is a line, and a bundle of several things has
+// one entry for each.
 import ./id { Id }
 import ./verb { Grouping, Verb }
 

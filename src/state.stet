@@ -36,10 +36,12 @@ pub fn Standing.entry_key(self) -> EntryKey {
 
 pub fn Standing.line_key(self) -> LineKey { (@entry_key().0, @action.target.id, @action.actor.id) }
 
-// placement.stet says what these are, and a line's row is an Entry too. `newest` is the highest
-// number among their standing actions.
+// placement.stet says what these are. `newest` is the highest number among their standing actions.
 pub data Entry { bundle: BundleKey, actions: Count, newest: Int }
+pub data Line { actions: Count, newest: Int }
 pub data Thing { newest: Int }
+
+pub Line is store.Row { removed = ["bundle"] }
 
 pub data Bundle {
   entries: Count,
@@ -47,6 +49,7 @@ pub data Bundle {
   newest: Int,
   label: Text? = none,         // its `State.subject`, if labels.stet has worked that out
   hushed_by: List<Text> = [],  // the muted things that it's hushed for, as muting.stet explains
+  tally: Int? = none,          // its number of things, if tallies.stet keeps that
 }
 
 pub data ActionIndexes {
@@ -105,17 +108,11 @@ pub BundleIndexes is store.Indexes<BundleKey, Bundle> {
   }
 }
 
-// A line is *listed* under its bundle. It's also listed under its topic's crowd before there is
-// one, which halves the work of moving a lone person's lines there and back.
-pub LineIndexes is store.Indexes<LineKey, Entry> {
-  fn add_keys(edit self, key: LineKey, line: Entry) {
-    crowd = key.0.crowd()
-    @in_bundle.add((crowd, line.newest))
-    @on_thing.add((crowd, key.1, line.newest))
-    if line.bundle != crowd {
-      @in_bundle.add((line.bundle, line.newest))
-      @on_thing.add((line.bundle, key.1, line.newest))
-    }
+// A line is *listed* under its topic's crowd even while there's no such bundle, so it never moves.
+pub LineIndexes is store.Indexes<LineKey, Line> {
+  fn add_keys(edit self, key: LineKey, line: Line) {
+    @in_bundle.add((key.0.crowd(), line.newest))
+    @on_thing.add((key.0.crowd(), key.1, line.newest))
   }
 }
 
@@ -149,8 +146,8 @@ pub type State {
   pub actions: store.Table<Text, Standing, store.InMemory, ActionIndexes> = store.Table(),
   pub entries: store.Table<EntryKey, Entry, store.InMemory, EntryIndexes> = store.Table(),
   pub bundles: store.Table<BundleKey, Bundle, store.InMemory, BundleIndexes> = store.Table(),
-  // These two are only for rounds that allow collections. A thing is wherever its lines are listed.
-  pub lines: store.Table<LineKey, Entry, store.InMemory, LineIndexes> = store.Table(),
+  // These two are only for rounds that allow collections. A thing is where its lines are listed.
+  pub lines: store.Table<LineKey, Line, store.InMemory, LineIndexes> = store.Table(),
   pub things: store.Table<ThingKey, Thing, store.InMemory, ThingIndexes> = store.Table(),
   // By reader and person. A stranger has no row.
   pub ties: store.Table<(Text, Text), Tie> = store.Table(),
@@ -214,8 +211,17 @@ pub fn State.newest_entries(self, key: BundleKey, count: Int) -> List<EntryKey> 
   @entries.all_by(it => it.in_bundle).under(key).reversed().limit(count).keys()
 }
 
-// Whether the bundle's lines and things are stored. If not, its entries stand for them.
-pub fn State.has_lines(self, key: BundleKey) -> Bool { @count_stored_things(key) > 0 }
+// Whether the bundle's lines are stored. If not, its entries stand for them.
+pub fn State.has_lines(self, key: BundleKey) -> Bool {
+  @newest_action(@newest_entry(key)).round.collections
+}
+
+// The number of things in a personal bundle that has lines, or 0 if there's no such bundle. Older
+// releases kept no tally, and stored its things as they do a crowd's.
+pub fn State.tally(self, key: BundleKey) -> Int {
+  bundle = @bundles.get(key) else return 0
+  bundle.tally else @count_stored_things(key)
+}
 
 pub fn State.count_stored_things(self, bundle: BundleKey) -> Int {
   claim result == stored_things(@things, bundle).size
@@ -234,26 +240,26 @@ pub fn State.count_stored_things(self, bundle: BundleKey) -> Int {
   count
 }
 
-pub fn State.count_things(self, key: BundleKey, bundle: Bundle) -> Int {
-  stored = @count_stored_things(key)
-  if stored > 0 { return stored }
-  if key.target == several { bundle.entries } else { 1 }
+// `round` is the bundle's.
+pub fn State.count_things(self, key: BundleKey, bundle: Bundle, round: Round) -> Int {
+  if not round.collections {
+    return if key.target == several { bundle.entries } else { 1 }
+  }
+
+  if key.is_personal() { @tally(key) } else { @count_stored_things(key) }
 }
 
 // The id of the one thing that a bundle is about, or else `several`.
 pub fn State.subject(self, key: BundleKey) -> Text {
   claim if @is_valid() { is_subject(@actions, @entries, key, result) }
 
-  bundle = @bundle(key)
+  (bundle, newest) = (@bundle(key), @newest_action(@newest_entry(key)))
   proof if @is_valid() {
-    a_bundle_counts_each_once(self, key, bundle)
-    one_thing_is_the_subject(self, key, @actions_in(key)[0])
+    a_bundle_counts_each_once(self, key, bundle, newest)
+    one_thing_is_the_subject(self, key, newest)
   }
 
-  if @count_things(key, bundle) > 1 { return several }
-  newest = @newest_action(@newest_entry(key))
-  proof if @is_valid() { one_thing_is_the_subject(self, key, newest) }
-  newest.action.target.id
+  if @count_things(key, bundle, newest.round) > 1 { several } else { newest.action.target.id }
 }
 
 // The newest of the lines about this thing that are listed under this bundle.
@@ -288,7 +294,7 @@ pub fn State.bundle(self, key: BundleKey) -> Bundle {
   @bundles.get(key) else panic("every entry has a bundle")
 }
 
-pub fn State.line(self, key: LineKey) -> Entry {
+pub fn State.line(self, key: LineKey) -> Line {
   @lines.get(key) else panic("every standing action has a line, if its round allows collections")
 }
 

@@ -8,7 +8,7 @@ pub type Rounds = store.Table<(Text, Text), Round>
 pub type Actions = store.Table<Text, Standing, store.InMemory, ActionIndexes>
 pub type Entries = store.Table<EntryKey, Entry, store.InMemory, EntryIndexes>
 pub type Bundles = store.Table<BundleKey, Bundle, store.InMemory, BundleIndexes>
-pub type Lines = store.Table<LineKey, Entry, store.InMemory, LineIndexes>
+pub type Lines = store.Table<LineKey, Line, store.InMemory, LineIndexes>
 pub type Things = store.Table<ThingKey, Thing, store.InMemory, ThingIndexes>
 
 pub spec fn State.is_valid(self) -> Bool {
@@ -18,7 +18,6 @@ pub spec fn State.is_valid(self) -> Bool {
     and bundles_match(@entries, @bundles)
     and actions_are_placed(@actions, @entries)
     and lines_match(@actions, @lines)
-    and lines_follow(@entries, @lines)
     and things_match(@lines, @things)
     and labels_match(@actions, @entries, @bundles)
 }
@@ -172,7 +171,7 @@ pub spec fn lines_match(actions: Actions, lines: Lines) -> Bool {
   every key: LineKey { line_matches(actions, key, lines.row(key)) }
 }
 
-pub spec fn line_matches(actions: Actions, key: LineKey, row: Entry?) -> Bool {
+pub spec fn line_matches(actions: Actions, key: LineKey, row: Line?) -> Bool {
   opaque
   (row?.actions else 0) == actions.sum(standing => Int(standing.is_on(key))) and match row {
     some(line) => is_newest_on(actions, key, line.newest)
@@ -194,18 +193,12 @@ pub spec fn is_newest_on(actions: Actions, key: LineKey, number: Int) -> Bool {
   }
 }
 
-// Each line is in its entry's bundle.
-pub spec fn lines_follow(entries: Entries, lines: Lines) -> Bool {
-  opaque
-  every key: LineKey {
-    if lines.row(key) is some(line) { entries.row((key.0, key.2))?.bundle == line.bundle }
-  }
-}
-
-// A thing is stored just where one of its lines is listed.
+// A thing is stored under a crowd just where one of its lines is listed.
 pub spec fn things_match(lines: Lines, things: Things) -> Bool {
   opaque
-  every key: ThingKey { (things.row(key) is not none) == has_listing(lines, key) }
+  every key: ThingKey {
+    if key.0.actor == several { (things.row(key) is not none) == has_listing(lines, key) }
+  }
 }
 
 pub spec fn has_listing(lines: Lines, thing: ThingKey) -> Bool {
@@ -214,9 +207,7 @@ pub spec fn has_listing(lines: Lines, thing: ThingKey) -> Bool {
 }
 
 pub spec fn is_listed(lines: Lines, key: LineKey, thing: ThingKey) -> Bool {
-  lines.row(key) is some(line)
-    and key.1 == thing.1
-    and (line.bundle == thing.0 or key.0.crowd() == thing.0)
+  lines.row(key) is not none and key.1 == thing.1 and key.0.crowd() == thing.0
 }
 
 // No label is out of date. Data from before labels has none, so this is true of it too.

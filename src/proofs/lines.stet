@@ -6,7 +6,6 @@ proof fn listed_means_inside(state: State, key: LineKey, thing: ThingKey) {
   require state.is_valid(),
     state.bundles.row(thing.0) is not none,
     is_listed(state.lines, key, thing)
-  claim state.lines.row(key)?.bundle == thing.0
   claim any id: Text { state.is_stored_as(id, thing) }
 
   if key.0.crowd() == thing.0 { a_crowd_has_its_whole_topic(state, thing.0, key.0) }
@@ -114,7 +113,7 @@ pub proof fn an_entry_is_a_line(state: State, entry: Entry, newest: Standing) {
   an_entry_counts_its_actions(state, key, entry)
 }
 
-pub proof fn a_stored_line_is_a_line(state: State, line: Entry, newest: Standing) {
+pub proof fn a_stored_line_is_a_line(state: State, line: Line, newest: Standing) {
   spec key = newest.line_key()
 
   require state.is_valid(), state.lines.row(key) == line, newest.round.collections
@@ -140,7 +139,7 @@ pub proof fn a_stored_line_is_a_line(state: State, line: Entry, newest: Standing
   a_line_counts_its_actions(state, key, line)
 }
 
-proof fn a_line_counts_its_actions(state: State, key: LineKey, line: Entry) {
+proof fn a_line_counts_its_actions(state: State, key: LineKey, line: Line) {
   require line_matches(state.actions, key, line)
   claim line.actions == state.all_actions().count(standing => standing.is_on(key))
 

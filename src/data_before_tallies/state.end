@@ -1,0 +1,2 @@
+
+1480684377 6457 15 2 2911
