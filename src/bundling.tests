@@ -590,6 +590,35 @@ test "bundles with no labels get the right ones, and agree with the model meanwh
   }
 }
 
+// Stores each personal bundle's things in place of its tally, as older releases did.
+fn World.drop_tallies(edit self) {
+  for key in @state.lines.all().keys() {
+    bundle = @state.entry((key.0, key.2)).bundle
+    @state.things.put(
+      (bundle, key.1),
+      @state.things.get((key.0.crowd(), key.1)) else panic("it has a line"),
+    )
+    _ = @state.bundles.update(bundle, row => { row.tally = none })
+  }
+}
+
+test "bundles with no tallies get the right ones, and agree with the model meanwhile" {
+  set_time_limit(120s)
+  var world = World.new(:either_with_collections, 4), rng = random.new(each(0..3))
+  for _ in 0..60 {
+    world.apply(world.fickle_step(edit rng))
+    var older = copy world
+    older.drop_tallies()
+    loop {
+      older.take_step(older.fickle_step(edit rng))
+      if not tallies.replace_old_things(edit older.state, 2) { break }
+    }
+
+    older.expect_agreement()
+    expect older.state.things.all().keys().all(key => not key.0.is_personal())
+  }
+}
+
 fn explore(world: World, places: [Album?], depth: Int) {
   if depth == 0 { return }
   var steps: List<Step> = [:see(:rae, 0)]

@@ -13,6 +13,7 @@ import ./app_routes
 import ./labels
 import ./reader_routes
 import ./state { database }
+import ./tallies
 
 fn add_routes(edit router: http.Router<Text>) {
   admin_routes.add_routes(edit router)
@@ -22,11 +23,15 @@ fn add_routes(edit router: http.Router<Text>) {
 }
 
 // A store that's too full for this still has to open, so that undos can make room.
-fn label_old_bundles() {
+fn upgrade_old_bundles() {
   {
+    while database.change(
+      rules.no_caller(),
+      (state, _) => tallies.replace_old_things(edit state, 1000),
+    ) {}
     while database.change(rules.no_caller(), (state, _) => labels.add_missing(edit state, 1000)) {}
   } catch e {
-    Log.line("couldn't label every old bundle, so badges may be slow until the next start: {e}")
+    Log.line("couldn't upgrade every old bundle, so badges may be slow until the next start: {e}")
   }
 }
 
@@ -47,7 +52,7 @@ fn main() {
   // Check the settings first, since opening the data may upgrade it, and that can't be undone.
   http_config.validate(host)
   with saved_state.Store = database.open(store_options) {
-    label_old_bundles()
+    upgrade_old_bundles()
     cores.each(config.core_count(port), _ => {
       http.serve(
         host,

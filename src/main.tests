@@ -1113,6 +1113,12 @@ test "data from before tallies has the same counts, which follow as company come
       power_loss()
       start([])
     }
+
+    for id in ["p1-lisbon", "p2-lisbon", "p2-porto", "p3-porto", "cat", "p1-rome"] {
+      expect app().delete("/actions/ann-{id}").status() == 204
+    }
+
+    expect unlike("di", "owl").status() == 204 and stored_rows("things").is_empty()
   })
 }
 

@@ -74,7 +74,7 @@ pub data LineIndexes {
   on_thing: store.Index<(BundleKey, Text, Int)>,
 }
 
-pub data ThingIndexes { in_bundle: store.Index<(BundleKey, Int)> }
+pub data ThingIndexes { in_bundle: store.Index<(BundleKey, Int)>, left_over: store.Index<Int> }
 
 pub ActionIndexes is store.Indexes<Text, Standing> {
   fn add_keys(edit self, _id: Text, standing: Standing) {
@@ -116,8 +116,11 @@ pub LineIndexes is store.Indexes<LineKey, Line> {
   }
 }
 
+// A personal bundle's things are left over from an older release.
 pub ThingIndexes is store.Indexes<ThingKey, Thing> {
-  fn add_keys(edit self, key: ThingKey, thing: Thing) { @in_bundle.add((key.0, thing.newest)) }
+  fn add_keys(edit self, key: ThingKey, thing: Thing) {
+    if key.0.is_personal() { @left_over.add(0) } else { @in_bundle.add((key.0, thing.newest)) }
+  }
 }
 
 pub type Closeness = Int where 0 <= it <= 100
