@@ -1,6 +1,7 @@
 // Compares the tables with a model that keeps only a list of standing actions, and works out each
 // inbox afresh from the README's words. The model calls none of the server's code.
 import random
+import tasks
 import server/store
 import ./action { Named }
 import ./badge
@@ -760,4 +761,23 @@ test "an action or an undo edits a few rows, however large its bundles are" {
     if not undo(edit state, id) { expect submit(edit state, id, action, moment(0)) is :added }
     expect rows_edited(before, state) <= 12
   }
+}
+
+// ## What muting costs on older data
+
+// A list of a thousand keys doesn't fit in this.
+fn in_little_memory<R: Copy + Owned>(work: concurrent fn() -> R) -> R {
+  tasks.isolated(limits: tasks.Limits { memory: 50_000 }, work)
+}
+
+test "a mute doesn't make the badge need memory for each bundle that has no label" {
+  var world = World.new(:separate, 1)
+  for i in 0..2000 {
+    _ = submit(edit world.state, "{i}", like_in(none, "fan{i}", "cat"), moment(0))
+  }
+
+  world.drop_labels()
+  (thing, expected) = each(("dog", 2000), ("cat", 0))
+  muting.mute(edit world.state, "rae", thing)
+  expect in_little_memory(() => world.state.badge("rae")) == expected
 }

@@ -1,21 +1,15 @@
 // Gives the built server a muted photo with 100,000 likes, and times reading the inbox. Most of
 // them are in bundles of their own, which is the hard case for the badge.
 import exec
-import json
 import web
 import ./support/service {
-  admin_token, app_token, check_time, client, like, like_verb, put, reader, repeat, start, timed,
+  admin_token, app_token, check_badge, check_time, client, like, like_verb, put, reader, repeat,
+  start, timed,
 }
 
 fn set_muted(owner: web.Client, thing: Str, is_muted: Bool) {
   method = if is_muted { "PUT" } else { "DELETE" }
   _ = owner.request("/inbox/muted/{thing}", web.Request { method })
-}
-
-fn check_badge(owner: web.Client, badge: Int) {
-  for reply in [owner.get("/inbox"), owner.get("/inbox/badge")] {
-    if json.parse(reply.body).at("badge").int() != badge { panic("the badge isn't {badge}") }
-  }
 }
 
 fn main() {

@@ -11,7 +11,10 @@ pub const app_token = "app-0123456789abcdef"
 
 // Starts the server, and waits until it says that it's ready.
 pub fn start(more_env: [exec.Variable] = []) -> exec.Child {
-  program = settings.program("PROGRAM") else panic("PROGRAM isn't set")
+  start_program(settings.program("PROGRAM") else panic("PROGRAM isn't set"), more_env)
+}
+
+pub fn start_program(program: exec.Command, more_env: [exec.Variable]) -> exec.Child {
   options = exec.Start {
     output: :pipe,
     env: [
@@ -72,6 +75,12 @@ pub fn check_inbox(reader: web.Client, badge: Int, sentences: [Text]) {
   shown = page.at("bundles").items().map(bundle => bundle.at("text").text())
   if shown != sentences { panic("the inbox has {shown}, and not {sentences}") }
   if page.at("badge").int() != badge { panic("the badge isn't {badge}") }
+}
+
+pub fn check_badge(reader: web.Client, badge: Int) {
+  for reply in [reader.get("/inbox"), reader.get("/inbox/badge")] {
+    if json.parse(reply.body).at("badge").int() != badge { panic("the badge isn't {badge}") }
+  }
 }
 
 pub fn repeat<E>(what: Str, times: Int, step: concurrent fn(Int) fails E, at_once: Int = 64) {
