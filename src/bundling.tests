@@ -2,6 +2,7 @@
 // inbox afresh from the README's words. The model calls none of the server's code.
 import random
 import tasks
+import server/saved_state
 import server/store
 import ./action { Named }
 import ./badge
@@ -780,4 +781,47 @@ test "a mute doesn't make the badge need memory for each bundle that has no labe
   (thing, expected) = each(("dog", 2000), ("cat", 0))
   muting.mute(edit world.state, "rae", thing)
   expect in_little_memory(() => world.state.badge("rae")) == expected
+}
+
+// A thousand fans have each liked the cat, one of a hundred photos, or a photo of their own.
+fn world_of_fans(rule: Rule) -> World {
+  var world = World.new(rule, 1), rng = random.new(Int(rule))
+  for i in 0..1000 {
+    thing = ["cat", "p{rng.below(100)}", "own{i}"][rng.below(3)]
+    place: Text? = if rng.below(2) == 0 { "album{i}" } else { none }
+    _ = submit(edit world.state, "{i}", like_in(place, "fan{i}", thing), moment(0))
+  }
+
+  world
+}
+
+test "an inbox with no labels is read right in little memory, whatever is muted" {
+  set_time_limit(120s)
+  rule = each(Rule.all)
+  var world = world_of_fans(rule), older = world_of_fans(rule)
+  older.drop_labels()
+  for thing in ["dog", "p7", "cat"] {
+    muting.mute(edit world.state, "rae", thing)
+    muting.mute(edit older.state, "rae", thing)
+    expect in_little_memory(() => inbox.page(older.state, "rae", "", 1))
+      == inbox.page(world.state, "rae", "", 1)
+  }
+}
+
+// Other writes wait for an undo, so it mustn't take longer for each old bundle. The one that's
+// added here has no entries, so whatever looks into it panics.
+test "an undo and its rules look into no other bundle, whatever is muted" {
+  set_time_limit(120s)
+  var older = world_of_fans(each(Rule.all))
+  older.drop_labels()
+  for thing in ["dog", "cat"] { muting.mute(edit older.state, "rae", thing) }
+  trap = BundleKey { reader: "rae", round: 1, actor: "nobody", target: "" }
+  older.state.bundles.put(trap, Bundle { entries: 1, actions: 1, newest: 1 })
+  for i in 0..20 {
+    before = copy older.state
+    var tx = saved_state.fake_tx("application:", moment(0))
+    expect undo(edit older.state, "{i}")
+    saved_state.run_rules(before, older.state, edit tx)
+    expect tx.broken_rule is none
+  }
 }
