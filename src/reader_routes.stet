@@ -42,20 +42,22 @@ fn show_things(reader: Reader, request: Request, id: Str, wanted: Wanted) -> inb
 
 data Badge is Json { badge: Int }
 
-fn show_badge(reader: Reader) -> Badge { Badge { badge: database.state().badge(reader.id) } }
+fn show_badge(reader: Reader, request: Request) -> Badge {
+  database.read(request, state => Badge { badge: state.badge(reader.id) })
+}
 
 data Seen is Json { mark: Size }
 
 // A repeat of any write below is harmless, so no idempotency key is kept, and a reader can't fill
 // the store with them.
-fn mark_seen(reader: Reader, request: Request, seen: Seen) -> Response {
-  database.write(request, rules.caller(reader.caller).ignore_idempotency_key(), (state, _) => {
+fn mark_seen(reader: Reader, request: Request, seen: Seen) -> Badge {
+  database.change(reader.caller, (state, _) => {
     badge.mark_seen(edit state, reader.id, seen.mark) catch badge.NotYetGiven(_) {
       fail error.new(422, "This inbox hasn't reached that mark.", code: "unknown_mark")
     }
-
-    http.json_of(200, Badge { badge: state.badge(reader.id) })
   })
+
+  show_badge(reader, request)
 }
 
 data Muted is Json { things: List<Text> }

@@ -186,22 +186,57 @@ pub fn State.is_muted(self, key: BundleKey) -> Bool {
   thing != several and @has_muted(key.reader, thing)
 }
 
-// How many of the reader's bundles are unseen, and neither muted nor hushed. The indexes count them
-// without visiting any that has a label. The store has no claim about those counts, so this is only
-// tested to be the size of `lit_bundles`.
+// How many of the reader's bundles are unseen, and neither muted nor hushed. The store has no claim
+// about its indexes' counts, so this is only tested to be the size of `lit_bundles`. It may look
+// into every old bundle, so don't call it in a change, which others wait for.
 pub fn State.badge(self, reader: Str) -> Int {
+  var badge = @badge_by_labels(reader)
+  if @mutes.count_under(reader) == 0 { return badge }
+  seen = @inbox(reader).seen_through
+  for row in @bundles.all_by(it => it.unlabeled).under(reader).after((reader, seen)) {
+    if @is_muted(row.key()) { badge -= 1 }
+  }
+
+  badge
+}
+
+// What the badge would be if no unlabeled bundle were muted. This visits no bundle.
+fn State.badge_by_labels(self, reader: Str) -> Int {
   seen = @inbox(reader).seen_through
   unseen = @bundles.all_by(it => it.in_inbox).under(reader).after((reader, seen)).count()
   things = @muted_things(reader)
   if things.is_empty() { return unseen }
 
   hushed = @bundles.all_by(it => it.hushed).under(reader).after((reader, seen)).count()
-  unlabeled = @bundles.all_by(it => it.unlabeled).under(reader).after((reader, seen)).keys()
-  muted = unlabeled.count(key => @is_muted(key)) + things.sum(thing => {
+  muted = things.sum(thing => {
     @bundles.all_by(it => it.on_thing).under((reader, thing)).after((reader, thing, seen)).count()
   })
 
   unseen - muted - hushed
+}
+
+// How much a change has raised the badge, if it left the reader's mark and mutes alone. An
+// unlabeled bundle that it didn't rewrite counts the same on both sides, so it isn't looked into.
+fn State.badge_rise_since(self, before: State, reader: Str) -> Int {
+  var rise = @badge_by_labels(reader) - before.badge_by_labels(reader)
+  _ = @bundles.all_changes(before.bundles, (key, _, _) => {
+    if key.reader == reader {
+      rise += Int(before.is_muted_unlabeled(key)) - Int(@is_muted_unlabeled(key))
+    }
+
+    true
+  })
+
+  rise
+}
+
+// Whether `badge` takes this bundle off what the labels give.
+fn State.is_muted_unlabeled(self, key: BundleKey) -> Bool {
+  bundle = @bundles.get(key) else return false
+  bundle.label is none
+    and bundle.hushed_by.is_empty()
+    and @inbox(key.reader).is_unseen(bundle.newest)
+    and @is_muted(key)
 }
 
 // The `count` newest of a bundle's entries, newest first.
@@ -483,7 +518,7 @@ pub State is saved_state.Stored {
     // invalid.
     no_badge_lit = actions.all_changes(before.actions, (_, was, now) => {
       reader = (was else return true).action.recipient
-      now is not none or after.badge(reader) <= before.badge(reader)
+      now is not none or after.badge_rise_since(before, reader) <= 0
     })
 
     tx.guard_rule("an undo never raises the badge", no_badge_lit)

@@ -174,3 +174,25 @@ test "an undo never raises the badge" {
 
   expect broken == "an undo never raises the badge"
 }
+
+test "the rise that's checked is the badge's own, with or without labels" {
+  var before = with_verb()
+  for (actor, target) in [("ann", "dog"), ("ann", "cat"), ("bo", "cat"), ("cy", "owl")] {
+    submit_like(edit before, actor, target)
+  }
+
+  before.mutes.put(("rae", each("cat", "dog", "owl")), Mute {})
+  before.inboxes.put("rae", Inbox { last_number: 4, seen_through: each(0..=4) })
+  for key in before.bundles.all().keys() {
+    if each(true, false) {
+      _ = before.bundles.update(key, bundle => { bundle.label = none })
+    }
+  }
+
+  var after = copy before
+  if not bundling.undo(edit after, each("ann-dog", "bo-cat", "cy-owl", "none")) {
+    submit_like(edit after, "di", "dog")
+  }
+
+  expect after.badge_rise_since(before, "rae") == after.badge("rae") - before.badge("rae")
+}
