@@ -394,7 +394,7 @@ fn World.open(self, reader: Str, notification: inbox.Notification) -> Shown {
   })
 
   key = BundleKey.from_id(reader, notification.id) else panic("it was just listed")
-  expect @state.bundle(key).label == (notification.target.map(it => "{it.id}") else "")
+  expect @state.bundle(key).known_subject(key) == (notification.target.map(it => "{it.id}") else "")
   Shown { notification: inbox.Notification { ..notification, id: "" }, lines, things }
 }
 
@@ -824,4 +824,17 @@ test "an undo and its rules look into no other bundle, whatever is muted" {
     saved_state.run_rules(before, older.state, edit tx)
     expect tx.broken_rule is none
   }
+}
+
+// Nothing can look into these bundles, since they have no entries.
+test "the badge needs no label for a bundle whose key names its thing, however long that id is" {
+  cat = "cat".pad_start(each(3, 20, 21, 200), '-')
+  var state = State {}
+  for (actor, thing) in [("ann", cat[..]), ("", cat), ("ann", cat.replace("t", "r"))] {
+    key = BundleKey { reader: "rae", round: 1, actor, target: thing }
+    state.bundles.put(key, Bundle { entries: 1, actions: 1, newest: state.bundles.size() + 1 })
+  }
+
+  muting.mute(edit state, "rae", cat)
+  expect state.badge("rae") == 1
 }

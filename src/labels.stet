@@ -12,7 +12,8 @@ pub fn renew(edit state: State, key: BundleKey) {
   state.bundles.put(key, Bundle { ..bundle, label })
 }
 
-// Labels up to `count` of the bundles that an older release wrote. Returns whether it found any.
+// Labels up to `count` of the bundles that an older release wrote, and whose keys name no thing.
+// Returns whether it found any.
 pub fn add_missing(edit state: State, count: Int) -> Bool {
   claim only_labeled(old state, state)
 

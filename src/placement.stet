@@ -32,7 +32,7 @@ pub data Topic is Ordered { reader: Text, round: Int, target: Text }
 // field for this, the keys that are stored would change, and so would the cursors that show them.
 pub fn collection_target(id: Id) -> Text { ".{id}" }
 
-pub fn Topic.is_collection(self) -> Bool { @target.starts_with(".") }
+pub fn is_collection(target: Str) -> Bool { target.starts_with(".") }
 
 // A topic and an actor, so that the people on one topic are next to each other.
 pub type EntryKey = (Topic, Text)
@@ -50,6 +50,11 @@ pub data BundleKey is Ordered { reader: Text, round: Int, actor: Text, target: T
 
 // A *personal* bundle is for one person's actions. Any other is a *crowd*, and has one whole topic.
 pub fn BundleKey.is_personal(self) -> Bool { @actor != several }
+
+// The one thing that the bundle can be about, if its key names one.
+pub fn BundleKey.thing(self) -> Text? {
+  if @target == several or is_collection(@target) { none } else { @target }
+}
 
 // The bundle of everyone on the topic, which may not exist.
 pub fn Topic.crowd(self) -> BundleKey {

@@ -1,7 +1,9 @@
 // The stored data, and the rules that every change to it follows.
 part membership, valid, proofs/counts, proofs/labels, proofs/lines, proofs/unseen
 
+import codec
 import error
+import sha256
 import server/saved_state { Tx }
 import server/store
 import ./action { Action, Named }
@@ -52,6 +54,9 @@ pub data Bundle {
   tally: Int? = none,          // its number of things, if tallies.stet keeps that
 }
 
+// A bundle whose key names its thing needs no label.
+pub fn Bundle.known_subject(self, key: BundleKey) -> Text? { key.thing() else @label }
+
 pub data ActionIndexes {
   in_entry: store.Index<(Topic, Text, Int)>,
   on_thing: store.Index<(Text, Int, Text, Text, Text, Int)>,
@@ -90,7 +95,7 @@ pub ActionIndexes is store.Indexes<Text, Standing> {
 pub EntryIndexes is store.Indexes<EntryKey, Entry> {
   fn add_keys(edit self, key: EntryKey, entry: Entry) {
     @in_bundle.add((entry.bundle, entry.newest))
-    if entry.bundle.is_personal() and key.0.is_collection() and entry.actions > 1 {
+    if entry.bundle.is_personal() and placement.is_collection(key.0.target) and entry.actions > 1 {
       @with_several_lines.add((entry.bundle, entry.newest))
     }
   }
@@ -100,12 +105,19 @@ pub EntryIndexes is store.Indexes<EntryKey, Entry> {
 pub BundleIndexes is store.Indexes<BundleKey, Bundle> {
   fn add_keys(edit self, key: BundleKey, bundle: Bundle) {
     @in_inbox.add((key.reader, bundle.newest))
-    match bundle.label {
+    match bundle.known_subject(key) {
       _ if not bundle.hushed_by.is_empty() => @hushed.add((key.reader, bundle.newest))
-      some(thing) => if thing != several { @on_thing.add((key.reader, thing, bundle.newest)) }
+      some(thing) => if thing != several {
+        @on_thing.add((key.reader, short_id(thing), bundle.newest))
+      }
       none => @unlabeled.add((key.reader, bundle.newest))
     }
   }
+}
+
+// An index is built even if memory is full, so it has a long id's hash. No id has a "~".
+fn short_id(id: Str) -> Text {
+  if id.size <= 20 { id } else { "~{codec.base64_url(sha256.sha256(id.bytes)[..15])}" }
 }
 
 // A line is *listed* under its topic's crowd even while there's no such bundle, so it never moves.
@@ -209,7 +221,8 @@ fn State.badge_by_labels(self, reader: Str) -> Int {
 
   hushed = @bundles.all_by(it => it.hushed).under(reader).after((reader, seen)).count()
   muted = things.sum(thing => {
-    @bundles.all_by(it => it.on_thing).under((reader, thing)).after((reader, thing, seen)).count()
+    id = short_id(thing)
+    @bundles.all_by(it => it.on_thing).under((reader, id)).after((reader, id, seen)).count()
   })
 
   unseen - muted - hushed
@@ -233,7 +246,7 @@ fn State.badge_rise_since(self, before: State, reader: Str) -> Int {
 // Whether `badge` takes this bundle off what the labels give.
 fn State.is_muted_unlabeled(self, key: BundleKey) -> Bool {
   bundle = @bundles.get(key) else return false
-  bundle.label is none
+  bundle.known_subject(key) is none
     and bundle.hushed_by.is_empty()
     and @inbox(key.reader).is_unseen(bundle.newest)
     and @is_muted(key)
