@@ -3,6 +3,7 @@
 import exec
 import json
 import settings
+import tasks
 import web
 import /test/support/filling { had_room, write_until_full }
 import /test/support/service {
@@ -63,7 +64,14 @@ fn main() {
   _ = rae.request("/inbox/muted/dog", web.Request { method: "DELETE" })
   _ = rae.request("/inbox/muted/cat", web.Request { method: "PUT" })
   Console.print("read it with the cat muted in {timed(() => check_badge(rae, 0))}")
-  undo(app, undone + 1)
+
+  // A busy server allows a read less time than a quiet one does.
+  next = undone + 1
+  _ = tasks.all(
+    () => check_badge(rae, 0),
+    () => repeat("undos meanwhile", 20_000, i => undo(app, next + i), filling.at_once),
+  )
+
   mark = json.parse(rae.get("/inbox?limit=1").body).at("mark").int()
   for through in [1, mark] {
     put(rae, "/inbox/seen", json.object().put("mark", through).finish())

@@ -12,10 +12,14 @@ import ./muting
 import ./state { database }
 
 pub fn add_routes(edit router: http.Router<Text>) {
-  router.read("GET /inbox", show_inbox)
+  // The badge may have to look into every bundle that there was no room to label.
+  router.with(http.Options { slow: :cut }, group => {
+    group.read("GET /inbox", show_inbox)
+    group.read("GET /inbox/badge", show_badge)
+  })
+
   router.read("GET /inbox/bundles/:id", show_bundle)
   router.read("GET /inbox/bundles/:id/things", show_things)
-  router.read("GET /inbox/badge", show_badge)
   router.write("PUT /inbox/seen", mark_seen)
   router.read("GET /inbox/muted", show_muted)
   router.write("PUT /inbox/muted/:thing", mute)
