@@ -1,17 +1,17 @@
 // Submitting and undoing actions, and rewriting the bundles to match. Each takes a few lookups,
 // however large the bundle is. tallies.stet may take more, but none edits more than a few rows.
-part proofs/bundling, proofs/hushing, proofs/relining
+part proofs/bundling, proofs/hushing, proofs/relining, proofs/retallying
 
 import ./action { Action }
 import ./labels
 import ./lines
 import ./muting
-import ./placement { BundleKey, EntryKey, LineKey, Round, Topic }
+import ./placement { BundleKey, EntryKey, LineKey, Round, ThingKey, Topic }
 import ./state {
-  bundle_matches, bundles_match, is_placed, numbers_are_unique, numbers_were_given, Bundle, Entries,
-  Entry, Standing, State,
+  bundle_matches, bundles_match, entry_matches, is_placed, numbers_are_unique, numbers_were_given,
+  Bundle, Entries, Entry, Standing, State, tallied, tally_matches, tally_of,
 }
-import ./tallies
+import ./tallies { Effect }
 import ./ties
 import ./verb { Grouping, Verb }
 
@@ -69,9 +69,15 @@ pub fn submit(edit state: State, id: Str, action: Action, now: Moment) -> Submis
     regrouping_places_all(old state, rewritten, state.entries, id, standing)
     keeping_lines(old state, rewritten, id, standing)
     keeping_labels(old state, state, id, standing)
+    regrouping_ends_the_step(old state, rewritten, state, id, standing)
   }
 
+  spec regrouped = state
   if tally is some((bundle, things)) { tallies.save(edit state, bundle, things) }
+  proof if (old state).is_valid() {
+    keeping_tallies(old state, regrouped, state, id, standing, effect)
+  }
+
   labels.renew(edit state, state.entry(key).bundle)
   if has_moved and companions_own_bundle(state, key) is some(left) {
     labels.renew(edit state, left)
@@ -134,13 +140,15 @@ pub fn undo(edit state: State, id: Str) -> Bool {
     regrouping_places_all(old state, rewritten, state.entries, id, standing)
     keeping_lines(old state, rewritten, id, standing)
     keeping_labels(old state, state, id, standing)
+    regrouping_ends_the_step(old state, rewritten, state, id, standing)
   }
 
-  if tallies.effect_of(state, standing) is some(effect) {
-    tallies.save(edit state, heir, tally - effect.things)
-  }
-
+  spec regrouped = state
+  effect = tallies.effect_of(state, standing)
+  if effect is some(lost) { tallies.save(edit state, heir, tally - lost.things) }
   proof if (old state).is_valid() {
+    an_undos_effect_is_on_the_heir(old state, regrouped, id, standing, effect, heir)
+    keeping_tallies(old state, regrouped, state, id, standing, effect)
     prove every other: EntryKey {
       inherits((old state).entries, state.entries, source, heir, other)
     } by {

@@ -63,9 +63,12 @@ fn update_thing(edit state: State, key: ThingKey) {
   }
 }
 
-// Only lines and things have changed, and the things have followed the lines.
+// Only lines and crowds' things have changed, and the things have followed the lines.
 pub spec fn only_relined(before: State, after: State) -> Bool {
   identical(after, State { ..before, lines: after.lines, things: after.things })
+    and (every key: ThingKey {
+      if key.0.is_personal() { after.things.row(key) == before.things.row(key) }
+    })
     and if things_match(before.lines, before.things) { things_match(after.lines, after.things) }
 }
 

@@ -260,23 +260,21 @@ pub spec fn stored_things(things: Things, bundle: BundleKey) -> [ThingKey] {
   things.contents().keys().filter(thing => thing.0 == bundle)
 }
 
-spec fn State.stores_lines(self, key: BundleKey) -> Bool { stored_things(@things, key).size > 0 }
-
 pub proof fn a_bundle_counts_each_once(
   state: State,
   key: BundleKey,
   bundle: Bundle,
   one: Standing,
 ) {
-  require state.is_valid(), state.bundles.row(key) == bundle
+  require state.is_valid(), state.bundles.row(key) == bundle, state.actions_in(key).has(one)
   claim state.people_in(key).size() == if key.actor == several { bundle.entries } else { 1 }
   claim state.things_in(key).size()
-    == if state.stores_lines(key) {
+    == if not one.round.collections {
+      if key.target == several { bundle.entries } else { 1 }
+    } else if key.actor == several {
       stored_things(state.things, key).size
-    } else if key.target == several {
-      bundle.entries
     } else {
-      1
+      tally_of(state.bundles, state.things, key)
     }
 
   claim state.actions_in(key).size == bundle.actions
@@ -285,10 +283,13 @@ pub proof fn a_bundle_counts_each_once(
   entries_are_counted(state, key, bundle)
   entries_are_its_actions(state, key)
   counting_values(members, member => member.1, state.people_in(key))
-  if state.stores_lines(key) {
+  lines_go_by_the_round(state, key, one)
+  if not one.round.collections {
+    topics_are_things(state, key, bundle)
+  } else if key.actor == several {
     stored_things_are_counted(state, key)
   } else {
-    topics_are_things(state, key, bundle)
+    a_tally_counts_its_things(state, key, one)
   }
 
   actions_are_counted(state, key, bundle)

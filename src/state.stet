@@ -57,6 +57,7 @@ pub data Bundle {
 // A bundle whose key names its thing needs no label.
 pub fn Bundle.known_subject(self, key: BundleKey) -> Text? { key.thing() else @label }
 
+// `on_thing` keeps together what one person did to one thing in a round, whichever topics it's on.
 pub data ActionIndexes {
   in_entry: store.Index<(Topic, Text, Int)>,
   on_thing: store.Index<(Text, Int, Text, Text, Text, Int)>,
@@ -270,6 +271,8 @@ pub fn State.has_lines(self, key: BundleKey) -> Bool {
 // The number of things in a personal bundle that has lines, or 0 if there's no such bundle. Older
 // releases kept no tally, and stored its things as they do a crowd's.
 pub fn State.tally(self, key: BundleKey) -> Int {
+  claim result == tally_of(@bundles, @things, key)
+
   bundle = @bundles.get(key) else return 0
   bundle.tally else @count_stored_things(key)
 }
@@ -326,13 +329,50 @@ pub fn State.newest_line(self, key: ThingKey) -> LineKey? {
 
 // Whether one of a personal bundle's actions on this thing passes the test. It finds none unless
 // the bundle's round allows collections.
-pub fn State.has_action_on(self, key: BundleKey, thing: Str, passes: fn(Standing) -> Bool) -> Bool {
-  for row in @actions.all_by(it => it.on_thing).under((key.reader, key.round, key.actor, thing)) {
+pub fn State.has_action_on(
+  self,
+  key: BundleKey,
+  thing: Text,
+  passes: fn(Standing) -> Bool,
+) -> Bool {
+  claim result == any id: Text {
+    @actions.row(id) is some(found)
+      and found.is_by(key, thing)
+      and passes(found)
+      and @bundle_of(found) == key
+  }
+
+  walk = @actions.all_by(it => it.on_thing).under((key.reader, key.round, key.actor, thing))
+  spec rows = walk.plan.rows
+  prove every id: Text {
+    if @actions.row(id) is some(found) and found.is_by(key, thing) { rows.has(id) }
+  } by {
+    if @actions.row(id) is some(found) {
+      spec topic = found.entry_key().0
+      spec its_key = (key.reader, key.round, key.actor, thing, topic.target, found.number)
+      prove @actions.rows_with(it => it.on_thing, its_key).has(id)
+    }
+  }
+
+  for row in walk {
+    invariant every id: Text {
+      if rows.has(id) and not _rest.rows_left().has(id) and @actions.row(id) is some(found) {
+        not (passes(found) and @bundle_of(found) == key)
+      }
+    }
+
     standing = row.value()
+    if not standing.is_by(key, thing) { panic("an index finds only the rows with its key") }
     if passes(standing) and @entry(standing.entry_key()).bundle == key { return true }
   }
 
   false
+}
+
+pub fn Standing.is_by(self, key: BundleKey, thing: Text) -> Bool {
+  @round.collections
+    and (@action.recipient, @round.number, @action.actor.id) == (key.reader, key.round, key.actor)
+    and @action.target.id == thing
 }
 
 // The rest of these follow a key that was read from another row, so a miss is a bug.

@@ -12,6 +12,10 @@ pub type Lines = store.Table<LineKey, Line, store.InMemory, LineIndexes>
 pub type Things = store.Table<ThingKey, Thing, store.InMemory, ThingIndexes>
 
 pub spec fn State.is_valid(self) -> Bool {
+  @is_valid_but_for_tallies() and tallies_match(@actions, @entries, @bundles, @things)
+}
+
+pub spec fn State.is_valid_but_for_tallies(self) -> Bool {
   numbers_were_given(@actions, @rounds, @inboxes)
     and numbers_are_unique(@actions, @rounds)
     and entries_match(@actions, @entries)
@@ -208,6 +212,65 @@ pub spec fn has_listing(lines: Lines, thing: ThingKey) -> Bool {
 
 pub spec fn is_listed(lines: Lines, key: LineKey, thing: ThingKey) -> Bool {
   lines.row(key) is not none and key.1 == thing.1 and key.0.crowd() == thing.0
+}
+
+// A personal bundle with lines knows how many things it has. Data from before tallies stores those
+// things, so this is true of it too.
+pub spec fn tallies_match(
+  actions: Actions,
+  entries: Entries,
+  bundles: Bundles,
+  things: Things,
+) -> Bool {
+  opaque
+  every key: BundleKey { tally_matches(actions, entries, bundles, things, key) }
+}
+
+pub spec fn tally_matches(
+  actions: Actions,
+  entries: Entries,
+  bundles: Bundles,
+  things: Things,
+  key: BundleKey,
+) -> Bool {
+  count = tallied(actions, entries, key, none).size()
+  if key.actor != several and count > 0 { tally_of(bundles, things, key) == count }
+}
+
+pub spec fn tally_of(bundles: Bundles, things: Things, key: BundleKey) -> Int {
+  bundle = bundles.row(key) else return 0
+  bundle.tally else stored_things(things, key).size
+}
+
+// The things of a bundle's standing actions, if their round allows collections, leaving out the
+// actions of the entry `except`.
+pub spec fn tallied(
+  actions: Actions,
+  entries: Entries,
+  key: BundleKey,
+  except: EntryKey?,
+) -> SpecSet<Text> {
+  opaque
+
+  claim every thing: Text {
+    result.has(thing) == any id: Text {
+      actions.row(id) is some(standing)
+        and standing.is_tallied(entries, key, except)
+        and standing.action.target.id == thing
+    }
+  }
+
+  ids = actions.contents().filter((_, each) => each.is_tallied(entries, key, except)).keys()
+  SpecSet<Text>.of(ids.map(id => thing_of(actions, id)))
+}
+
+spec fn thing_of(actions: Actions, id: Text) -> Text {
+  standing = actions.row(id) else return ""
+  standing.action.target.id
+}
+
+pub spec fn Standing.is_tallied(self, entries: Entries, key: BundleKey, except: EntryKey?) -> Bool {
+  @round.collections and entries.row(@entry_key())?.bundle == key and @entry_key() != except
 }
 
 // No label is out of date. Data from before labels has none, so this is true of it too.

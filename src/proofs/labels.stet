@@ -23,6 +23,9 @@ pub proof fn one_thing_is_the_subject(state: State, key: BundleKey, one: Standin
 pub spec fn have_same_counts(before: Bundles, after: Bundles) -> Bool {
   after.has_same_origin(before) and every key: BundleKey {
     (was, now) = (before.row(key), after.row(key))
-    now?.entries == was?.entries and now?.actions == was?.actions and now?.newest == was?.newest
+    now?.entries == was?.entries
+      and now?.actions == was?.actions
+      and now?.newest == was?.newest
+      and now?.tally == was?.tally
   }
 }

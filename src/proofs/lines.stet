@@ -8,7 +8,7 @@ proof fn listed_means_inside(state: State, key: LineKey, thing: ThingKey) {
     is_listed(state.lines, key, thing)
   claim any id: Text { state.is_stored_as(id, thing) }
 
-  if key.0.crowd() == thing.0 { a_crowd_has_its_whole_topic(state, thing.0, key.0) }
+  a_crowd_has_its_whole_topic(state, thing.0, key.0)
 }
 
 // Whether this action is on the thing and in its bundle, in a round that allows collections.
@@ -22,7 +22,8 @@ spec fn State.is_stored_as(self, id: Text, thing: ThingKey) -> Bool {
 proof fn a_stored_thing_has_an_action(state: State, thing: ThingKey) {
   require state.is_valid(),
     state.bundles.row(thing.0) is not none,
-    state.things.row(thing) is not none
+    state.things.row(thing) is not none,
+    thing.0.actor == several
   claim any id: Text { state.is_stored_as(id, thing) }
 
   prove every key: LineKey {
@@ -38,26 +39,43 @@ proof fn an_actions_thing_is_stored(state: State, bundle: BundleKey, id: Text, s
   spec key = standing.line_key()
 
   require state.is_valid(), state.actions.row(id) == standing
-  require standing.round.collections, state.bundle_of(standing) == bundle
+  require standing.round.collections, state.bundle_of(standing) == bundle, bundle.actor == several
 
   claim is_listed(state.lines, key, (bundle, standing.action.target.id))
   claim state.things.row((bundle, standing.action.target.id)) is not none
 }
 
-proof fn lines_go_by_the_round(state: State, bundle: BundleKey, id: Text, standing: Standing) {
-  require state.is_valid(), state.actions.row(id) == standing, state.bundle_of(standing) == bundle
-  claim state.stores_lines(bundle) == standing.round.collections
-
-  things = stored_things(state.things, bundle)
-  if standing.round.collections {
-    an_actions_thing_is_stored(state, bundle, id, standing)
-  } else if things.size > 0 {
-    a_stored_thing_has_an_action(state, things[0])
+// Whether this is the answer for the round of each of the bundle's actions.
+spec fn State.allows_collections(self, bundle: BundleKey, answer: Bool) -> Bool {
+  every id: Text {
+    if @actions.row(id) is some(standing) and @bundle_of(standing) == bundle {
+      standing.round.collections == answer
+    }
   }
 }
 
+proof fn lines_go_by_the_round(state: State, bundle: BundleKey, one: Standing) {
+  require state.is_valid(), state.actions_in(bundle).has(one)
+  claim state.allows_collections(bundle, one.round.collections)
+}
+
+proof fn a_tally_counts_its_things(state: State, bundle: BundleKey, one: Standing) {
+  require state.is_valid(), bundle.actor != several, state.actions_in(bundle).has(one)
+  require state.allows_collections(bundle, true)
+  claim state.things_in(bundle).size() == tally_of(state.bundles, state.things, bundle)
+
+  (things, counted) = (state.things_in(bundle), tallied(state.actions, state.entries, bundle, none))
+  prove every standing in state.actions_in(bundle) { counted.has(standing.action.target.id) }
+  prove every thing in counted.keys() { things.has(thing) }
+  pigeonhole(counted.keys(), thing => thing, things.keys())
+  pigeonhole(things.keys(), thing => thing, counted.keys())
+  prove counted.has(one.action.target.id)
+  prove tally_matches(state.actions, state.entries, state.bundles, state.things, bundle)
+}
+
 proof fn stored_things_are_counted(state: State, bundle: BundleKey) {
-  require state.is_valid(), state.bundles.row(bundle) is not none, state.stores_lines(bundle)
+  require state.is_valid(), state.bundles.row(bundle) is not none, bundle.actor == several
+  require state.allows_collections(bundle, true)
   claim state.things_in(bundle).size() == stored_things(state.things, bundle).size
 
   things = stored_things(state.things, bundle)
@@ -72,7 +90,6 @@ proof fn stored_things_are_counted(state: State, bundle: BundleKey) {
     }
   } by {
     if state.actions.row(id) is some(standing) {
-      lines_go_by_the_round(state, bundle, id, standing)
       an_actions_thing_is_stored(state, bundle, id, standing)
     }
   }
@@ -85,16 +102,8 @@ proof fn stored_things_are_counted(state: State, bundle: BundleKey) {
 }
 
 proof fn topics_are_things(state: State, key: BundleKey, bundle: Bundle) {
-  require state.is_valid(), state.bundles.row(key) == bundle, not state.stores_lines(key)
+  require state.is_valid(), state.bundles.row(key) == bundle, state.allows_collections(key, false)
   claim state.things_in(key).size() == if key.target == several { bundle.entries } else { 1 }
-
-  prove every id: Text {
-    if state.actions.row(id) is some(standing) and state.bundle_of(standing) == key {
-      not standing.round.collections
-    }
-  } by {
-    if state.actions.row(id) is some(standing) { lines_go_by_the_round(state, key, id, standing) }
-  }
 
   entries_are_counted(state, key, bundle)
   entries_are_its_actions(state, key)
