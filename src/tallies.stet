@@ -51,9 +51,6 @@ pub fn replace_old_things(edit state: State, count: Int) -> Bool {
 
   keys = state.things.all_with_key(it => it.left_over, 0).limit(count).keys()
   for key in keys {
-    invariant only_tallied(old state, state)
-    invariant if (old state).is_valid() { state.is_valid() }
-
     if not key.0.is_personal() { panic("an index finds only the rows with its key") }
     spec before = state
     save(edit state, key.0, state.tally(key.0))

@@ -69,8 +69,6 @@ proof fn a_tally_counts_its_things(state: State, bundle: BundleKey, one: Standin
   prove every thing in counted.keys() { things.has(thing) }
   pigeonhole(counted.keys(), thing => thing, things.keys())
   pigeonhole(things.keys(), thing => thing, counted.keys())
-  prove counted.has(one.action.target.id)
-  prove tally_matches(state.actions, state.entries, state.bundles, state.things, bundle)
 }
 
 proof fn stored_things_are_counted(state: State, bundle: BundleKey) {

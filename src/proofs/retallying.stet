@@ -372,7 +372,6 @@ proof fn a_bundle_of_this_round_has_things(
       any thing: Text { things.has(thing) }
     }
   } by {
-    prove entry_matches(state.actions, member, state.entries.row(member))
     prove every each: Text {
       if state.actions.row(each) is some(one) and one.entry_key() == member {
         things.has(one.action.target.id)
@@ -399,9 +398,6 @@ proof fn an_undos_effect_is_on_the_heir(
   claim effect is none or effect?.bundle == heir
 
   if effect is some(found) {
-    prove differ_by(after, before, id, standing) and standing.round.collections
-    an_effect_follows_the_entries(after, before, id, standing, effect)
-    only_company_moves_an_entry(after, before, id, standing, key)
     only_company_moves_an_entry(after, before, id, standing, (key.0, found.bundle.actor))
   }
 }

@@ -80,9 +80,6 @@ pub spec fn is_effect(
 pub proof fn equal_sets(one: SpecSet<Text>, other: SpecSet<Text>) {
   require every thing: Text { one.has(thing) == other.has(thing) }
   claim one.size() == other.size()
-
-  pigeonhole(one.keys(), thing => thing, other.keys())
-  pigeonhole(other.keys(), thing => thing, one.keys())
 }
 
 proof fn a_personal_bundle_is_its_actors(state: State, bundle: BundleKey) {
@@ -95,8 +92,6 @@ proof fn a_personal_bundle_is_its_actors(state: State, bundle: BundleKey) {
 
   claim every key: EntryKey {
     if state.entries.row(key)?.bundle == bundle { key.1 == bundle.actor }
-  } by {
-    prove entry_matches(state.actions, key, state.entries.row(key))
   }
 }
 
@@ -147,14 +142,11 @@ proof fn unshared_lines_are_its_share(
   } by {
     if state.actions.row(id) is some(one) {
       prove line_matches(state.actions, one.line_key(), state.lines.row(one.line_key()))
-      prove are_apart(state, key, one.entry_key().0)
     }
   }
 
   lines = rows.keys()
-  prove every line in lines { line == (key.0, line.1, key.1) and not others.has(line.1) }
   added = tallied(state.actions, state.entries, bundle, none).difference(others)
-  prove every thing in added.keys() { lines.has((key.0, thing, key.1)) }
   pigeonhole(lines, line => line.1, added.keys())
   pigeonhole(added.keys(), thing => (key.0, thing, key.1), lines)
   adding_new_things(others, added, tallied(state.actions, state.entries, bundle, none))
@@ -185,7 +177,6 @@ proof fn a_tally_replaces_its_things(before: State, after: State, thing: ThingKe
   prove every key: BundleKey {
     tally_matches(after.actions, after.entries, after.bundles, after.things, key)
   } by {
-    prove tally_matches(before.actions, before.entries, before.bundles, before.things, key)
     if key != thing.0 { same_things(before.things, after.things, key) }
   }
 }

@@ -35,7 +35,6 @@ proof fn undos_split_no_bundle(
 
   // Two actions that were grouped by actor had no company, and an undo gives them none.
   prove if after.has_company(one) { before.has_company(one) }
-  prove if after.has_company(other) { before.has_company(other) }
 }
 
 // The bundle in which this one's newest action used to be.
