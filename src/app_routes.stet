@@ -2,7 +2,6 @@
 import codec
 import error
 import json { Json }
-import system
 import server/auth
 import server/http { Request, Response }
 import server/verbs { Verbs }
@@ -16,8 +15,8 @@ import ./ties
 const max_tokens_per_reader = 1000
 
 pub fn add_routes(edit router: http.Router<Text>) {
-  // One of these may move all of a lone person's actions in a collection, however many there are.
-  router.with(http.Options { cpu: 60s, memory: system.no_limit }, group => {
+  // One of these may read all of a lone person's lines in a collection, however many there are.
+  router.with(http.Options { cpu: 60s }, group => {
     // allow(mass-assignment): the application sets every field of an action
     group.write("PUT /actions/:id", submit_action)
     group.write("DELETE /actions/:id", undo_action)

@@ -9,7 +9,7 @@ import ./muting
 import ./placement { BundleKey, EntryKey, LineKey, Round, ThingKey, Topic }
 import ./state {
   bundle_matches, bundles_match, entry_matches, is_placed, numbers_are_unique, numbers_were_given,
-  Bundle, Entries, Entry, Standing, State, tallied, tally_matches, tally_of,
+  tallied, tally_matches, tally_of, Bundle, Entries, Entry, Standing, State,
 }
 import ./tallies { Effect }
 import ./ties

@@ -43,7 +43,8 @@ fn main() {
   http_config = http.Config { max_body: 65_536 }
 
   // The application writes on behalf of all its users, so no cap on one caller's keys suits it.
-  // Readers' keys aren't kept. Nor is there a cap on a change, which may move a whole collection.
+  // Readers' keys aren't kept. Nor is there a cap on a change, as an unmute may rewrite many
+  // bundles.
   store_options = saved_state.Options {
     max_idempotency_keys_per_caller: system.no_limit,
     max_change_bytes: system.no_limit,

@@ -63,9 +63,10 @@ pub data ActionIndexes {
   on_thing: store.Index<(Text, Int, Text, Text, Text, Int)>,
 }
 
+// `with_several_lines` has a personal bundle's entries that may have more than one line.
 pub data EntryIndexes {
   in_bundle: store.Index<(BundleKey, Int)>,
-  with_several_lines: store.Index<(BundleKey, Int)>,  // in a personal bundle, those that may have
+  with_several_lines: store.Index<(BundleKey, Int)>,
 }
 
 pub data BundleIndexes {
@@ -116,7 +117,7 @@ pub BundleIndexes is store.Indexes<BundleKey, Bundle> {
   }
 }
 
-// An index is built even if memory is full, so it has a long id's hash. No id has a "~".
+// Older data's indexes have to fit beside a full store, so a long id is hashed. No id has a "~".
 fn short_id(id: Str) -> Text {
   if id.size <= 20 { id } else { "~{codec.base64_url(sha256.sha256(id.bytes)[..15])}" }
 }

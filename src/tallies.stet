@@ -4,9 +4,8 @@ part proofs/tallies
 
 import ./placement { BundleKey, EntryKey, LineKey, ThingKey, Topic }
 import ./state {
-  actions_are_placed, entries_match, entry_matches, have_same_counts, is_placed, line_matches,
-  lines_match, tallied, tallies_match, tally_matches, tally_of, Actions, Bundle, Entries, Entry,
-  Line, Standing, State, Things, stored_things,
+  actions_are_placed, entries_match, entry_matches, line_matches, lines_match, stored_things,
+  tallied, tally_matches, tally_of, Actions, Bundle, Entries, Entry, Line, Standing, State, Things,
 }
 
 // With some action standing, this bundle has so many more things than without it.

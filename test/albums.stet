@@ -23,8 +23,7 @@ fn check_moves(app: web.Client, album: Album, likes: Int) {
   })
 }
 
-// Ann likes 60,000 photos, and 40,000 others like one of them. The first of those moves all of
-// Ann's likes, which takes longer than the server library would usually allow.
+// Ann likes 60,000 photos, and 40,000 others like one of them.
 fn check_reads(app: web.Client) {
   (album, owner) = (Album { owner: "sam" }, reader(app, "sam"))
   repeat("lone likes", 60_000, photo => album.like(app, "Ann", photo))

@@ -26,11 +26,21 @@ fn main() {
     check_inbox(owners[i], 1, ["Ann and Bo {liked[i]}"])
   }
 
+  // A photo that's in two of Ann's albums makes an unlike read all of her likes in this one.
+  (lisbon, porto) =
+    (Album { owner: "val", id_size: 200 }, Album { owner: "val", id_size: 200, name: "Porto" })
+  val = reader(app, lisbon.id("val"))
+  lisbon.like(app, "Bo", 0)
+  repeat("likes", 8000, photo => lisbon.like(app, "Ann", photo))
+  for photo in [7999, 8000] { porto.like(app, "Ann", photo) }
+
   name = "n".repeat(1000)
   _ = write_until_full("large likes", 200_000, i => {
     had_room(app, "PUT", "/actions/owl-{i}", like_json("sam", ("fan{i}", name), ("owl", name)))
   })
 
+  lisbon.unlike(app, "Bo", 0)
+  check_inbox(val, 1, ["Ann liked 8,001 of your photos"])
   for (album, _) in albums { album.unlike(app, "Bo", 0) }
   for i, owner in owners { check_inbox(owner, 1, ["Ann {liked[i]}"]) }
   _ = exec.stop(server, :kill, 0s)

@@ -1,5 +1,5 @@
-// Why a bundle's stored lines and things are those of its actions, and why its entries can stand
-// for them if it has none.
+// Why a bundle's stored lines, things and tally are those of its actions, and why its entries can
+// stand for them if it has none.
 part of state
 
 proof fn listed_means_inside(state: State, key: LineKey, thing: ThingKey) {
