@@ -31,9 +31,10 @@ pub fn unmute(edit state: State, reader: Str, thing: Str) {
 
   if not state.has_muted(reader, thing) { return }
   state.mutes.remove((reader, thing))
-  for key in state.bundles.all_by(it => it.hushed).under(reader).keys() {
-    bundle = state.bundle(key)
-    if bundle.hushed_by.has(thing) { state.bundles.put(key, Bundle { ..bundle, hushed_by: [] }) }
+  hushed = state.bundles.all_by(it => it.hushed).under(reader)
+  keys = hushed.filter_map(row => if row.value().hushed_by.has(thing) { row.key() } else { none })
+  for key in keys {
+    state.bundles.put(key, Bundle { ..state.bundle(key), hushed_by: [] })
   }
 
   proof if (old state).is_valid() { hushing_keeps_valid(old state, state) }
