@@ -12,14 +12,15 @@ import ./muting
 import ./state { database }
 
 pub fn add_routes(edit router: http.Router<Text>) {
-  // The badge may have to look into every bundle that there was no room to label.
+  // The badge may have to look into every bundle that there was no room to label, and a personal
+  // bundle's page may have to pass over many lines.
   router.with(http.Options { slow: :cut }, group => {
     group.read("GET /inbox", show_inbox)
+    group.read("GET /inbox/bundles/:id", show_bundle)
+    group.read("GET /inbox/bundles/:id/things", show_things)
     group.read("GET /inbox/badge", show_badge)
   })
 
-  router.read("GET /inbox/bundles/:id", show_bundle)
-  router.read("GET /inbox/bundles/:id/things", show_things)
   router.write("PUT /inbox/seen", mark_seen)
   router.read("GET /inbox/muted", show_muted)
   router.write("PUT /inbox/muted/:thing", mute)
