@@ -1,10 +1,11 @@
 # Notes
 
 ## Open questions about the spec
-- **Should an undo light the badge when it joins a muted notification to another?** Rae has seen
-  "Ann liked dog", and "Bo and Ann liked cat" is muted and unseen. Bo unlikes cat, which leaves "Ann
-  liked 2 of your photos", unseen and not muted. The ticket on muting would count that, but rule 4
-  forbids it. Here rule 4 wins, and the notification is *hushed* (see below).
+- **Should an unlike be able to take more memory than it frees, once the store's reserve is gone?**
+  Leaving Ann alone writes her id into a few keys, which can outweigh Bo's like if hers is much the
+  longer. The reserve covers that, but an upgrade or a lower `STET_MEMORY` can start the service
+  past it. Ruling that out would mean setting memory aside for every shared bundle, so here it's a
+  limit under rule 16, which README.md gives.
 
 ## Rules that must always hold
 1. Every standing action is in exactly one bundle, and that bundle is in its recipient's inbox.
@@ -27,6 +28,9 @@
 14. Only I can see or change what I've muted.
 15. Within its day, a retry under a key never takes effect twice, whichever of the application's
     tokens sends it.
+16. An unlike that leaves someone alone in an album works whenever another undo would, up to any
+    limit that README.md gives.
+17. Muting never stops me from reading or marking my inbox, or stops an undo there.
 
 ## Other rules that a user would notice
 - Counts are for one round, so likes of a photo on either side of a round's end are two bundles.
@@ -43,8 +47,7 @@
 - Under `either`, many people on one thing or in one collection wins over one person doing many
   things. An action with no collection counts as company only others with none.
 - There's no limit on one person's likes in a collection. They all move in one change when company
-  comes or goes, and other writes wait. A move that would take over a minute gets 422, whether it's
-  an action or an undo.
+  comes or goes, which takes no more memory for many than for one.
 - A notification has a `collection` if all of its actions have the same one. If it has several
   things too, its sentence ends with " in " and that name.
 - An opened bundle has a line for each person, thing and collection. A bundle's list of things has
@@ -79,18 +82,19 @@
 - A notification is `muted` exactly when its `target` is, and nothing else about it changes. One
   about several things isn't muted, and lights the badge even if all of those things are.
 - If an undo joins two notifications, and neither counted toward the badge, the joined one is
-  hushed. It doesn't count, though it may be `unseen` and not `muted`. That ends when it gets a new
-  action, an undo joins it to one that counts, or a mute that had kept one of its parts from
+  *hushed*. It doesn't count, though it may be `unseen` and not `muted`. That ends when it gets a
+  new action, an undo joins it to one that counts, or a mute that had kept one of its parts from
   counting is removed. Muting that thing again doesn't hush it again.
 - An undone action's id can be used again. So that a late retry can't bring the action back, or undo
   its successor, send an `idempotency-key` header. The key of a write that succeeded is remembered
   for a day, however many there are. A retry under it needs the same body, names too, or gets 409.
 - A mark that's older than the reader's last changes nothing, and one that the inbox hasn't reached
-  gets 422.
+  gets 422. The badge in its reply is read just after it's saved.
 - A reader's tokens last until they're revoked. After 1,000, the next gets 409 until they all are.
 - Readers have no rate limit. If one repeats a slow read, others' quick reads still get their turns,
-  but slow ones may get 429.
+  but slow ones may get 429 or 503.
 - An inbox has no quota, since only the application can add to it. When memory or the disk is nearly
   full, new actions and mutes get 507, while undos, unmutes and revocations may use the store's
   reserve. An `idempotency-key` takes memory too, so an undo or a revocation that gets 507 should be
-  sent again without one.
+  sent again without one. An unmute needs memory for each notification that it stops hushing, so a
+  full server may refuse one of many thousands.
