@@ -338,6 +338,34 @@ test "a key takes effect once, whichever token sends it and whatever that's call
   })
 }
 
+test "each administrator has keys of their own" {
+  with_server(() => {
+    _ = define_like(collections: true)
+    start(["ADMIN_TOKENS=root:{admin_token},ops:{token_of("ops")}"])
+    (root, ops) = (admin().with_header("idempotency-key", "k"), through("ops", "k"))
+    expect root.put("/verbs/reply", reply_verb).status() == 201
+    expect ops.put("/verbs/follow", reply_verb).status() == 201
+    expect root.put("/verbs/share", reply_verb).status() == 409
+    verbs = json.decode<Map<Text, json.RawJson>>(admin().get("/verbs").json_at("verbs"))
+    expect verbs.keys() == ["follow", "like", "reply"]
+  })
+}
+
+test "a refusal doesn't use up its key, and a retry under a key needs the same names" {
+  with_server(() => {
+    keyed = app().with_header("idempotency-key", "k")
+    wave = action_json("ann", "cat", verb: "wave")
+    expect keyed.put("/actions/a", wave).status() == 422
+    _ = admin().put("/verbs/wave", verb_json("either", "waved at", "of your photos"))
+    expect keyed.put("/actions/a", wave).status() == 201
+
+    renamed = wave.replace("ANN", "Annie")
+    expect keyed.put("/actions/a", renamed).status() == 409
+    repeat = app().put("/actions/a", renamed)
+    expect repeat.status() == 200 and repeat.text_at("action.actor.name") == "ANN"
+  })
+}
+
 test "the log names the token behind each write" {
   with_two_tokens(_ => {
     for name in ["web", "worker"] {
@@ -391,6 +419,15 @@ test "the end of the window, or a new grouping, starts new bundles and leaves th
     expect like("di", "cat").text_at("bundle") == "4~di~cat"
     _ = unlike("bo", "cat")
     expect bundle_of("ann", "cat") == "1~ann~"
+  })
+}
+
+test "a round goes on if its verb is changed and changed back" {
+  with_server(() => {
+    _ = [define_like(collections: true), like("ann", "cat"), define_like("separate")]
+    _ = [define_like(collections: true), like("bo", "cat")]
+    rae = reader("rae")
+    expect sentences(rae) == ["BO and ANN liked CAT"] and fields(rae, "id") == [`"1~~cat"`]
   })
 }
 
@@ -490,6 +527,21 @@ test "an inbox comes in pages, newest first" {
 
     // Another reader gets nothing from Rae's cursor.
     expect reader("sam").get("/inbox?from={first.text_at("next")}").int_at("bundles.size") == 0
+  })
+}
+
+test "a bundle that an undo moves down is met again, on a page with the first one's mark" {
+  with_server(() => {
+    _ = define_like(collections: true)
+    rae = reader("rae")
+    _ = [like("ann", "cat"), like("bo", "cat"), like("cy", "dog"), like("di", "cat")]
+    first = rae.get("/inbox?limit=1")
+    expect first.text_at("bundles.0.text") == "DI, BO and ANN liked CAT"
+    _ = unlike("di", "cat")
+    rest = rae.get("/inbox?from={first.text_at("next")}")
+    expect List.filled_by(rest.int_at("bundles.size"), i => rest.text_at("bundles.{i}.text"))
+      == ["CY liked DOG", "BO and ANN liked CAT"]
+    expect rest.int_at("mark") == 4 and rest.int_at("badge") == 2
   })
 }
 
@@ -753,6 +805,63 @@ test "a lone person's likes in several albums come in pages, by their own cursor
     for cursor in others.map(path => rae.get("{path}?limit=1").text_at("next")) + ["3", "3.", "x"] {
       expect rae.get("{things}?limit=2&from={cursor}").body == first.body
     }
+  })
+}
+
+// Each line's thing and collection, with its number of actions.
+fn lines_on(page: Reply) -> List<(Text, Text, Int)> {
+  List.filled_by(
+    page.int_at("entries.size"),
+    i => (
+      page.text_at("entries.{i}.target.id"),
+      page.json_at("entries.{i}.collection"),
+      page.int_at("entries.{i}.actions"),
+    ),
+  )
+}
+
+test "a lone person's lines are as new as their newest standing likes, in any album" {
+  with_server(() => {
+    _ = define_like(collections: true)
+    rae = reader("rae")
+    like_in(lisbon, "ann", "p1")
+    like_in(porto, "ann", "p2")
+    _ = like("ann", "cat")
+    _ = [act_in(lisbon, "again", "ann", "p1"), act_in(porto, "moved", "ann", "p1")]
+    expect sentences(rae) == ["ANN liked 3 of your photos"] and fields(rae, "actions") == ["5"]
+
+    first = rae.get("{bundle_path(rae)}?limit=2")
+    expect lines_on(first) == [("p1", porto, 1), ("p1", lisbon, 2)]
+    second = rae.get("{bundle_path(rae)}?limit=2&from={first.text_at("next")}")
+    expect lines_on(second) == [("cat", "null", 1), ("p2", porto, 1)]
+    expect second.json_at("next") == "null"
+    expect things_on(things_in(rae)) == [("p1", 1), ("cat", 1), ("p2", 1)]
+
+    expect app().delete("/actions/again").status() == 204
+    expect lines_on(rae.get(bundle_path(rae)))
+      == [("p1", porto, 1), ("cat", "null", 1), ("p2", porto, 1), ("p1", lisbon, 1)]
+    expect things_on(things_in(rae)) == [("p1", 1), ("cat", 1), ("p2", 1)]
+  })
+}
+
+test "a photo in two albums is counted where its likes stand, as those are undone" {
+  with_server(() => {
+    _ = define_like(collections: true)
+    rae = reader("rae")
+    for target in ["p1", "p2"] { like_in(lisbon, "ann", target) }
+    _ = act_in(porto, "moved", "ann", "p2")
+    like_in(porto, "ann", "p3")
+    like_in(lisbon, "bo", "p9")
+    shared = "BO and ANN liked 3 of your photos in Lisbon"
+    expect sentences(rae) == [shared, "ANN liked 2 of your photos in Porto"]
+
+    _ = app().delete("/actions/moved")
+    expect sentences(rae) == [shared, "ANN liked P3"]
+    _ = unlike("bo", "p9")
+    expect sentences(rae) == ["ANN liked 3 of your photos"]
+    expect fields(rae, "collection") == ["null"]
+    _ = unlike("ann", "p3")
+    expect sentences(rae) == ["ANN liked 2 of your photos in Lisbon"]
   })
 }
 
@@ -1063,6 +1172,28 @@ test "cursors from before collections go on from where they were" {
   })
 }
 
+// Clients hold these across an upgrade. The store's own depend on their index's name and key.
+test "every kind of list gives the cursors that it always has" {
+  with_server(() => {
+    _ = define_like()
+    _ = [like("ann", "cat"), like("ann", "dog"), define_like(collections: true)]
+    for (actor, target) in [("ann", "p1"), ("bo", "p2")] { like_in(lisbon, actor, target) }
+    for target in ["p3", "p4"] { like_in(porto, "cy", target) }
+    rae = reader("rae")
+    for (path, cursor) in [
+      ("/inbox", "6.P2J1uKEGgHJhZQChA2N5AA"),
+      ("/inbox/bundles/1~ann~", "isB-faECgHJhZQChAWRvZwBhbm4"),
+      ("/inbox/bundles/1~ann~/things", "isB-faECgHJhZQChAWRvZwBhbm4"),
+      ("/inbox/bundles/3~~.lisbon", "yCrBy6EEgHJhZQChAy5saXNib24AcDIAYm8"),
+      ("/inbox/bundles/3~~.lisbon/things", "N1y0gaEEgHJhZQChAwAubGlzYm9uAHAy"),
+      ("/inbox/bundles/3~cy~", "6.lines~rae~3~cy~"),
+      ("/inbox/bundles/3~cy~/things", "6.things~rae~3~cy~"),
+    ] {
+      expect rae.get("{path}?limit=1").text_at("next") == cursor
+    }
+  })
+}
+
 // The last release before muting wrote this, and nobody has seen any of it. Ann and then Bo liked
 // Rae's cat. Sam has bundles of each other kind, four of the cat alone and two with the dog too.
 const data_before_muting = embed "data_before_muting/"
@@ -1142,6 +1273,26 @@ test "a reader has at most 1,000 tokens" {
     for _ in 0..1000 { expect app().post("/readers/rae/tokens", "").status() == 201 }
     expect app().post("/readers/rae/tokens", "").text_at("error") == "too_many_tokens"
     expect reader("sam").get("/inbox").status() == 200
+  })
+}
+
+test "revoking all 1,000 tokens makes room for more, and leaves the inbox and the mutes" {
+  set_time_limit(120s)
+  with_server(() => {
+    _ = [define_like(collections: true), like("ann", "dog")]
+    first = reader("rae")
+    see_all(first)
+    mute_for(first, "cat")
+    for _ in 1..1000 { expect app().post("/readers/rae/tokens", "").status() == 201 }
+    expect app().post("/readers/rae/tokens", "").status() == 409
+    expect app().delete("/readers/rae/tokens").status() == 204
+    expect first.get("/inbox").status() == 401
+
+    issued = app().post("/readers/rae/tokens", "")
+    expect issued.status() == 201
+    rae = as_user("rae").with_login(issued)
+    expect muted_by(rae) == ["cat"] and sentences(rae) == ["ANN liked DOG"]
+    expect fields(rae, "unseen") == ["false"] and badge_of(rae) == 0
   })
 }
 
