@@ -6,6 +6,7 @@ import server/saved_state
 import server/store
 import ./action { Named }
 import ./badge
+import ./contents { ShownLine, ShownThing }
 import ./inbox
 
 type Person = rae | ann | bo | cy | di
@@ -74,7 +75,7 @@ data Model {
 }
 
 // What's compared, which is all that a reader is shown of a bundle except its id.
-data Shown { notification: inbox.Notification, lines: List<inbox.Line>, things: List<inbox.Thing> }
+data Shown { notification: inbox.Notification, lines: List<ShownLine>, things: List<ShownThing> }
 
 fn moment(minute: Int) -> Moment { Moment.epoch() + 1000h + 1m * minute }
 
@@ -245,16 +246,16 @@ fn Model.show(self, group: [Done]) -> Shown {
   }
 }
 
-fn line(newest_first: [Done]) -> inbox.Line {
+fn line(newest_first: [Done]) -> ShownLine {
   Done { actor, target, collection, minute, .. } = newest_first[0]
   unseen = newest_first.any(done => not done.is_seen)
-  inbox.Line { actor, target, collection, actions: newest_first.size, at: moment(minute), unseen }
+  ShownLine { actor, target, collection, actions: newest_first.size, at: moment(minute), unseen }
 }
 
-fn tally(newest_first: [Done]) -> inbox.Thing {
+fn tally(newest_first: [Done]) -> ShownThing {
   Done { target, minute, is_seen, .. } = newest_first[0]
   people = Set.of(newest_first.map(done => done.actor.id)).size
-  inbox.Thing { target, people, at: moment(minute), unseen: not is_seen }
+  ShownThing { target, people, at: moment(minute), unseen: not is_seen }
 }
 
 // ## Both together
@@ -382,13 +383,13 @@ fn World.real_inbox(self, reader: Str, counted: Int) -> List<Shown> {
 
 fn World.open(self, reader: Str, notification: inbox.Notification) -> Shown {
   lines = all_pages(@page_size, cursor => {
-    contents = inbox.contents(@state, reader, notification.id, cursor, @page_size)
+    listed = contents.lines(@state, reader, notification.id, cursor, @page_size)
       else panic("it was just listed")
-    (contents.entries, contents.next)
+    (listed.entries, listed.next)
   })
 
   things = all_pages(@page_size, cursor => {
-    listed = inbox.list_things(@state, reader, notification.id, cursor, @page_size)
+    listed = contents.things(@state, reader, notification.id, cursor, @page_size)
       else panic("it was just listed")
     (listed.things, listed.next)
   })
@@ -663,7 +664,7 @@ test "a lone person's many lines and things come in order, from albums of every 
 
   _ = submit(edit state, "company", like_in("album0", "bo", "cat"), moment(0))
   shown_lines = all_pages(page_size, cursor => {
-    page = inbox.contents(state, "rae", "1~ann~", cursor, page_size) else panic("Ann is alone")
+    page = contents.lines(state, "rae", "1~ann~", cursor, page_size) else panic("Ann is alone")
     (
       page.entries.map(each => (each.collection.map(it => "{it.id}"), "{each.target.id}")),
       page.next,
@@ -671,7 +672,7 @@ test "a lone person's many lines and things come in order, from albums of every 
   })
 
   shown_things = all_pages(page_size, cursor => {
-    page = inbox.list_things(state, "rae", "1~ann~", cursor, page_size) else panic("Ann is alone")
+    page = contents.things(state, "rae", "1~ann~", cursor, page_size) else panic("Ann is alone")
     (page.things.map(each => "{each.target.id}"), page.next)
   })
 

@@ -4,6 +4,7 @@ import random
 import ./action { Action }
 import ./badge
 import ./bundling
+import ./contents
 import ./muting
 import ./verb { Grouping, Verb }
 
@@ -78,8 +79,8 @@ fn ids_and_cursors(state: State) -> (Set<Text>, Set<Text>) {
       ids.add(bundle.id)
       cursors.add(page(state, reader.name, "", at + 1).next else "")
       for size in 1..bundle.actions {
-        cursors.add(contents(state, reader.name, bundle.id, "", size)?.next else "")
-        cursors.add(list_things(state, reader.name, bundle.id, "", size)?.next else "")
+        cursors.add(contents.lines(state, reader.name, bundle.id, "", size)?.next else "")
+        cursors.add(contents.things(state, reader.name, bundle.id, "", size)?.next else "")
       }
     }
   }
@@ -101,9 +102,10 @@ fn expect_same_to_rae(full: State, bare: State) {
     for limit in [1, 100] {
       expect page(full, "rae", cursor, limit) == page(bare, "rae", cursor, limit)
       for id in ids {
-        expect contents(full, "rae", id, cursor, limit) == contents(bare, "rae", id, cursor, limit)
-        expect list_things(full, "rae", id, cursor, limit)
-          == list_things(bare, "rae", id, cursor, limit)
+        expect contents.lines(full, "rae", id, cursor, limit)
+          == contents.lines(bare, "rae", id, cursor, limit)
+        expect contents.things(full, "rae", id, cursor, limit)
+          == contents.things(bare, "rae", id, cursor, limit)
       }
     }
   }

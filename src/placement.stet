@@ -51,6 +51,15 @@ pub data BundleKey is Ordered { reader: Text, round: Int, actor: Text, target: T
 // A *personal* bundle is for one person's actions. Any other is a *crowd*, and has one whole topic.
 pub fn BundleKey.is_personal(self) -> Bool { @actor != several }
 
+// How a bundle's lines and things are kept. Each kind has its module in contents/. In a round that
+// doesn't allow collections, crowds and personal bundles are kept alike, and are both `plain`.
+pub type Kind = plain | crowd | personal
+
+// `round` is the bundle's.
+pub fn BundleKey.kind(self, round: Round) -> Kind {
+  if not round.collections { :plain } else if @is_personal() { :personal } else { :crowd }
+}
+
 // The one thing that the bundle can be about, if its key names one.
 pub fn BundleKey.thing(self) -> Text? {
   if @target == several or is_collection(@target) { none } else { @target }

@@ -6,6 +6,7 @@ import server/rules
 import server/verbs { Verbs }
 import ./access { Reader }
 import ./badge
+import ./contents { LinePage, ThingPage }
 import ./id { Id }
 import ./inbox
 import ./muting
@@ -34,15 +35,14 @@ fn show_inbox(reader: Reader, request: Request, wanted: Wanted) -> inbox.Page {
   database.read(request, state => inbox.page(state, reader.id, wanted.from, wanted.limit))
 }
 
-fn show_bundle(reader: Reader, request: Request, id: Str, wanted: Wanted) -> inbox.Contents {
-  error.found(
-    database.read(request, state => inbox.contents(state, reader.id, id, wanted.from, wanted.limit))
-  )
+fn show_bundle(reader: Reader, request: Request, id: Str, wanted: Wanted) -> LinePage {
+  Wanted { from, limit } = wanted
+  error.found(database.read(request, state => contents.lines(state, reader.id, id, from, limit)))
 }
 
-fn show_things(reader: Reader, request: Request, id: Str, wanted: Wanted) -> inbox.Things {
+fn show_things(reader: Reader, request: Request, id: Str, wanted: Wanted) -> ThingPage {
   Wanted { from, limit } = wanted
-  error.found(database.read(request, state => inbox.list_things(state, reader.id, id, from, limit)))
+  error.found(database.read(request, state => contents.things(state, reader.id, id, from, limit)))
 }
 
 data Badge is Json { badge: Int }

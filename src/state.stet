@@ -264,11 +264,6 @@ pub fn State.newest_entries(self, key: BundleKey, count: Int) -> List<EntryKey> 
   @entries.all_by(it => it.in_bundle).under(key).reversed().limit(count).keys()
 }
 
-// Whether the bundle's lines are stored. If not, its entries stand for them.
-pub fn State.has_lines(self, key: BundleKey) -> Bool {
-  @newest_action(@newest_entry(key)).round.collections
-}
-
 // The number of things in a personal bundle that has lines, or 0 if there's no such bundle. Older
 // releases kept no tally, and stored its things as they do a crowd's.
 pub fn State.tally(self, key: BundleKey) -> Int {
@@ -297,11 +292,11 @@ pub fn State.count_stored_things(self, bundle: BundleKey) -> Int {
 
 // `round` is the bundle's.
 pub fn State.count_things(self, key: BundleKey, bundle: Bundle, round: Round) -> Int {
-  if not round.collections {
-    return if key.target == several { bundle.entries } else { 1 }
+  match key.kind(round) {
+    :plain => if key.target == several { bundle.entries } else { 1 }
+    :crowd => @count_stored_things(key)
+    :personal => @tally(key)
   }
-
-  if key.is_personal() { @tally(key) } else { @count_stored_things(key) }
 }
 
 // The id of the one thing that a bundle is about, or else `several`.

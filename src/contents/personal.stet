@@ -1,29 +1,25 @@
-// Reads a personal bundle in a round that allows collections. Lines are kept by their topic, and
+// Opens a personal bundle in a round that allows collections. Lines are kept by their topic, and
 // such a bundle may have several topics, so this merges theirs.
-import server/store
-import ./placement { BundleKey, LineKey, Topic }
-import ./state { State }
+import server/store { Page }
+import /src/placement { BundleKey, LineKey, Topic }
+import /src/state { State }
+import ./summary { are_lines, Summary }
 
-// The bundle's lines, newest first.
-pub fn page_of_lines(
-  state: State,
-  bundle: BundleKey,
-  cursor: Str,
-  limit: Int,
-) -> store.Page<LineKey> {
-  page(state, bundle, "lines", cursor, limit, _ => true)
+pub fn lines(state: State, bundle: BundleKey, cursor: Str, limit: Int) -> Page<Summary> {
+  claim if state.is_valid() { are_lines(state, result.items) }
+
+  found = page(state, bundle, "lines", cursor, limit, _ => true)
+  Page { items: found.items.map(key => Summary.of_stored_line(state, key)), next: found.next }
 }
 
-// The newest line on each of the bundle's things, newest first.
-pub fn page_of_things(
-  state: State,
-  bundle: BundleKey,
-  cursor: Str,
-  limit: Int,
-) -> store.Page<LineKey> {
-  page(state, bundle, "things", cursor, limit, line => {
+// A thing stands where the newest of its lines does.
+pub fn things(state: State, bundle: BundleKey, cursor: Str, limit: Int) -> Page<Summary> {
+  found = page(state, bundle, "things", cursor, limit, line => {
     not state.has_action_on(bundle, line.key.1, other => other.number > line.newest)
   })
+
+  items = found.items.map(key => Summary { newest: state.newest_on_line(key), count: 1 })
+  Page { items, next: found.next }
 }
 
 data Found { key: LineKey, newest: Int }
@@ -40,7 +36,7 @@ fn page(
   cursor: Str,
   limit: Int,
   is_shown: fn(Found) -> Bool,
-) -> store.Page<LineKey> {
+) -> Page<LineKey> {
   suffix = ".{list}~{bundle.reader}~{bundle.id()}"
   var before = cursor.strip_suffix(suffix)?.to_int() else Int.max_value()
   var items = List<LineKey>(), last_shown = before
@@ -49,12 +45,12 @@ fn page(
     for line in batch {
       before = line.newest
       if not is_shown(line) { continue }
-      if items.size >= limit { return store.Page { items, next: "{last_shown}{suffix}" } }
+      if items.size >= limit { return Page { items, next: "{last_shown}{suffix}" } }
       items.push(line.key)
       last_shown = line.newest
     }
 
-    if batch.size < batch_size { return store.Page { items } }
+    if batch.size < batch_size { return Page { items } }
   }
 }
 
