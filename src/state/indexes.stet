@@ -1,0 +1,88 @@
+// The other keys by which each table's rows are found.
+part of state
+
+// `on_thing` keeps together what one person did to one thing in a round, whichever topics it's on.
+pub data ActionIndexes {
+  in_entry: store.Index<(Topic, Text, Int)>,
+  on_thing: store.Index<(Text, Int, Text, Text, Text, Int)>,
+}
+
+pub ActionIndexes is store.Indexes<Text, Standing> {
+  fn add_keys(edit self, _id: Text, standing: Standing) {
+    (topic, actor) = standing.entry_key()
+    @in_entry.add((topic, actor, standing.number))
+    if standing.round.collections {
+      thing = standing.action.target.id
+      @on_thing.add((topic.reader, topic.round, actor, thing, topic.target, standing.number))
+    }
+  }
+}
+
+// `with_several_lines` has a personal bundle's entries that may have more than one line.
+pub data EntryIndexes {
+  in_bundle: store.Index<(BundleKey, Int)>,
+  with_several_lines: store.Index<(BundleKey, Int)>,
+}
+
+pub EntryIndexes is store.Indexes<EntryKey, Entry> {
+  fn add_keys(edit self, key: EntryKey, entry: Entry) {
+    @in_bundle.add((entry.bundle, entry.newest))
+    if entry.bundle.is_personal() and placement.is_collection(key.0.target) and entry.actions > 1 {
+      @with_several_lines.add((entry.bundle, entry.newest))
+    }
+  }
+}
+
+pub data BundleIndexes {
+  in_inbox: store.Index<(Text, Int)>,
+  on_thing: store.Index<(Text, Text, Int)>,
+  unlabeled: store.Index<(Text, Int)>,
+  hushed: store.Index<(Text, Int)>,
+}
+
+// A bundle is in at most one of the last three, so the badge never takes it off twice.
+pub BundleIndexes is store.Indexes<BundleKey, Bundle> {
+  fn add_keys(edit self, key: BundleKey, bundle: Bundle) {
+    @in_inbox.add((key.reader, bundle.newest))
+    match bundle.known_subject(key) {
+      _ if not bundle.hushed_by.is_empty() => @hushed.add((key.reader, bundle.newest))
+      some(thing) => if thing != several {
+        @on_thing.add((key.reader, short_id(thing), bundle.newest))
+      }
+      none => @unlabeled.add((key.reader, bundle.newest))
+    }
+  }
+}
+
+// Older data's indexes have to fit beside a full store, so a long id is hashed. No id has a "~".
+fn short_id(id: Str) -> Text {
+  if id.size <= 20 { id } else { "~{codec.base64_url(sha256.sha256(id.bytes)[..15])}" }
+}
+
+pub data LineIndexes {
+  in_bundle: store.Index<(BundleKey, Int)>,
+  on_thing: store.Index<(BundleKey, Text, Int)>,
+}
+
+// A line is *listed* under its topic's crowd even while there's no such bundle, so it never moves.
+pub LineIndexes is store.Indexes<LineKey, Line> {
+  fn add_keys(edit self, key: LineKey, line: Line) {
+    @in_bundle.add((key.0.crowd(), line.newest))
+    @on_thing.add((key.0.crowd(), key.1, line.newest))
+  }
+}
+
+pub data ThingIndexes { in_bundle: store.Index<(BundleKey, Int)>, left_over: store.Index<Int> }
+
+// A personal bundle's things are left over from an older release.
+pub ThingIndexes is store.Indexes<ThingKey, Thing> {
+  fn add_keys(edit self, key: ThingKey, thing: Thing) {
+    if key.0.is_personal() { @left_over.add(0) } else { @in_bundle.add((key.0, thing.newest)) }
+  }
+}
+
+pub data TokenIndexes { reader: store.Index<Text> }
+
+pub TokenIndexes is store.Indexes<Text, Token> {
+  fn add_keys(edit self, _hash: Text, token: Token) { @reader.add(token.reader) }
+}
