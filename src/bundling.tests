@@ -8,6 +8,7 @@ import ./action { Named }
 import ./badge
 import ./contents { ShownLine, ShownThing }
 import ./inbox
+import ./older_data
 
 type Person = rae | ann | bo | cy | di
 type Reader = rae | ann
@@ -315,9 +316,9 @@ fn World.apply(edit self, step: Step) {
     }
     :take_back(which) => if not @model.standing.is_empty() {
       done = @model.take_back(Int(which) % @model.standing.size)
-      badge_before = @state.badge(done.reader)
+      badge_before = badge.count(@state, done.reader)
       expect undo(edit @state, done.id)
-      expect @state.badge(done.reader) <= badge_before
+      expect badge.count(@state, done.reader) <= badge_before
     }
     :see(reader, behind) => {
       mark = max(@model.mark(reader.name) - behind, 0)
@@ -409,7 +410,7 @@ fn World.expect_agreement(self) {
     expected = @model.inbox(reader.name)
     counted = @model.bundles(reader.name).count(group => @model.counts(group))
     expect @real_inbox(reader.name, counted) == expected
-    expect @state.badge(reader.name) == counted
+    expect badge.count(@state, reader.name) == counted
   }
 }
 
@@ -586,7 +587,7 @@ test "bundles with no labels get the right ones, and agree with the model meanwh
     older.apply(step)
     loop {
       expect inbox.page(older.state, "rae", "", 100) == inbox.page(world.state, "rae", "", 100)
-      if not labels.add_missing(edit older.state, 2) { break }
+      if not older_data.add_labels(edit older.state, 2) { break }
     }
 
     older.expect_agreement()
@@ -614,7 +615,7 @@ test "bundles with no tallies get the right ones, and agree with the model meanw
     older.drop_tallies()
     loop {
       older.take_step(older.fickle_step(edit rng))
-      if not tallies.replace_old_things(edit older.state, 2) { break }
+      if not older_data.add_tallies(edit older.state, 2) { break }
     }
 
     older.expect_agreement()
@@ -781,7 +782,7 @@ test "a mute doesn't make the badge need memory for each bundle that has no labe
   world.drop_labels()
   (thing, expected) = each(("dog", 2000), ("cat", 0))
   muting.mute(edit world.state, "rae", thing)
-  expect in_little_memory(() => world.state.badge("rae")) == expected
+  expect in_little_memory(() => badge.count(world.state, "rae")) == expected
 }
 
 // A thousand fans have each liked the cat, one of a hundred photos, or a photo of their own.
@@ -837,5 +838,5 @@ test "the badge needs no label for a bundle whose key names its thing, however l
   }
 
   muting.mute(edit state, "rae", cat)
-  expect state.badge("rae") == 1
+  expect badge.count(state, "rae") == 1
 }

@@ -2,6 +2,7 @@
 // undo can't leave one out of date. contents.stet opens a bundle.
 import json { Json }
 import ./action { Named }
+import ./badge
 import ./placement { several, BundleKey }
 import ./sentence
 import ./state {
@@ -105,7 +106,7 @@ pub fn page(state: State, reader: Str, cursor: Str, limit: Int) -> Page {
   bundles = found.items.map(((key, bundle)) => describe(state, reader, key, bundle))
 
   Page {
-    badge: state.badge(reader),
+    badge: badge.count(state, reader),
     mark,
     bundles,
     next: found.next.map(next => Cursor { mark, place: next }.encode()),

@@ -2,7 +2,6 @@
 // she can't tell the two apart. main.tests does the same over HTTP, for a few histories.
 import random
 import ./action { Action }
-import ./badge
 import ./bundling
 import ./contents
 import ./muting
@@ -92,7 +91,7 @@ fn ids_and_cursors(state: State) -> (Set<Text>, Set<Text>) {
 fn badge_after_mark(state: State, mark: Int) -> Int? {
   var marked = copy state
   badge.mark_seen(edit marked, "rae", mark) catch badge.NotYetGiven(_) { return none }
-  marked.badge("rae")
+  badge.count(marked, "rae")
 }
 
 fn expect_same_to_rae(full: State, bare: State) {

@@ -12,17 +12,6 @@ pub fn renew(edit state: State, key: BundleKey) {
   state.bundles.put(key, Bundle { ..bundle, label })
 }
 
-// Labels up to `count` of the bundles that an older release wrote, and whose keys name no thing.
-// Returns whether it found any.
-pub fn add_missing(edit state: State, count: Int) -> Bool {
-  claim only_labeled(old state, state)
-
-  keys = state.bundles.all_by(it => it.unlabeled).limit(count).keys()
-  for key in keys { renew(edit state, key) }
-
-  not keys.is_empty()
-}
-
 pub spec fn only_labeled(before: State, after: State) -> Bool {
   identical(after, State { ..before, bundles: after.bundles })
     and have_same_counts(before.bundles, after.bundles)

@@ -5,34 +5,19 @@ import settings
 import system
 import server/config
 import server/http
-import server/rules
 import server/saved_state
 import ./access { Credentials }
 import ./admin_routes
 import ./app_routes
-import ./labels
+import ./older_data
 import ./reader_routes
 import ./state { database }
-import ./tallies
 
 fn add_routes(edit router: http.Router<Text>) {
   admin_routes.add_routes(edit router)
   app_routes.add_routes(edit router)
   reader_routes.add_routes(edit router)
   router.health("/healthz", () => true)
-}
-
-// A store that's too full for this still has to open, so that undos can make room.
-fn upgrade_old_bundles() {
-  {
-    while database.change(
-      rules.no_caller(),
-      (state, _) => tallies.replace_old_things(edit state, 1000),
-    ) {}
-    while database.change(rules.no_caller(), (state, _) => labels.add_missing(edit state, 1000)) {}
-  } catch e {
-    Log.line("couldn't upgrade every old bundle, so badges may be slow until the next start: {e}")
-  }
 }
 
 fn main() {
@@ -53,7 +38,7 @@ fn main() {
   // Check the settings first, since opening the data may upgrade it, and that can't be undone.
   http_config.validate(host)
   with saved_state.Store = database.open(store_options) {
-    upgrade_old_bundles()
+    older_data.upgrade()
     cores.each(config.core_count(port), _ => {
       http.serve(
         host,

@@ -48,7 +48,7 @@ fn show_things(reader: Reader, request: Request, id: Str, wanted: Wanted) -> Thi
 data Badge is Json { badge: Int }
 
 fn show_badge(reader: Reader, request: Request) -> Badge {
-  database.read(request, state => Badge { badge: state.badge(reader.id) })
+  database.read(request, state => Badge { badge: badge.count(state, reader.id) })
 }
 
 data Seen is Json { mark: Size }

@@ -8,6 +8,8 @@ import sha256
 import server/saved_state { Tx }
 import server/store
 import ./action { Action, Named }
+import ./badge
+import ./older_data
 import ./placement { several, BundleKey, EntryKey, LineKey, Round, ThingKey, Topic }
 import ./roles { Role }
 import ./verb { Grouping, Verb }
@@ -93,57 +95,3 @@ pub type State {
 pub State is store.Tables
 
 pub const database = saved_state.Database<State>.new()
-
-// How many of the reader's bundles are unseen, and neither muted nor hushed. The store has no claim
-// about its indexes' counts, so this is only tested to be the size of `lit_bundles`. It may look
-// into every old bundle, so don't call it in a change, which others wait for.
-pub fn State.badge(self, reader: Str) -> Int {
-  var badge = @badge_by_labels(reader)
-  if @mutes.count_under(reader) == 0 { return badge }
-  seen = @inbox(reader).seen_through
-  for row in @bundles.all_by(it => it.unlabeled).under(reader).after((reader, seen)) {
-    if @is_muted(row.key()) { badge -= 1 }
-  }
-
-  badge
-}
-
-// What the badge would be if no unlabeled bundle were muted. This visits no bundle.
-fn State.badge_by_labels(self, reader: Str) -> Int {
-  seen = @inbox(reader).seen_through
-  unseen = @bundles.all_by(it => it.in_inbox).under(reader).after((reader, seen)).count()
-  things = @muted_things(reader)
-  if things.is_empty() { return unseen }
-
-  hushed = @bundles.all_by(it => it.hushed).under(reader).after((reader, seen)).count()
-  muted = things.sum(thing => {
-    id = short_id(thing)
-    @bundles.all_by(it => it.on_thing).under((reader, id)).after((reader, id, seen)).count()
-  })
-
-  unseen - muted - hushed
-}
-
-// How much a change has raised the badge, if it left the reader's mark and mutes alone. An
-// unlabeled bundle that it didn't rewrite counts the same on both sides, so it isn't looked into.
-fn State.badge_rise_since(self, before: State, reader: Str) -> Int {
-  var rise = @badge_by_labels(reader) - before.badge_by_labels(reader)
-  _ = @bundles.all_changes(before.bundles, (key, _, _) => {
-    if key.reader == reader {
-      rise += Int(before.is_muted_unlabeled(key)) - Int(@is_muted_unlabeled(key))
-    }
-
-    true
-  })
-
-  rise
-}
-
-// Whether `badge` takes this bundle off what the labels give.
-fn State.is_muted_unlabeled(self, key: BundleKey) -> Bool {
-  bundle = @bundles.get(key) else return false
-  bundle.known_subject(key) is none
-    and bundle.hushed_by.is_empty()
-    and @inbox(key.reader).is_unseen(bundle.newest)
-    and @is_muted(key)
-}

@@ -194,5 +194,5 @@ test "the rise that's checked is the badge's own, with or without labels" {
     submit_like(edit after, "di", "dog")
   }
 
-  expect after.badge_rise_since(before, "rae") == after.badge("rae") - before.badge("rae")
+  expect badge.rise(before, after, "rae") == badge.count(after, "rae") - badge.count(before, "rae")
 }

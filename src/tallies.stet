@@ -42,24 +42,6 @@ pub fn save(edit state: State, key: BundleKey, tally: Int) {
   state.bundles.put(key, Bundle { ..bundle, tally })
 }
 
-// Removes up to `count` of the things that an older release stored under personal bundles, once
-// those have tallies. Returns whether it found any.
-pub fn replace_old_things(edit state: State, count: Int) -> Bool {
-  claim only_tallied(old state, state)
-  claim if (old state).is_valid() { state.is_valid() }
-
-  keys = state.things.all_with_key(it => it.left_over, 0).limit(count).keys()
-  for key in keys {
-    if not key.0.is_personal() { panic("an index finds only the rows with its key") }
-    spec before = state
-    save(edit state, key.0, state.tally(key.0))
-    state.things.remove(key)
-    proof if (old state).is_valid() { a_tally_replaces_its_things(before, state, key) }
-  }
-
-  not keys.is_empty()
-}
-
 // How many of a lone person's things on a topic are on no other topic in their bundle. It keeps
 // nothing in memory, and reads the topic's lines only if reading the bundle's others won't do.
 fn things_only_in(state: State, key: EntryKey) -> Int {

@@ -164,23 +164,6 @@ proof fn adding_new_things(first: SpecSet<Text>, more: SpecSet<Text>, all: SpecS
   }
 }
 
-proof fn a_tally_replaces_its_things(before: State, after: State, thing: ThingKey) {
-  require before.is_valid(), only_tallied(before, after), thing.0.is_personal()
-  require after.things.differs_only_at(before.things, thing)
-  require after.bundles.differs_only_at(before.bundles, thing.0)
-  require if after.bundles.row(thing.0) is some(bundle) {
-    bundle.tally == tally_of(before.bundles, before.things, thing.0)
-  }
-
-  claim after.is_valid()
-
-  prove every key: BundleKey {
-    tally_matches(after.actions, after.entries, after.bundles, after.things, key)
-  } by {
-    if key != thing.0 { same_things(before.things, after.things, key) }
-  }
-}
-
 pub proof fn same_things(before: Things, after: Things, bundle: BundleKey) {
   require every key: ThingKey {
     if key.0 == bundle { after.row(key) == before.row(key) }

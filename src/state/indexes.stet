@@ -40,22 +40,29 @@ pub data BundleIndexes {
   hushed: store.Index<(Text, Int)>,
 }
 
-// A bundle is in at most one of the last three, so the badge never takes it off twice.
 pub BundleIndexes is store.Indexes<BundleKey, Bundle> {
   fn add_keys(edit self, key: BundleKey, bundle: Bundle) {
     @in_inbox.add((key.reader, bundle.newest))
-    match bundle.known_subject(key) {
-      _ if not bundle.hushed_by.is_empty() => @hushed.add((key.reader, bundle.newest))
-      some(thing) => if thing != several {
+    match bundle.filing(key) {
+      :hushed => @hushed.add((key.reader, bundle.newest))
+      :about(thing) => if thing != several {
         @on_thing.add((key.reader, short_id(thing), bundle.newest))
       }
-      none => @unlabeled.add((key.reader, bundle.newest))
+      :unlabeled => @unlabeled.add((key.reader, bundle.newest))
     }
   }
 }
 
+// Where the badge finds a bundle. It's in just one place, so it's never taken off twice.
+pub type Filing = hushed | about(Text) | unlabeled
+
+pub fn Bundle.filing(self, key: BundleKey) -> Filing {
+  if not @hushed_by.is_empty() { return :hushed }
+  if @known_subject(key) is some(subject) { :about(subject) } else { :unlabeled }
+}
+
 // Older data's indexes have to fit beside a full store, so a long id is hashed. No id has a "~".
-fn short_id(id: Str) -> Text {
+pub fn short_id(id: Str) -> Text {
   if id.size <= 20 { id } else { "~{codec.base64_url(sha256.sha256(id.bytes)[..15])}" }
 }
 

@@ -113,7 +113,7 @@ pub State is saved_state.Stored {
     // invalid.
     no_badge_lit = actions.all_changes(before.actions, (_, was, now) => {
       reader = (was else return true).action.recipient
-      now is not none or after.badge_rise_since(before, reader) <= 0
+      now is not none or badge.rise(before, after, reader) <= 0
     })
 
     tx.guard_rule("an undo never raises the badge", no_badge_lit)

@@ -1,13 +1,12 @@
 // How many things a bundle is about, and which if it's just one.
 part of state
 
-// The number of things in a personal bundle that has lines, or 0 if there's no such bundle. Older
-// releases kept no tally, and stored its things as they do a crowd's.
+// The number of things in a personal bundle that has lines, or 0 if there's no such bundle.
 pub fn State.tally(self, key: BundleKey) -> Int {
   claim result == tally_of(@bundles, @things, key)
 
   bundle = @bundles.get(key) else return 0
-  bundle.tally else @count_stored_things(key)
+  bundle.tally else older_data.count_things(self, key)
 }
 
 pub fn State.count_stored_things(self, bundle: BundleKey) -> Int {
