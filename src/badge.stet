@@ -28,7 +28,7 @@ fn count_by_labels(state: State, reader: Str) -> Int {
   hushed = state.bundles.all_by(it => it.hushed).under(reader).after((reader, seen)).count()
   muted = things.sum(thing => {
     id = short_id(thing)
-    state.bundles.all_by(it => it.on_thing).under((reader, id)).after((reader, id, seen)).count()
+    state.bundles.all_by(it => it.by_subject).under((reader, id)).after((reader, id, seen)).count()
   })
 
   unseen - muted - hushed

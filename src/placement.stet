@@ -70,6 +70,9 @@ pub fn Topic.crowd(self) -> BundleKey {
   BundleKey { reader: @reader, round: @round, actor: several, target: @target }
 }
 
+// A crowd's one topic.
+pub fn BundleKey.topic(self) -> Topic { Topic { reader: @reader, round: @round, target: @target } }
+
 // Names a bundle within its inbox. No id has a "~".
 pub fn BundleKey.id(self) -> Text { "{@round}~{@actor}~{@target}" }
 

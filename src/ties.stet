@@ -1,5 +1,5 @@
 // How well a reader knows other people, and so whom a bundle names.
-import ./placement { several, BundleKey, EntryKey, Topic }
+import ./placement { several, BundleKey, EntryKey }
 import ./state { a_crowd_has_its_whole_topic, bundle_matches, Closeness, State, Tie }
 
 pub fn set_closeness(edit state: State, reader: Str, person: Str, closeness: Closeness) {
@@ -70,7 +70,7 @@ fn candidates(state: State, crowd: BundleKey, count: Int) -> List<EntryKey> {
   people = state.bundle(crowd).entries
   if people <= state.ties.count_under(crowd.reader) { return state.newest_entries(crowd, people) }
 
-  topic = Topic { reader: crowd.reader, round: crowd.round, target: crowd.target }
+  topic = crowd.topic()
   proof if state.is_valid() { a_crowd_has_its_whole_topic(state, crowd, topic) }
   var found = state.newest_entries(crowd, count)
   for row in state.ties.all().under(crowd.reader) {

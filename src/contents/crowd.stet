@@ -8,8 +8,7 @@ import ./summary { are_lines, Summary }
 pub fn lines(state: State, crowd: BundleKey, cursor: Str, limit: Int) -> Page<Summary> {
   claim if state.is_valid() { are_lines(state, result.items) }
 
-  newest_first = state.lines.all_by(it => it.in_bundle).under(crowd).reversed()
-  found = newest_first.page<LineKey>(cursor, limit, (key, _) => key)
+  found = state.lines_on(crowd.topic()).page<LineKey>(cursor, limit, (key, _) => key)
   Page { items: found.items.map(key => Summary.of_stored_line(state, key)), next: found.next }
 }
 

@@ -67,9 +67,7 @@ fn lines_before(state: State, bundle: BundleKey, number: Int) -> List<Found> {
 
 // Nobody else is on a personal bundle's topics, so all of a topic's lines are the bundle's.
 fn merge(edit found: List<Found>, state: State, topic: Topic, number: Int) {
-  crowd = topic.crowd()
-  older = state.lines.all_by(it => it.in_bundle).under(crowd).before((crowd, number))
-  for row in older.reversed() {
+  for row in state.lines_on(topic, before: number) {
     newest = row.value().newest
     place = found.partition_point(other => other.newest > newest)
     if place == batch_size { return }

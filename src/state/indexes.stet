@@ -1,10 +1,12 @@
-// The other keys by which each table's rows are found.
+// The other keys by which each table's rows are found. The cursors that clients hold depend on the
+// name and the key of the index that they page through, so `in_inbox` and each `in_bundle` have to
+// keep theirs. Most keys end with an action's number, so that the newest rows come last.
 part of state
 
-// `on_thing` keeps together what one person did to one thing in a round, whichever topics it's on.
 pub data ActionIndexes {
   in_entry: store.Index<(Topic, Text, Int)>,
-  on_thing: store.Index<(Text, Int, Text, Text, Text, Int)>,
+  // What one person did to one thing in a round, whichever topics it's on.
+  by_actor_and_thing: store.Index<(Text, Int, Text, Text, Text, Int)>,
 }
 
 pub ActionIndexes is store.Indexes<Text, Standing> {
@@ -12,15 +14,16 @@ pub ActionIndexes is store.Indexes<Text, Standing> {
     (topic, actor) = standing.entry_key()
     @in_entry.add((topic, actor, standing.number))
     if standing.round.collections {
+      Topic { reader, round, target } = topic
       thing = standing.action.target.id
-      @on_thing.add((topic.reader, topic.round, actor, thing, topic.target, standing.number))
+      @by_actor_and_thing.add((reader, round, actor, thing, target, standing.number))
     }
   }
 }
 
-// `with_several_lines` has a personal bundle's entries that may have more than one line.
 pub data EntryIndexes {
   in_bundle: store.Index<(BundleKey, Int)>,
+  // A personal bundle's entries that may have more than one line.
   with_several_lines: store.Index<(BundleKey, Int)>,
 }
 
@@ -35,9 +38,11 @@ pub EntryIndexes is store.Indexes<EntryKey, Entry> {
 
 pub data BundleIndexes {
   in_inbox: store.Index<(Text, Int)>,
-  on_thing: store.Index<(Text, Text, Int)>,
-  unlabeled: store.Index<(Text, Int)>,
+  // A reader's bundles that are about just one thing, by its `short_id`.
+  by_subject: store.Index<(Text, Text, Int)>,
   hushed: store.Index<(Text, Int)>,
+  // Only older_data.stet uses this.
+  unlabeled: store.Index<(Text, Int)>,
 }
 
 pub BundleIndexes is store.Indexes<BundleKey, Bundle> {
@@ -46,7 +51,7 @@ pub BundleIndexes is store.Indexes<BundleKey, Bundle> {
     match bundle.filing(key) {
       :hushed => @hushed.add((key.reader, bundle.newest))
       :about(thing) => if thing != several {
-        @on_thing.add((key.reader, short_id(thing), bundle.newest))
+        @by_subject.add((key.reader, short_id(thing), bundle.newest))
       }
       :unlabeled => @unlabeled.add((key.reader, bundle.newest))
     }
@@ -66,22 +71,28 @@ pub fn short_id(id: Str) -> Text {
   if id.size <= 20 { id } else { "~{codec.base64_url(sha256.sha256(id.bytes)[..15])}" }
 }
 
+// These go by a line's topic and not by its bundle, so that a line never moves. A topic is written
+// as its crowd's key, even while it has no crowd, and its lines are said to be *listed* there.
 pub data LineIndexes {
+  // A topic's lines. It keeps this name for the cursors' sake, so use `State.lines_on` to read it.
   in_bundle: store.Index<(BundleKey, Int)>,
-  on_thing: store.Index<(BundleKey, Text, Int)>,
+  // The lines behind each row of `State.things`.
+  of_thing: store.Index<(BundleKey, Text, Int)>,
 }
 
-// A line is *listed* under its topic's crowd even while there's no such bundle, so it never moves.
 pub LineIndexes is store.Indexes<LineKey, Line> {
   fn add_keys(edit self, key: LineKey, line: Line) {
     @in_bundle.add((key.0.crowd(), line.newest))
-    @on_thing.add((key.0.crowd(), key.1, line.newest))
+    @of_thing.add((key.0.crowd(), key.1, line.newest))
   }
 }
 
-pub data ThingIndexes { in_bundle: store.Index<(BundleKey, Int)>, left_over: store.Index<Int> }
+pub data ThingIndexes {
+  in_bundle: store.Index<(BundleKey, Int)>,
+  // Personal bundles' things, all under 0. Only older_data.stet uses this.
+  left_over: store.Index<Int>,
+}
 
-// A personal bundle's things are left over from an older release.
 pub ThingIndexes is store.Indexes<ThingKey, Thing> {
   fn add_keys(edit self, key: ThingKey, thing: Thing) {
     if key.0.is_personal() { @left_over.add(0) } else { @in_bundle.add((key.0, thing.newest)) }

@@ -26,6 +26,14 @@ pub fn State.newest_entries(self, key: BundleKey, count: Int) -> List<EntryKey> 
   @entries.all_by(it => it.in_bundle).under(key).reversed().limit(count).keys()
 }
 
+pub type LineWalk = store.Iter<LineKey, Line, store.InMemory, store.ByIndex<(BundleKey, Int)>>
+
+// The topic's lines that are older than this number, newest first, whichever bundle has them.
+pub fn State.lines_on(self, topic: Topic, before: Int = Int.max_value()) -> LineWalk {
+  listing = topic.crowd()
+  @lines.all_by(it => it.in_bundle).under(listing).before((listing, before)).reversed()
+}
+
 // The newest of the lines about this thing that are listed under this bundle.
 pub fn State.newest_line(self, key: ThingKey) -> LineKey? {
   claim if result is some(found) { is_listed(@lines, found, key) }
@@ -33,7 +41,7 @@ pub fn State.newest_line(self, key: ThingKey) -> LineKey? {
     if is_listed(@lines, other, key) { result is not none }
   }
 
-  newest = @lines.all_by(it => it.on_thing).under(key).reversed().limit(1).keys()
+  newest = @lines.all_by(it => it.of_thing).under(key).reversed().limit(1).keys()
   newest.first()
 }
 
@@ -52,7 +60,8 @@ pub fn State.has_action_on(
       and @bundle_of(found) == key
   }
 
-  walk = @actions.all_by(it => it.on_thing).under((key.reader, key.round, key.actor, thing))
+  walk =
+    @actions.all_by(it => it.by_actor_and_thing).under((key.reader, key.round, key.actor, thing))
   spec rows = walk.plan.rows
   prove every id: Text {
     if @actions.row(id) is some(found) and found.is_by(key, thing) { rows.has(id) }
@@ -60,7 +69,7 @@ pub fn State.has_action_on(
     if @actions.row(id) is some(found) {
       spec topic = found.entry_key().0
       spec its_key = (key.reader, key.round, key.actor, thing, topic.target, found.number)
-      prove @actions.rows_with(it => it.on_thing, its_key).has(id)
+      prove @actions.rows_with(it => it.by_actor_and_thing, its_key).has(id)
     }
   }
 
@@ -146,7 +155,7 @@ fn newest_id_on_line(actions: Actions, key: LineKey) -> Text {
 
   (topic, thing, actor) = key
   line = (topic.reader, topic.round, actor, thing, topic.target)
-  newest = actions.all_by(it => it.on_thing).under(line).reversed().limit(1).keys()
+  newest = actions.all_by(it => it.by_actor_and_thing).under(line).reversed().limit(1).keys()
   its_id = newest.first() else panic("no line is empty")
 
   // The prover doesn't find this by itself, so it's checked.
