@@ -1,6 +1,7 @@
 // Submitting and undoing actions, and rewriting the bundles to match. Each takes a few lookups,
 // however large the bundle is. tallies.stet may take more, but none edits more than a few rows.
-part proofs/bundling, proofs/hushing, proofs/relining, proofs/retallying
+part proofs/keeping_entries, proofs/keeping_labels, proofs/keeping_lines, proofs/keeping_tallies
+part proofs/hushing
 
 import ./action { Action }
 import ./labels

@@ -1,6 +1,6 @@
 // The stored rows and their tables. The parts in state/ have their indexes, lookups and rules.
 part state/indexes, state/lookups, state/things, state/rules, state/valid, state/membership
-part proofs/counts, proofs/labels, proofs/lines, proofs/unseen
+part proofs/counts, proofs/counting_lines, proofs/counting_things, proofs/subjects, proofs/unseen
 
 import codec
 import error

@@ -1,6 +1,6 @@
 // Keeps a personal bundle's *tally* of its things, in a round that allows collections. One thing
 // may be in several of the bundle's topics, so the topics' own counts can't just be added up.
-part proofs/tallies
+part proofs/effects
 
 import ./placement { BundleKey, EntryKey, LineKey, ThingKey, Topic }
 import ./state {

@@ -1,5 +1,5 @@
-// Why a bundle's stored lines, things and tally are those of its actions, and why its entries can
-// stand for them if it has none.
+// Why `State.count_things` is right for each kind of bundle, whether it reads a crowd's stored
+// things, a personal bundle's tally or a plain one's entries.
 part of state
 
 proof fn listed_means_inside(state: State, key: LineKey, thing: ThingKey) {
@@ -106,51 +106,4 @@ proof fn topics_are_things(state: State, key: BundleKey, bundle: Bundle) {
   entries_are_counted(state, key, bundle)
   entries_are_its_actions(state, key)
   counting_values(state.entries_in(key), member => member.0.target, state.things_in(key))
-}
-
-pub proof fn an_entry_is_a_line(state: State, entry: Entry, newest: Standing) {
-  spec key = newest.entry_key()
-
-  require state.is_valid(), state.entries.row(key) == entry, not newest.round.collections
-  require is_newest(state.actions, key, newest.number),
-    any id: Text { state.actions.row(id) == newest }
-
-  claim state.is_line(newest, entry.actions)
-
-  an_entry_counts_its_actions(state, key, entry)
-}
-
-pub proof fn a_stored_line_is_a_line(state: State, line: Line, newest: Standing) {
-  spec key = newest.line_key()
-
-  require state.is_valid(), state.lines.row(key) == line, newest.round.collections
-  require is_newest_on(state.actions, key, newest.number),
-    any id: Text { state.actions.row(id) == newest }
-
-  claim state.is_line(newest, line.actions)
-
-  prove every id: Text {
-    every its_id: Text {
-      if state.actions.row(id) is some(other)
-          and other.line_key() == key
-          and state.actions.row(its_id) == newest {
-        other.round.collections
-      }
-    }
-  }
-
-  prove every standing in state.all_actions() {
-    standing.is_on(key) == (standing.line_key() == key)
-  }
-
-  a_line_counts_its_actions(state, key, line)
-}
-
-proof fn a_line_counts_its_actions(state: State, key: LineKey, line: Line) {
-  require line_matches(state.actions, key, line)
-  claim line.actions == state.all_actions().count(standing => standing.is_on(key))
-
-  prove line.actions == state.actions.sum(standing => Int(standing.is_on(key)))
-
-  unfold state.actions.sum(standing => Int(standing.is_on(key))) 2
 }

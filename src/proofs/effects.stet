@@ -1,4 +1,4 @@
-// Why a personal bundle's tally is the number of its things.
+// What `tallies.effect_of` finds, and why. keeping_tallies.stet shows that saving it is enough.
 part of tallies
 
 // Nothing has changed but tallies, and the things that stood for them.
