@@ -1,7 +1,13 @@
-// Submitting and undoing actions, and rewriting the bundles to match. Each takes a few lookups,
-// however large the bundle is. tallies.stet may take more, but none edits more than a few rows.
+// Submitting and undoing actions. Both take the same steps:
+// 1. *Recount:* store or remove the action, and count it in its tie, its entry and its line.
+// 2. *Regroup:* move anyone on its topic who has gained or lost their only company.
+// 3. Save the tally of the personal bundle whose things have changed, if there is one.
+// 4. Label the bundles that were rewritten.
+//
+// An undo may then have to hush what it joined. Each step takes a few lookups, however large the
+// bundle is. tallies.stet may take more, but none edits more than a few rows.
+part proofs/steps, proofs/hushing
 part proofs/keeping_entries, proofs/keeping_labels, proofs/keeping_lines, proofs/keeping_tallies
-part proofs/hushing
 
 import ./action { Action }
 import ./labels
@@ -48,34 +54,21 @@ pub fn submit(edit state: State, id: Str, action: Action, now: Moment) -> Submis
   number = take_number(edit state, action.recipient)
   round = join_round(edit state, action, verb, number, now)
   standing = Standing { action, at: now, number, round }
+  key = standing.entry_key()
+
+  // An effect is worked out from the state that lacks the action, which here is the one before. The
+  // old tally is read now too, since rewriting a bundle may drop it.
   effect = tallies.effect_of(state, standing)
   tally = effect.map(it => (it.bundle, state.tally(it.bundle) + it.things))
-  state.actions.insert(id, standing)
-  prove if (old state).is_valid() {
-    numbers_were_given(state.actions, state.rounds, state.inboxes)
-      and numbers_are_unique(state.actions, state.rounds)
-  }
 
-  ties.count_action(edit state, reader: action.actor.id, person: action.recipient, change: 1)
-
-  key = standing.entry_key()
-  earlier = if state.entries.has(key) { take_entry(edit state, key).actions } else { 0 }
-  place_entry(edit state, key, round.grouping, actions: earlier + 1, newest: number)
-  lines.add_action(edit state, standing)
-  spec rewritten = state
+  add_action(edit state, id, standing)
+  spec recounted = state
+  prove if (old state).is_valid() { numbers_are_unique(state.actions, state.rounds) }
   has_moved = regroup(edit state, key.0, round.grouping)
-  proof if (old state).is_valid() {
-    submitting_keeps_entries(old state, rewritten, id, standing)
-    moving_keeps_entries(state.actions, rewritten.entries, state.entries, key.0)
-    regrouping_places_all(old state, rewritten, state.entries, id, standing)
-    keeping_lines(old state, rewritten, id, standing)
-    keeping_labels(old state, state, id, standing)
-    regrouping_ends_the_step(old state, rewritten, state, id, standing)
-  }
-
   spec regrouped = state
   if tally is some((bundle, things)) { tallies.save(edit state, bundle, things) }
   proof if (old state).is_valid() {
+    keeping_all_but_tallies(old state, recounted, regrouped, id, standing)
     keeping_tallies(old state, regrouped, state, id, standing, effect)
   }
 
@@ -114,64 +107,58 @@ pub fn undo(edit state: State, id: Str) -> Bool {
 
   standing = state.actions.get(id) else return false
   key = standing.entry_key()
+
+  // These are read first, since rewriting the two bundles may remove either.
   (source, heir) = (state.entry(key).bundle, heir_of(state, key, standing.round.grouping))
-  mutes = muting.mutes_over_both(state, source, heir)
-  tally = state.tally(heir)
-  state.actions.remove(id)
-  prove if (old state).is_valid() {
-    numbers_were_given(state.actions, state.rounds, state.inboxes)
-      and numbers_are_unique(state.actions, state.rounds)
-  }
+  (mutes, tally) = (muting.mutes_over_both(state, source, heir), state.tally(heir))
 
-  Action { actor, recipient, .. } = standing.action
-  ties.count_action(edit state, reader: actor.id, person: recipient, change: -1)
-
-  left = take_entry(edit state, key).actions - 1
-  if left > 0 {
-    newest = state.newest_action(key).number
-    place_entry(edit state, key, standing.round.grouping, actions: left, newest)
-  }
-
-  lines.remove_action(edit state, standing)
-  spec rewritten = state
+  remove_action(edit state, id, standing)
+  spec recounted = state
   _ = regroup(edit state, key.0, standing.round.grouping)
-  proof if (old state).is_valid() {
-    undoing_keeps_entries(old state, rewritten, id, standing)
-    moving_keeps_entries(state.actions, rewritten.entries, state.entries, key.0)
-    regrouping_places_all(old state, rewritten, state.entries, id, standing)
-    keeping_lines(old state, rewritten, id, standing)
-    keeping_labels(old state, state, id, standing)
-    regrouping_ends_the_step(old state, rewritten, state, id, standing)
-  }
-
   spec regrouped = state
+
+  // An effect is worked out from the state that lacks the action, which here is the one after.
   effect = tallies.effect_of(state, standing)
   if effect is some(lost) { tallies.save(edit state, heir, tally - lost.things) }
   proof if (old state).is_valid() {
+    keeping_all_but_tallies(old state, recounted, regrouped, id, standing)
     an_undos_effect_is_on_the_heir(old state, regrouped, id, standing, effect, heir)
     keeping_tallies(old state, regrouped, state, id, standing, effect)
-    prove every other: EntryKey {
-      inherits((old state).entries, state.entries, source, heir, other)
-    } by {
-      an_entry_goes_to_the_heir(old state, rewritten, state, id, standing, source, heir, other)
-    }
-
-    prove is_inherited((old state).entries, state.entries, source, heir)
-    prove every each: BundleKey {
-      each == source or each == heir or is_untouched(rewritten.entries, state.entries, each)
-    }
-
-    an_heir_is_no_newer(old state, state, source, heir)
   }
 
   labels.renew(edit state, heir)
   if mutes is some(things) { muting.hush(edit state, heir, things) }
   proof if (old state).is_valid() {
-    only_the_heir_can_light(old state, state, id, standing, source, heir)
-    no_more_are_lit(old state, state, source, heir)
+    undoing_lights_nothing(old state, regrouped, state, id, standing, source, heir)
   }
 
   true
+}
+
+fn add_action(edit state: State, id: Str, standing: Standing) {
+  Action { actor, recipient, .. } = standing.action
+  state.actions.insert(id, standing)
+  ties.count_action(edit state, reader: actor.id, person: recipient, change: 1)
+
+  key = standing.entry_key()
+  actions = 1 + if state.entries.has(key) { take_entry(edit state, key).actions } else { 0 }
+  place_entry(edit state, key, standing.round.grouping, actions, newest: standing.number)
+  lines.add_action(edit state, standing)
+}
+
+fn remove_action(edit state: State, id: Str, standing: Standing) {
+  Action { actor, recipient, .. } = standing.action
+  state.actions.remove(id)
+  ties.count_action(edit state, reader: actor.id, person: recipient, change: -1)
+
+  key = standing.entry_key()
+  actions = take_entry(edit state, key).actions - 1
+  if actions > 0 {
+    newest = state.newest_action(key).number
+    place_entry(edit state, key, standing.round.grouping, actions, newest)
+  }
+
+  lines.remove_action(edit state, standing)
 }
 
 // Where the rest of this entry's bundle will be, once one of the entry's actions is undone.

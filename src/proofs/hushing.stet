@@ -2,15 +2,6 @@
 // and that bundle's heir, and only the heir is left. If neither counted, the heir doesn't.
 part of bundling
 
-// A bundle has changed only if its entries have.
-spec fn spares_untouched(before: State, after: State) -> Bool {
-  every key: BundleKey {
-    if is_untouched(before.entries, after.entries, key) {
-      after.bundles.row(key) == before.bundles.row(key)
-    }
-  }
-}
-
 // What `heir_of` finds.
 spec fn is_heir(entries: Entries, key: EntryKey, grouping: Grouping, heir: BundleKey) -> Bool {
   if grouping is :either
@@ -35,24 +26,6 @@ spec fn is_companions_own(entries: Entries, key: EntryKey, bundle: BundleKey) ->
     }
 }
 
-// This action has gone, and its entry has been rewritten and its topic regrouped.
-spec fn is_undone(
-  before: State,
-  rewritten: State,
-  after: State,
-  id: Text,
-  standing: Standing,
-) -> Bool {
-  before.is_valid()
-    and after.is_valid()
-    and before.actions.row(id) == standing
-    and is_rewritten(before, rewritten, id, standing)
-    and has_come_or_gone(before, after, id, standing)
-    and (rewritten.entries.row(standing.entry_key())?.actions else 0)
-      == (before.entries.row(standing.entry_key())?.actions else 0) - 1
-    and only_moved(rewritten.entries, after.entries, standing.entry_key().0)
-}
-
 // Every entry that has changed was in `source`, and all that's left of that is in `heir`.
 spec fn is_inherited(before: Entries, after: Entries, source: BundleKey, heir: BundleKey) -> Bool {
   opaque
@@ -71,9 +44,53 @@ spec fn inherits(
   if was?.bundle == source { now is none or now?.bundle == heir } else { now == was }
 }
 
+// `after` is `regrouped` once the heir has been tallied, labeled and hushed.
+proof fn undoing_lights_nothing(
+  before: State,
+  regrouped: State,
+  after: State,
+  id: Text,
+  standing: Standing,
+  source: BundleKey,
+  heir: BundleKey,
+) {
+  spec key = standing.entry_key()
+
+  require before.is_valid(), after.is_valid(), has_one_more(regrouped, before, id, standing)
+  require before.entries.row(key)?.bundle == source
+  require is_heir(before.entries, key, standing.round.grouping, heir)
+  require identical(after.inboxes, before.inboxes), identical(after.mutes, before.mutes)
+  require identical(after, State { ..regrouped, bundles: after.bundles })
+  require spares_untouched(before, regrouped),
+    after.bundles.differs_only_at(regrouped.bundles, heir)
+
+  // If neither counted toward the badge, though one was unseen, the heir has been hushed.
+  require before.is_lit(source)
+    or before.is_lit(heir)
+    or not (before.is_unseen(source) or before.is_unseen(heir))
+    or not after.is_lit(heir)
+
+  claim every reader: Text {
+    after.lit_bundles(reader).size <= before.lit_bundles(reader).size
+  }
+
+  prove has_one_more(after, before, id, standing)
+  prove every other: EntryKey { inherits(before.entries, after.entries, source, heir, other) } by {
+    an_entry_goes_to_the_heir(before, after, id, standing, source, heir, other)
+  }
+
+  prove is_inherited(before.entries, after.entries, source, heir)
+  prove every each: BundleKey {
+    each == source or each == heir or is_untouched(before.entries, after.entries, each)
+  }
+
+  an_heir_is_no_newer(before, after, source, heir)
+  only_the_heir_can_light(before, after, id, standing, source, heir)
+  no_more_are_lit(before, after, source, heir)
+}
+
 proof fn an_entry_goes_to_the_heir(
   before: State,
-  rewritten: State,
   after: State,
   id: Text,
   standing: Standing,
@@ -84,7 +101,7 @@ proof fn an_entry_goes_to_the_heir(
   spec key = standing.entry_key()
   spec grouping = standing.round.grouping
 
-  require is_undone(before, rewritten, after, id, standing)
+  require before.is_valid(), after.is_valid(), has_one_more(after, before, id, standing)
   require before.entries.row(key)?.bundle == source, is_heir(before.entries, key, grouping, heir)
 
   claim inherits(before.entries, after.entries, source, heir, other)
@@ -122,7 +139,6 @@ proof fn a_round_is_placed_alike(
   prove state.entry_matches(after.actions, key, after.entries.row(key))
 }
 
-// `after` is the state once the heir has been labeled and hushed.
 proof fn only_the_heir_can_light(
   before: State,
   after: State,
@@ -131,7 +147,7 @@ proof fn only_the_heir_can_light(
   source: BundleKey,
   heir: BundleKey,
 ) {
-  require before.is_valid(), after.is_valid(), has_come_or_gone(before, after, id, standing)
+  require before.is_valid(), after.is_valid(), has_one_more(after, before, id, standing)
   require identical(after.inboxes, before.inboxes), identical(after.mutes, before.mutes)
   require is_inherited(before.entries, after.entries, source, heir)
   require every key: BundleKey {

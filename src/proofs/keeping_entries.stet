@@ -1,24 +1,6 @@
-// Why submitting and undoing keep the state valid. Each rewrites one entry, which leaves all in
+// Why submitting and undoing keep the entries right. Recounting rewrites one, which leaves all in
 // order except where the others on its topic belong. `regroup` then moves those.
 part of bundling
-
-// Only entries and bundles have changed, and the bundles have followed the entries.
-spec fn only_rebundled(before: State, after: State) -> Bool {
-  identical(after, State { ..before, entries: after.entries, bundles: after.bundles })
-    and after.has_counted_changes_since(before)
-    and has_dropped_labels(before, after)
-    and if bundles_match(before.entries, before.bundles) {
-      bundles_match(after.entries, after.bundles)
-    }
-}
-
-// This action has come or gone, and its entry shows it.
-spec fn has_come_or_gone(before: State, after: State, id: Text, standing: Standing) -> Bool {
-  (was, now) = (before.actions.row(id), after.actions.row(id))
-  (was is none and now == standing or was == standing and now is none)
-    and after.actions.differs_only_at(before.actions, id)
-    and after.entries.row(standing.entry_key()) != before.entries.row(standing.entry_key())
-}
 
 // The two differ at most in which bundles this topic's entries are in.
 spec fn only_moved(before: Entries, after: Entries, topic: Topic) -> Bool {
@@ -55,24 +37,28 @@ spec fn is_regrouped(before: Entries, after: Entries, topic: Topic, grouping: Gr
     }
 }
 
-// This action has come or gone, and its entry has been rewritten.
-spec fn is_rewritten(before: State, after: State, id: Text, standing: Standing) -> Bool {
+// The action's entry has been rewritten and placed, and no other has.
+spec fn entry_follows(before: State, after: State, id: Text, standing: Standing) -> Bool {
   key = standing.entry_key()
-  (was, now) = (before.actions.row(id), after.actions.row(id))
-  (was is none and now == standing or was == standing and now is none)
-    and after.actions.differs_only_at(before.actions, id)
-    and after.entries.differs_only_at(before.entries, key)
+  has_come = after.actions.row(id) is not none
+  after.entries.differs_only_at(before.entries, key)
     and is_placed(after.entries, key, standing.round.grouping)
+    and (after.entries.row(key)?.actions else 0)
+      == (before.entries.row(key)?.actions else 0) + (if has_come { 1 } else { -1 })
+    and if after.entries.row(key) is some(entry) {
+      if has_come {
+        entry.newest == standing.number
+      } else {
+        state.is_newest(after.actions, key, entry.newest)
+      }
+    }
 }
 
 proof fn submitting_keeps_entries(before: State, after: State, id: Text, standing: Standing) {
   spec key = standing.entry_key()
 
-  require is_rewritten(before, after, id, standing), before.actions.row(id) is none
-  require after.entries.row(key) is some(entry)
-    and entry.newest == standing.number
-    and entry.actions == (before.entries.row(key)?.actions else 0) + 1
-  require before.is_valid(), standing.number > before.inbox(standing.action.recipient).last_number
+  require before.is_valid(), is_recounted(before, after, id, standing)
+  require before.actions.row(id) is none
 
   claim state.entries_match(after.actions, after.entries)
 
@@ -87,13 +73,8 @@ proof fn submitting_keeps_entries(before: State, after: State, id: Text, standin
 proof fn undoing_keeps_entries(before: State, after: State, id: Text, standing: Standing) {
   spec key = standing.entry_key()
 
-  require is_rewritten(before, after, id, standing), after.actions.row(id) is none
-  require (after.entries.row(key)?.actions else 0) == (before.entries.row(key)?.actions else 0) - 1
-  require if after.entries.row(key) is some(entry) {
-    state.is_newest(after.actions, key, entry.newest)
-  }
-
-  require before.is_valid()
+  require before.is_valid(), is_recounted(before, after, id, standing)
+  require after.actions.row(id) is none
 
   claim state.entries_match(after.actions, after.entries)
 
@@ -126,29 +107,30 @@ proof fn moving_keeps_entries(
 // A crowd of three had at least two people before, so those in it already had company.
 proof fn regrouping_places_all(
   before: State,
-  rewritten: State,
+  recounted: State,
   entries: Entries,
   id: Text,
   standing: Standing,
 ) {
   require state.actions_are_placed(before.actions, before.entries)
   require numbers_are_unique(before.actions, before.rounds)
-  require numbers_are_unique(rewritten.actions, rewritten.rounds)
-  require is_rewritten(before, rewritten, id, standing)
-  require is_regrouped(rewritten.entries, entries, standing.entry_key().0, standing.round.grouping)
-  claim state.actions_are_placed(rewritten.actions, entries)
+  require numbers_are_unique(recounted.actions, recounted.rounds)
+  require came_or_went(before, recounted, id, standing)
+  require entry_follows(before, recounted, id, standing)
+  require is_regrouped(recounted.entries, entries, standing.entry_key().0, standing.round.grouping)
+  claim state.actions_are_placed(recounted.actions, entries)
 
   prove every other_id: Text {
-    if rewritten.actions.row(other_id) is some(other) {
+    if recounted.actions.row(other_id) is some(other) {
       is_placed(entries, other.entry_key(), other.round.grouping)
     }
   } by {
-    if rewritten.actions.row(other_id) is some(other) {
+    if recounted.actions.row(other_id) is some(other) {
       topic = other.entry_key().0
       prove other_id == id or is_placed(before.entries, other.entry_key(), other.round.grouping)
       if topic == standing.entry_key().0 {
         prove other.round.grouping == standing.round.grouping
-        prove rewritten.entries.count_in(:under(topic))
+        prove recounted.entries.count_in(:under(topic))
           <= before.entries.count_in(:under(topic)) + 1
       } else {
         prove entries.count_in(:under(topic)) == before.entries.count_in(:under(topic))

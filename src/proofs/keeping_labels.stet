@@ -31,7 +31,8 @@ proof fn untouched_keeps_its_subject(
   standing: Standing,
   key: BundleKey,
 ) {
-  require has_come_or_gone(before, after, id, standing)
+  require came_or_went(before, after, id, standing)
+  require after.entries.row(standing.entry_key()) != before.entries.row(standing.entry_key())
   require is_untouched(before.entries, after.entries, key)
   claim every thing: Text {
     state.is_about(after.actions, after.entries, key, thing)
@@ -40,7 +41,8 @@ proof fn untouched_keeps_its_subject(
 }
 
 proof fn keeping_labels(before: State, after: State, id: Text, standing: Standing) {
-  require has_come_or_gone(before, after, id, standing), has_dropped_labels(before, after)
+  require came_or_went(before, after, id, standing), has_dropped_labels(before, after)
+  require after.entries.row(standing.entry_key()) != before.entries.row(standing.entry_key())
   require state.labels_match(before.actions, before.entries, before.bundles)
   claim state.labels_match(after.actions, after.entries, after.bundles)
 

@@ -2,12 +2,12 @@
 part of bundling
 
 // The action's line has been rewritten, as `lines.add_action` or `lines.remove_action` does it.
-spec fn is_relined(before: State, after: State, id: Text, standing: Standing) -> Bool {
+spec fn line_follows(before: State, after: State, id: Text, standing: Standing) -> Bool {
   key = standing.line_key()
-  has_arrived = after.actions.row(id) is not none
-  lines.is_recounted(before.lines, after.lines, standing, if has_arrived { 1 } else { -1 })
+  has_come = after.actions.row(id) is not none
+  lines.is_recounted(before.lines, after.lines, standing, if has_come { 1 } else { -1 })
     and if standing.round.collections and after.lines.row(key) is some(line) {
-      if has_arrived {
+      if has_come {
         line.newest == standing.number
       } else {
         state.is_newest_on(after.actions, key, line.newest)
@@ -15,23 +15,8 @@ spec fn is_relined(before: State, after: State, id: Text, standing: Standing) ->
     }
 }
 
-proof fn keeping_lines(before: State, after: State, id: Text, standing: Standing) {
-  require before.is_valid(), is_rewritten(before, after, id, standing)
-  require is_relined(before, after, id, standing)
-  require after.actions.row(id) is none
-    or standing.number > before.inbox(standing.action.recipient).last_number
-
-  claim state.lines_match(after.actions, after.lines)
-
-  if after.actions.row(id) is none {
-    undoing_keeps_lines(before, after, id, standing)
-  } else {
-    submitting_keeps_lines(before, after, id, standing)
-  }
-}
-
 proof fn submitting_keeps_lines(before: State, after: State, id: Text, standing: Standing) {
-  require is_rewritten(before, after, id, standing), is_relined(before, after, id, standing)
+  require came_or_went(before, after, id, standing), line_follows(before, after, id, standing)
   require before.actions.row(id) is none, state.lines_match(before.actions, before.lines)
   require numbers_were_given(before.actions, before.rounds, before.inboxes)
   require standing.number > before.inbox(standing.action.recipient).last_number
@@ -47,7 +32,7 @@ proof fn submitting_keeps_lines(before: State, after: State, id: Text, standing:
 }
 
 proof fn undoing_keeps_lines(before: State, after: State, id: Text, standing: Standing) {
-  require is_rewritten(before, after, id, standing), is_relined(before, after, id, standing)
+  require came_or_went(before, after, id, standing), line_follows(before, after, id, standing)
   require after.actions.row(id) is none, state.lines_match(before.actions, before.lines)
 
   claim state.lines_match(after.actions, after.lines)

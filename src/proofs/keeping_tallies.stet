@@ -2,107 +2,6 @@
 // in the things of at most one personal bundle, which is the one that `tallies.effect_of` finds.
 part of bundling
 
-// Both are valid, but for their tallies, and only `having` has this action.
-spec fn differ_by(without: State, having: State, id: Text, standing: Standing) -> Bool {
-  key = standing.entry_key()
-  same_entries = every other: EntryKey {
-    (one, two) = (without.entries.row(other), having.entries.row(other))
-    other == key
-      or one?.actions == two?.actions
-        and one?.newest == two?.newest
-        and (other.0 == key.0 or one == two)
-  }
-
-  same_people = every topic: Topic {
-    having.entries.count_in(:under(topic))
-      == without.entries.count_in(:under(topic))
-        + Int(topic == key.0 and without.entries.row(key) is none)
-  }
-
-  without.is_valid_but_for_tallies()
-    and having.is_valid_but_for_tallies()
-    and without.actions.row(id) is none
-    and having.actions.row(id) == standing
-    and having.actions.differs_only_at(without.actions, id)
-    and having.entries.row(key) is not none
-    and same_entries
-    and same_people
-}
-
-// This action has come or gone, and all but the tallies have followed.
-spec fn is_step(before: State, after: State, id: Text, standing: Standing) -> Bool {
-  opaque
-  same_old_things = every key: ThingKey {
-    if key.0.is_personal() { after.things.row(key) == before.things.row(key) }
-  }
-
-  same_old_things
-    and spares_untouched(before, after)
-    and if before.actions.row(id) is none {
-      differ_by(before, after, id, standing)
-    } else {
-      differ_by(after, before, id, standing)
-    }
-}
-
-proof fn regrouping_ends_the_step(
-  before: State,
-  rewritten: State,
-  after: State,
-  id: Text,
-  standing: Standing,
-) {
-  spec key = standing.entry_key()
-
-  require before.is_valid(), after.is_valid_but_for_tallies()
-  require is_rewritten(before, rewritten, id, standing),
-    has_come_or_gone(before, after, id, standing)
-  require only_moved(rewritten.entries, after.entries, key.0), spares_untouched(rewritten, after)
-  require every each: BundleKey {
-    before.entries.row(key)?.bundle == each
-      or rewritten.entries.row(key)?.bundle == each
-      or rewritten.bundles.row(each) == before.bundles.row(each)
-  }
-
-  require every thing: ThingKey {
-    if thing.0.is_personal() { after.things.row(thing) == before.things.row(thing) }
-  }
-
-  claim is_step(before, after, id, standing)
-
-  if before.actions.row(id) is none {
-    an_entry_is_placed(after, id, standing, key)
-    prove differ_by(before, after, id, standing)
-  } else {
-    an_entry_is_placed(before, id, standing, key)
-    prove entry_matches(after.actions, key, after.entries.row(key))
-    prove differ_by(after, before, id, standing)
-  }
-
-  prove is_placed(after.entries, key, standing.round.grouping)
-  prove after.entries.count_in(:under(key.0)) == rewritten.entries.count_in(:under(key.0))
-  prove after.entries.row(key)?.bundle == rewritten.entries.row(key)?.bundle
-  prove every each: BundleKey {
-    if is_untouched(before.entries, after.entries, each) {
-      after.bundles.row(each) == before.bundles.row(each)
-    }
-  } by {
-    prove is_untouched(rewritten.entries, after.entries, each)
-  }
-}
-
-// An entry's bundle is its actor's or a crowd, and in this action's round it goes by that grouping.
-proof fn an_entry_is_placed(state: State, id: Text, standing: Standing, key: EntryKey) {
-  require state.is_valid_but_for_tallies(), state.actions.row(id) == standing
-  claim state.entries.row(standing.entry_key()) is not none
-  claim if key.0 == standing.entry_key().0 {
-    is_placed(state.entries, key, standing.round.grouping)
-  }
-
-  prove entry_matches(state.actions, key, state.entries.row(key))
-  prove entry_matches(state.actions, standing.entry_key(), state.entries.row(standing.entry_key()))
-}
-
 // Whether this entry is alone without the action, and is in a crowd with it.
 spec fn gains_company(without: State, standing: Standing, other: EntryKey) -> Bool {
   key = standing.entry_key()
@@ -123,7 +22,7 @@ proof fn only_company_moves_an_entry(
   spec one = without.entries.row(other)
   spec two = having.entries.row(other)
 
-  require differ_by(without, having, id, standing)
+  require has_one_more(without, having, id, standing)
 
   claim if other.0 == standing.entry_key().0 {
     is_placed(without.entries, other, standing.round.grouping)
@@ -150,7 +49,7 @@ proof fn an_effect_follows_the_entries(
 ) {
   spec key = standing.entry_key()
 
-  require differ_by(without, having, id, standing), standing.round.collections
+  require has_one_more(without, having, id, standing), standing.round.collections
   require tallies.is_effect(without.actions, without.entries, standing, effect)
 
   claim follows_the_entries(without, having, standing, effect)
@@ -216,7 +115,7 @@ proof fn an_action_has_its_effect(
   spec one = tallied(without.actions, without.entries, bundle, none)
   spec two = tallied(having.actions, having.entries, bundle, none)
 
-  require differ_by(without, having, id, standing), bundle.is_personal()
+  require has_one_more(without, having, id, standing), bundle.is_personal()
   require tallies.is_effect(without.actions, without.entries, standing, effect)
 
   claim if effect is some(found) and found.bundle == bundle {
@@ -271,7 +170,7 @@ proof fn things_stay(
   bundle: BundleKey,
   gone: EntryKey?,
 ) {
-  require differ_by(without, having, id, standing), bundle.is_personal()
+  require has_one_more(without, having, id, standing), bundle.is_personal()
   require every other: EntryKey {
     (gains_company(without, standing, other) and without.entries.row(other)?.bundle == bundle)
       == (other == gone)
@@ -305,11 +204,12 @@ proof fn keeping_tallies(
   standing: Standing,
   effect: Effect?,
 ) {
-  spec has_arrived = before.actions.row(id) is none
-  spec without = if has_arrived { before } else { regrouped }
-  spec having = if has_arrived { regrouped } else { before }
+  spec has_come = before.actions.row(id) is none
+  spec without = if has_come { before } else { regrouped }
+  spec having = if has_come { regrouped } else { before }
 
-  require before.is_valid(), is_step(before, regrouped, id, standing)
+  require before.is_valid(), has_one_more(without, having, id, standing)
+  require spares_untouched(before, regrouped), spares_old_things(before, regrouped)
   require tallies.is_effect(without.actions, without.entries, standing, effect)
   require match effect {
     none => identical(after, regrouped)
@@ -320,13 +220,12 @@ proof fn keeping_tallies(
         row.tally is some(tally)
           and tally
             == tally_of(before.bundles, before.things, bundle)
-              + if has_arrived { things } else { -things }
+              + if has_come { things } else { -things }
       }
   }
 
   claim after.is_valid()
 
-  prove differ_by(without, having, id, standing)
   prove after.is_valid_but_for_tallies()
   prove every key: BundleKey {
     tally_matches(after.actions, after.entries, after.bundles, after.things, key)
@@ -390,10 +289,9 @@ proof fn an_undos_effect_is_on_the_heir(
 ) {
   spec key = standing.entry_key()
 
-  require is_step(before, after, id, standing), before.actions.row(id) == standing
+  require has_one_more(after, before, id, standing)
   require tallies.is_effect(after.actions, after.entries, standing, effect)
   require is_heir(before.entries, key, standing.round.grouping, heir)
-  require (after.entries.row(key) is none) == (before.entries.row(key)?.actions == 1)
 
   claim effect is none or effect?.bundle == heir
 
