@@ -1,83 +1,78 @@
 // Has the release before muting fill its memory, and checks that a mute then locks nobody out of
 // this one. Set OLD_PROGRAM to a build of f0c5a69, and GROUPING for another than `separate`.
-import exec
+import error
 import json
 import settings
 import tasks
 import web
-import /test/support/filling { had_room, write_until_full }
-import /test/support/service {
-  admin_token, app_token, check_badge, client, like_json, like_verb, put, reader, repeat, start,
-  start_program, timed,
+import /test/support/calls { define_like, like, mark_seen, mute, sign_in, undo, unmute }
+import /test/support/checks { check_badge, repeat, timed }
+import /test/support/filling { at_once, had_room, write_until_full, Filled }
+import /test/support/service { administrator, application, start, stop, Setup }
+
+const memory = "256M"
+
+fn like_cat(app: web.Client, fan: Int) {
+  like(app, "{fan}", "rae", ("{fan}", "Fan {fan}"), ("cat", "Cat"))
 }
 
-const memory: List<exec.Variable> = [exec.Variable { name: "STET_MEMORY", value: "256M" }]
-
-fn like(app: web.Client, fan: Int) -> Bool {
-  had_room(app, "PUT", "/actions/{fan}", like_json("rae", ("{fan}", "Fan {fan}"), ("cat", "Cat")))
-}
-
-fn undo(app: web.Client, fan: Int) {
-  _ = app.request("/actions/{fan}", web.Request { method: "DELETE" })
-}
-
-// Returns Rae, and a number below which every fan's like is standing.
+// Returns Rae, and a number of fans. Those below it have standing likes, and no others do. Each
+// restart frees a little memory, so it fills the store four times.
 fn fill_old_release(app: web.Client) -> (web.Client, Int) {
   program = settings.program("OLD_PROGRAM") else panic("OLD_PROGRAM isn't set")
-  var server = start_program(program, memory), fans = 0
-  grouping = Env.get("GROUPING") else "separate"
-  put(client(admin_token), "/verbs/like", like_verb.replace("either", grouping))
-  rae = reader(app, "rae")
+  old_release = Setup { memory, program }
+  var server = start(old_release), fans = 0
+  define_like(administrator(), Env.get("GROUPING") else "separate")
+  rae = sign_in(app, "rae")
   for _ in 0..4 {
     first = fans
-    fans += max(
-      write_until_full("likes", 2_000_000, i => like(app, first + i)) - filling.at_once,
-      0,
-    )
-    for fan in fans..fans + filling.at_once {
-      _ = app.send("/actions/{fan}", web.Request { method: "DELETE" })
+    Filled { all_fit, tried } =
+      write_until_full("likes", 2_000_000, i => had_room(() => like_cat(app, first + i)))
+
+    // Only some of the last batch were stored. They're undone, so that the count is exact.
+    for i in all_fit..tried {
+      undo(app, "{first + i}") catch error.Error { cause: :missing, .. } {}
     }
 
-    _ = exec.stop(server, :term, 60s)
-    server = start_program(program, memory)
+    fans += all_fit
+    stop(server, 60s)
+    server = start(old_release)
   }
 
-  _ = exec.stop(server, :term, 60s)
+  stop(server, 60s)
   (rae, fans)
 }
 
 fn main() {
-  app = client(app_token)
+  app = application()
   (rae, fans) = fill_old_release(app)
-  server = start(memory)
+  server = start(Setup { memory })
   var undone = 0
-  while not had_room(rae, "PUT", "/inbox/muted/dog") {
+  while not had_room(() => mute(rae, "dog")) {
     first = undone
-    repeat("undos", 10_000, i => undo(app, first + i), filling.at_once)
+    repeat("undos", 10_000, i => undo(app, "{first + i}"), at_once)
     undone += 10_000
   }
 
   Console.print("read it with the dog muted in {timed(() => check_badge(rae, fans - undone))}")
-  Console.print("undid a like in {timed(() => undo(app, undone))}")
+  took = timed(() => undo(app, "{undone}"))
+  Console.print("undid a like in {took}")
   check_badge(rae, fans - undone - 1)
 
-  _ = rae.request("/inbox/muted/dog", web.Request { method: "DELETE" })
-  _ = rae.request("/inbox/muted/cat", web.Request { method: "PUT" })
+  unmute(rae, "dog")
+  mute(rae, "cat")
   Console.print("read it with the cat muted in {timed(() => check_badge(rae, 0))}")
 
   // A busy server allows a read less time than a quiet one does.
   next = undone + 1
   _ = tasks.all(
     () => check_badge(rae, 0),
-    () => repeat("undos meanwhile", 20_000, i => undo(app, next + i), filling.at_once),
+    () => repeat("undos meanwhile", 20_000, i => undo(app, "{next + i}"), at_once),
   )
 
   mark = json.parse(rae.get("/inbox?limit=1").body).at("mark").int()
-  for through in [1, mark] {
-    put(rae, "/inbox/seen", json.object().put("mark", through).finish())
-  }
-
-  _ = rae.request("/inbox/muted/cat", web.Request { method: "DELETE" })
+  for through in [1, mark] { mark_seen(rae, through) }
+  unmute(rae, "cat")
   check_badge(rae, 0)
-  if exec.stop(server, :term, 60s) is not :exited(0) { panic("the server didn't stop cleanly") }
+  stop(server, 60s)
 }

@@ -1,17 +1,15 @@
 // Gives the built server large albums, and times what it does with them. Set LIKES to move more of
 // them, and ID_SIZE for longer ids.
-import exec
 import json
 import web
 import ./support/album { Album }
-import ./support/service {
-  app_token, check_inbox, check_time, client, define_like, number_setting, reader, repeat, start,
-  timed,
-}
+import ./support/calls { define_like, newest_bundle, sign_in }
+import ./support/checks { check_inbox, check_time, repeat, timed }
+import ./support/service { administrator, application, number_setting, start, stop }
 
 // Ann alone likes every photo, and then Bo comes and goes.
 fn check_moves(app: web.Client, album: Album, likes: Int) {
-  owner = reader(app, album.id(album.owner))
+  owner = album.sign_in(app)
   repeat("lone likes", likes, photo => album.like(app, "Ann", photo))
   liked = "liked {likes.with_commas()} of your photos in Lisbon"
   check_time("moved them one way, at the slowest,", 100us * likes, () => {
@@ -25,14 +23,14 @@ fn check_moves(app: web.Client, album: Album, likes: Int) {
 
 // Ann likes 60,000 photos, and 40,000 others like one of them.
 fn check_reads(app: web.Client) {
-  (album, owner) = (Album { owner: "sam" }, reader(app, "sam"))
+  (album, owner) = (Album { owner: "sam" }, sign_in(app, "sam"))
   repeat("lone likes", 60_000, photo => album.like(app, "Ann", photo))
   repeat("moves", 1, _ => album.like(app, "Bo", 0))
   repeat("fans' likes", 39_997, fan => album.like(app, "Fan{fan}", 0))
   for actor in ["Cy", "Di"] { album.like(app, actor, 0) }
   check_inbox(owner, 1, ["Di, Cy and 39,999 others liked 60,000 of your photos in Lisbon"])
 
-  id = json.parse(owner.get("/inbox").body).at("bundles").item(0).at("id").text()
+  id = newest_bundle(owner)
   things = json.parse(owner.get("/inbox/bundles/{id}/things").body)
   if things.at("things").item(0).at("people").int() != 40_001 { panic("a photo is miscounted") }
 
@@ -44,11 +42,11 @@ fn check_reads(app: web.Client) {
 }
 
 fn main() {
-  app = client(app_token)
+  app = application()
   server = start()
-  define_like(collections: true)
+  define_like(administrator(), collections: true)
   album = Album { owner: "rae", id_size: number_setting("ID_SIZE", 0) }
   check_moves(app, album, number_setting("LIKES", 10_000))
   check_reads(app)
-  if exec.stop(server, :term, 10s) is not :exited(0) { panic("the server didn't stop cleanly") }
+  stop(server)
 }

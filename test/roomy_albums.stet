@@ -1,25 +1,22 @@
 // Checks that a server with 256 MB, and room to spare, takes a second person's like and unlike in
 // an album that's a large part of its data.
-import exec
 import ./support/album { Album }
-import ./support/service { app_token, check_inbox, client, define_like, reader, repeat, start }
+import ./support/calls { define_like }
+import ./support/checks { check_inbox, repeat }
+import ./support/service { administrator, application, start, stop, Setup }
 
 // Each album gets new data.
 fn check_album(album: Album, likes: Int, is_bo_first: Bool) {
-  settings = [
-    exec.Variable { name: "STET_MEMORY", value: "256M" },
-    exec.Variable { name: "DATA", value: "data-{likes}" },
-  ]
-
-  app = client(app_token)
-  var server = start(settings)
-  define_like(collections: true)
+  setup = Setup { memory: "256M", data_folder: "data-{likes}" }
+  app = application()
+  var server = start(setup)
+  define_like(administrator(), collections: true)
   if is_bo_first { album.like(app, "Bo", 0) }
   repeat("likes", likes, photo => album.like(app, "Ann", photo))
-  _ = exec.stop(server, :term, 10s)
-  server = start(settings)
+  stop(server)
+  server = start(setup)
 
-  owner = reader(app, album.id(album.owner))
+  owner = album.sign_in(app)
   liked = "liked {likes.with_commas()} of your photos in Lisbon"
   if not is_bo_first {
     album.like(app, "Bo", 0)
@@ -28,7 +25,7 @@ fn check_album(album: Album, likes: Int, is_bo_first: Bool) {
 
   album.unlike(app, "Bo", 0)
   check_inbox(owner, 1, ["Ann {liked}"])
-  if exec.stop(server, :term, 10s) is not :exited(0) { panic("the server didn't stop cleanly") }
+  stop(server)
 }
 
 fn main() {
