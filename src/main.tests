@@ -9,69 +9,18 @@ import server/scenarios {
   stored_rows,
 }
 import server/two_worlds
+import ./scenes/helpers {
+  act, action_object, admin, admin_token, app, app_token, badge_of, bundle_of, bundle_path,
+  define_like, fields, items, lines_on, lisbon, mute_for, muted_by, porto, reader, reply_verb,
+  see_all, see_through, sentences, set_closeness, things_in, things_on, undo, unmute_for, verb_json,
+  with_token, Album,
+}
 
 with scenarios
 
-const admin_token = "admin-0123456789abcdef"
-const app_token = "app-0123456789abcdef"
 const tokens: [Str] = ["ADMIN_TOKENS=root:{admin_token}", "APP_TOKENS=photos:{app_token}"]
 
 fn with_server(scene: fn()) { scenarios.run(main, settings: tokens, scene) }
-
-fn with_token(name: Str, token: Str) -> TestClient {
-  as_user(name).with_header("authorization", "Bearer {token}")
-}
-
-fn admin() -> TestClient { with_token("admin", admin_token) }
-fn app() -> TestClient { with_token("app", app_token) }
-
-fn reader(id: Str) -> TestClient {
-  as_user(id).with_login(app().post("/readers/{id}/tokens", ""))
-}
-
-fn sentences(client: TestClient) -> List<Text> {
-  page = client.get("/inbox")
-  List.filled_by(page.int_at("bundles.size"), i => page.text_at("bundles.{i}.text"))
-}
-
-fn verb_json(
-  grouping: Str,
-  phrase: Str,
-  things: Str,
-  window_seconds: Int = 3600,
-  collections: Bool = false,
-) -> Text {
-  json.object()
-    .put("grouping", grouping)
-    .put("window_seconds", window_seconds)
-    .put("phrase", phrase)
-    .put("things", things)
-    .put("collections", collections)
-    .finish()
-}
-
-fn define_like(grouping: Str = "either", collections: Bool = false) -> Reply {
-  admin()
-    .put("/verbs/like", verb_json(grouping, "liked", "of your photos", collections: collections))
-}
-
-// Everything is named by its id in capitals, so a sentence shows whether it has the names.
-fn named_json(id: Str) -> json.Writer { json.object().put("id", id).put("name", id.upper_ascii()) }
-
-fn action_json(actor: Str, target: Str, verb: Str = "like", recipient: Str = "rae") -> Text {
-  json.object()
-    .put("recipient", recipient)
-    .object("actor", named_json(actor))
-    .put("verb", verb)
-    .object("target", named_json(target))
-    .finish()
-}
-
-fn like(actor: Str, target: Str) -> Reply {
-  app().put("/actions/{actor}-{target}", action_json(actor, target))
-}
-
-fn unlike(actor: Str, target: Str) -> Reply { app().delete("/actions/{actor}-{target}") }
 
 // ## Verbs
 
@@ -99,9 +48,6 @@ test "a verb needs a known grouping, a window and words" {
     }
   })
 }
-
-const reply_verb =
-  `{"grouping":"by_target","window_seconds":86400,"phrase":"replied to","things":"of your photos"}`
 
 test "a verb allows collections only if it says so, and if it can put people together" {
   with_server(() => {
@@ -133,70 +79,60 @@ test "a stranger can't define a verb" {
 test "an action stands until it's undone" {
   with_server(() => {
     _ = define_like()
-    expect like("ann", "cat").status() == 201
+    expect act("ann", "cat").status() == 201
     expect app().get("/actions/ann-cat").text_at("action.actor.name") == "ANN"
-    expect unlike("ann", "cat").status() == 204
+    expect undo("ann-cat").status() == 204
     expect app().get("/actions/ann-cat").status() == 404
-    expect unlike("ann", "cat").status() == 404
-    expect like("ann", "cat").status() == 201
+    expect undo("ann-cat").status() == 404
+    expect act("ann", "cat").status() == 201
   })
 }
 
 test "an id can be sent again for the same action, but not for another" {
   with_server(() => {
     _ = define_like()
-    first = like("ann", "cat")
-    renamed = app().put("/actions/ann-cat", action_json("ann", "cat").replace("ANN", "Annie"))
+    first = act("ann", "cat")
+    as_annie = action_object("ann", "cat").finish().replace("ANN", "Annie")
+    renamed = app().put("/actions/ann-cat", as_annie)
     expect renamed.status() == 200 and renamed.body == first.body
     for other in [
-      action_json("bo", "cat"),
-      action_json("ann", "dog"),
-      action_json("ann", "cat", verb: "reply"),
-      action_json("ann", "cat", recipient: "sam"),
+      act("bo", "cat", id: "ann-cat"),
+      act("ann", "dog", id: "ann-cat"),
+      act("ann", "cat", verb: "reply"),
+      act("ann", "cat", id: "ann-cat", recipient: "sam"),
     ] {
-      expect app().put("/actions/ann-cat", other).text_at("error") == "id_taken"
+      expect other.text_at("error") == "id_taken"
     }
   })
 }
 
 test "an action needs a defined verb and plain ids" {
   with_server(() => {
-    expect like("ann", "cat").text_at("error") == "unknown_verb"
+    expect act("ann", "cat").text_at("error") == "unknown_verb"
     _ = define_like()
     for id in ["", "a/b", "a~b", "..", "a".repeat(201)] {
-      expect app().put("/actions/1", action_json(id, "cat")).text_at("field") == "actor.id"
+      expect act(id, "cat", id: "1").text_at("field") == "actor.id"
     }
   })
-}
-
-fn collection_json(id: Str, name: Str) -> Text {
-  json.object().put("id", id).put("name", name).finish()
-}
-
-const lisbon = `{"id":"lisbon","name":"Lisbon"}`
-const porto = `{"id":"porto","name":"Porto"}`
-
-// `collection` is JSON.
-fn act_in(collection: Str, id: Str, actor: Str, target: Str, verb: Str = "like") -> Reply {
-  unclosed = action_json(actor, target, verb).strip_suffix("}") else panic("it's an object")
-  app().put("/actions/{id}", "{unclosed},\"collection\":{collection}}")
 }
 
 test "an action shows its collection if it was sent, and a repeat has to have the same one" {
   with_server(() => {
     _ = define_like()
-    first = act_in(lisbon, "a1", "ann", "p1")
-    expect first.status() == 201 and first.json_at("action.collection") == lisbon
-    expect act_in(porto, "a1", "ann", "p1").status() == 409
-    expect act_in("null", "a1", "ann", "p1").status() == 409
-    expect app().put("/actions/a1", action_json("ann", "p1")).status() == 409
-    renamed = act_in(collection_json("lisbon", "Lisboa"), "a1", "ann", "p1")
+    with_null = action_object("ann", "p1").raw("collection", "null").finish()
+    first = act("ann", "p1", lisbon, id: "a1")
+    expect first.status() == 201 and first.json_at("action.collection") == lisbon.json()
+    expect act("ann", "p1", porto, id: "a1").status() == 409
+    expect app().put("/actions/a1", with_null).status() == 409
+    expect act("ann", "p1", id: "a1").status() == 409
+    renamed = act("ann", "p1", Album { id: "lisbon", name: "Lisboa" }, id: "a1")
     expect renamed.status() == 200 and renamed.body == first.body
     expect app().get("/actions/a1").body == first.body
 
-    expect act_in("null", "a2", "ann", "p2").json_at("action") == action_json("ann", "p2")
-    expect app().put("/actions/a2", action_json("ann", "p2")).status() == 200
-    expect act_in(lisbon, "a2", "ann", "p2").status() == 409
+    expect app().put("/actions/a2", with_null).json_at("action")
+      == action_object("ann", "p1").finish()
+    expect act("ann", "p1", id: "a2").status() == 200
+    expect act("ann", "p1", lisbon, id: "a2").status() == 409
   })
 }
 
@@ -204,18 +140,20 @@ test "a collection has a target's limits" {
   with_server(() => {
     _ = define_like()
     for wrong in [
-      collection_json("lisbon", " "),
-      collection_json("lisbon", "n".repeat(1001)),
-      collection_json("a b", "Lisbon"),
-      collection_json(".lisbon", "Lisbon"),
-      collection_json("i".repeat(201), "Lisbon"),
-      `{"name":"Lisbon"}`,
+      Album { id: "lisbon", name: " " },
+      Album { id: "lisbon", name: "n".repeat(1001) },
+      Album { id: "a b", name: "Lisbon" },
+      Album { id: ".lisbon", name: "Lisbon" },
+      Album { id: "i".repeat(201), name: "Lisbon" },
     ] {
-      expect act_in(wrong, "a1", "ann", "p1").status() == 400
+      expect act("ann", "p1", wrong, id: "a1").status() == 400
     }
 
-    longest = collection_json("i".repeat(200), "n".repeat(1000))
-    expect act_in(longest, "a1", "ann", "p1").status() == 201
+    no_id = action_object("ann", "p1").raw("collection", `{"name":"Lisbon"}`).finish()
+    expect app().put("/actions/a1", no_id).status() == 400
+
+    longest = Album { id: "i".repeat(200), name: "n".repeat(1000) }
+    expect act("ann", "p1", longest, id: "a1").status() == 201
   })
 }
 
@@ -225,9 +163,9 @@ test "a late retry under its idempotency key doesn't bring back what was undone"
   with_server(() => {
     _ = define_like()
     client = app().with_header("idempotency-key", "first-like")
-    expect client.put("/actions/ann-cat", action_json("ann", "cat")).status() == 201
-    _ = unlike("ann", "cat")
-    _ = client.put("/actions/ann-cat", action_json("ann", "cat"))
+    expect act("ann", "cat", client: client).status() == 201
+    _ = undo("ann-cat")
+    _ = act("ann", "cat", client: client)
     expect app().get("/actions/ann-cat").status() == 404
   })
 }
@@ -256,10 +194,10 @@ fn with_two_tokens(scene: fn(TestClient)) {
 
 test "an unlike that's retried through another token doesn't undo the next like" {
   with_two_tokens(rae => {
-    expect through("web", "k3").put("/actions/b", action_json("bo", "dog")).status() == 201
-    expect through("web", "k4").delete("/actions/b").status() == 204
-    expect through("web", "k5").put("/actions/b", action_json("bo", "dog")).status() == 201
-    expect through("worker", "k4").delete("/actions/b").status() == 204
+    expect act("bo", "dog", id: "b", client: through("web", "k3")).status() == 201
+    expect undo("b", through("web", "k4")).status() == 204
+    expect act("bo", "dog", id: "b", client: through("web", "k5")).status() == 201
+    expect undo("b", through("worker", "k4")).status() == 204
     expect with_token("web", token_of("web")).get("/actions/b").status() == 200
     expect sentences(rae) == ["BO liked DOG"] and badge_of(rae) == 1
   })
@@ -268,19 +206,19 @@ test "an unlike that's retried through another token doesn't undo the next like"
 test "a like that's retried through another token, or a renamed one, stays undone" {
   with_two_tokens(rae => {
     web = with_token("web", token_of("web"))
-    first = through("web", "k3").put("/actions/b", action_json("bo", "dog"))
-    expect web.delete("/actions/b").status() == 204
-    retry = through("worker", "k3").put("/actions/b", action_json("bo", "dog"))
+    first = act("bo", "dog", id: "b", client: through("web", "k3"))
+    expect undo("b", web).status() == 204
+    retry = act("bo", "dog", id: "b", client: through("worker", "k3"))
     expect retry.status() == 201 and retry.body == first.body
     expect web.get("/actions/b").status() == 404
     expect sentences(rae).is_empty() and badge_of(rae) == 0
 
-    expect through("worker", "k3").put("/actions/c", action_json("cy", "dog")).status() == 409
+    expect act("cy", "dog", id: "c", client: through("worker", "k3")).status() == 409
     expect admin().with_header("idempotency-key", "k3").put("/verbs/reply", reply_verb).status()
       == 201
 
     restart_with_tokens(["web-2027"])
-    expect through("web-2027", "k3").put("/actions/b", action_json("bo", "dog")).status() == 201
+    expect act("bo", "dog", id: "b", client: through("web-2027", "k3")).status() == 201
     expect sentences(rae).is_empty()
   })
 }
@@ -296,7 +234,7 @@ table Write | method: Str | path: Str {
 
 fn Write.send(self, client: TestClient) -> Int {
   body: Text = match self {
-    :like => action_json("bo", "dog")
+    :like => action_object("bo", "dog").finish()
     :befriend => `{"closeness":9}`
     :unlike | :sign_in | :sign_out => ""
   }
@@ -354,7 +292,7 @@ test "each administrator has keys of their own" {
 test "a refusal doesn't use up its key, and a retry under a key needs the same names" {
   with_server(() => {
     keyed = app().with_header("idempotency-key", "k")
-    wave = action_json("ann", "cat", verb: "wave")
+    wave = action_object("ann", "cat", verb: "wave").finish()
     expect keyed.put("/actions/a", wave).status() == 422
     _ = admin().put("/verbs/wave", verb_json("either", "waved at", "of your photos"))
     expect keyed.put("/actions/a", wave).status() == 201
@@ -370,7 +308,7 @@ test "the log names the token behind each write" {
   with_two_tokens(_ => {
     for name in ["web", "worker"] {
       since = checkpoint()
-      _ = through(name, name).put("/actions/{name}", action_json("bo", "dog"))
+      _ = act("bo", "dog", id: name, client: through(name, name))
       expect since.was_logged("PUT /actions/:id caller {name} ")
     }
   })
@@ -378,18 +316,14 @@ test "the log names the token behind each write" {
 
 // ## Bundling
 
-fn bundle_of(actor: Str, target: Str) -> Text {
-  app().get("/actions/{actor}-{target}").text_at("bundle")
-}
-
 test "a like leaves its actor's bundle when a second person likes the same thing, and goes back" {
   with_server(() => {
     _ = define_like()
-    for target in ["cat", "dog"] { expect like("ann", target).text_at("bundle") == "1~ann~" }
-    expect like("bo", "cat").text_at("bundle") == "1~~cat"
-    expect bundle_of("ann", "cat") == "1~~cat" and bundle_of("ann", "dog") == "1~ann~"
-    _ = unlike("bo", "cat")
-    expect bundle_of("ann", "cat") == "1~ann~"
+    for target in ["cat", "dog"] { expect act("ann", target).text_at("bundle") == "1~ann~" }
+    expect act("bo", "cat").text_at("bundle") == "1~~cat"
+    expect bundle_of("ann-cat") == "1~~cat" and bundle_of("ann-dog") == "1~ann~"
+    _ = undo("bo-cat")
+    expect bundle_of("ann-cat") == "1~ann~"
   })
 }
 
@@ -402,30 +336,30 @@ test "actions are only grouped as their verb allows" {
 
   with_server(() => {
     _ = define_like(grouping)
-    _ = [like("ann", "cat"), like("ann", "dog"), like("bo", "cat")]
-    expect [bundle_of("ann", "cat"), bundle_of("ann", "dog"), bundle_of("bo", "cat")] == expected
+    _ = [act("ann", "cat"), act("ann", "dog"), act("bo", "cat")]
+    expect [bundle_of("ann-cat"), bundle_of("ann-dog"), bundle_of("bo-cat")] == expected
   })
 }
 
 test "the end of the window, or a new grouping, starts new bundles and leaves the old ones" {
   with_server(() => {
     _ = define_like()
-    _ = like("ann", "cat")
+    _ = act("ann", "cat")
     move_clock(59m)
-    expect like("bo", "cat").text_at("bundle") == "1~~cat"
+    expect act("bo", "cat").text_at("bundle") == "1~~cat"
     move_clock(1m)
-    expect like("cy", "cat").text_at("bundle") == "3~cy~"
+    expect act("cy", "cat").text_at("bundle") == "3~cy~"
     _ = define_like("separate")
-    expect like("di", "cat").text_at("bundle") == "4~di~cat"
-    _ = unlike("bo", "cat")
-    expect bundle_of("ann", "cat") == "1~ann~"
+    expect act("di", "cat").text_at("bundle") == "4~di~cat"
+    _ = undo("bo-cat")
+    expect bundle_of("ann-cat") == "1~ann~"
   })
 }
 
 test "a round goes on if its verb is changed and changed back" {
   with_server(() => {
-    _ = [define_like(collections: true), like("ann", "cat"), define_like("separate")]
-    _ = [define_like(collections: true), like("bo", "cat")]
+    _ = [define_like(collections: true), act("ann", "cat"), define_like("separate")]
+    _ = [define_like(collections: true), act("bo", "cat")]
     rae = reader("rae")
     expect sentences(rae) == ["BO and ANN liked CAT"] and fields(rae, "id") == [`"1~~cat"`]
   })
@@ -440,7 +374,7 @@ test "allowing collections starts a new round, and so does forbidding them" {
       ("di", false, "4~~cat"),
     ] {
       _ = define_like("by_target", collections)
-      expect like(actor, "cat").text_at("bundle") == bundle
+      expect act(actor, "cat").text_at("bundle") == bundle
     }
   })
 }
@@ -450,7 +384,7 @@ test "allowing collections starts a new round, and so does forbidding them" {
 test "forty likes are one sentence" {
   with_server(() => {
     _ = define_like()
-    for i in 1..=40 { _ = like("fan{i}", "cat") }
+    for i in 1..=40 { _ = act("fan{i}", "cat") }
     page = reader("rae").get("/inbox")
     expect page.int_at("bundles.size") == 1
     expect page.text_at("bundles.0.text") == "FAN40, FAN39 and 38 others liked CAT"
@@ -464,15 +398,15 @@ test "sentences are rewritten as actions come and go" {
   with_server(() => {
     _ = define_like()
     rae = reader("rae")
-    for target in ["cat", "dog", "owl"] { _ = like("ann", target) }
+    for target in ["cat", "dog", "owl"] { _ = act("ann", target) }
     expect sentences(rae) == ["ANN liked 3 of your photos"]
-    _ = like("bo", "cat")
+    _ = act("bo", "cat")
     expect sentences(rae) == ["BO and ANN liked CAT", "ANN liked 2 of your photos"]
-    _ = unlike("ann", "owl")
+    _ = undo("ann-owl")
     expect sentences(rae) == ["BO and ANN liked CAT", "ANN liked DOG"]
-    _ = unlike("bo", "cat")
+    _ = undo("bo-cat")
     expect sentences(rae) == ["ANN liked 2 of your photos"]
-    for target in ["cat", "dog"] { _ = unlike("ann", target) }
+    for target in ["cat", "dog"] { _ = undo("ann-{target}") }
     expect sentences(rae).is_empty()
   })
 }
@@ -481,17 +415,15 @@ test "a person counts once, after liking again or replying twice" {
   with_server(() => {
     _ = define_like()
     _ = admin().put("/verbs/reply", verb_json("by_target", "replied to", "posts"))
-    _ = [like("bo", "cat"), like("ann", "cat"), unlike("ann", "cat"), like("ann", "cat")]
-    for id in 1..=2 {
-      _ = app().put("/actions/{id}", action_json("ann", "cat", verb: "reply"))
-    }
+    _ = [act("bo", "cat"), act("ann", "cat"), undo("ann-cat"), act("ann", "cat")]
+    for id in 1..=2 { _ = act("ann", "cat", id: "{id}", verb: "reply") }
 
     rae = reader("rae")
     expect sentences(rae) == ["ANN replied to CAT", "ANN and BO liked CAT"]
     page = rae.get("/inbox")
     expect page.int_at("bundles.0.people") == 1 and page.int_at("bundles.0.actions") == 2
     expect page.int_at("bundles.1.people") == 2 and page.int_at("bundles.1.actions") == 2
-    _ = app().delete("/actions/2")
+    _ = undo("2")
     expect sentences(rae) == ["ANN replied to CAT", "ANN and BO liked CAT"]
   })
 }
@@ -500,10 +432,10 @@ test "a sentence has the newest standing names, and the verb's present words" {
   with_server(() => {
     _ = define_like()
     rae = reader("rae")
-    _ = like("ann", "cat")
-    _ = app().put("/actions/1", action_json("bo", "cat").replace("CAT", "Kitten"))
+    _ = act("ann", "cat")
+    _ = app().put("/actions/1", action_object("bo", "cat").finish().replace("CAT", "Kitten"))
     expect sentences(rae) == ["BO and ANN liked Kitten"]
-    _ = app().delete("/actions/1")
+    _ = undo("1")
     _ = admin().put("/verbs/like", verb_json("either", "loved", "photos"))
     expect sentences(rae) == ["ANN loved CAT"]
   })
@@ -512,7 +444,7 @@ test "a sentence has the newest standing names, and the verb's present words" {
 test "an inbox comes in pages, newest first" {
   with_server(() => {
     _ = define_like("separate")
-    for target in ["cat", "dog", "owl"] { _ = like("ann", target) }
+    for target in ["cat", "dog", "owl"] { _ = act("ann", target) }
     rae = reader("rae")
     first = rae.get("/inbox?limit=2")
     expect first.int_at("bundles.size") == 2 and first.text_at("bundles.0.text") == "ANN liked OWL"
@@ -534,12 +466,12 @@ test "a bundle that an undo moves down is met again, on a page with the first on
   with_server(() => {
     _ = define_like(collections: true)
     rae = reader("rae")
-    _ = [like("ann", "cat"), like("bo", "cat"), like("cy", "dog"), like("di", "cat")]
+    _ = [act("ann", "cat"), act("bo", "cat"), act("cy", "dog"), act("di", "cat")]
     first = rae.get("/inbox?limit=1")
     expect first.text_at("bundles.0.text") == "DI, BO and ANN liked CAT"
-    _ = unlike("di", "cat")
+    _ = undo("di-cat")
     rest = rae.get("/inbox?from={first.text_at("next")}")
-    expect List.filled_by(rest.int_at("bundles.size"), i => rest.text_at("bundles.{i}.text"))
+    expect items(rest, "bundles", at => rest.text_at("{at}.text"))
       == ["CY liked DOG", "BO and ANN liked CAT"]
     expect rest.int_at("mark") == 4 and rest.int_at("badge") == 2
   })
@@ -549,9 +481,9 @@ test "a bundle opens to show everyone in it, to its own reader" {
   with_server(() => {
     _ = define_like()
     rae = reader("rae")
-    for actor in ["ann", "bo"] { _ = like(actor, "cat") }
+    for actor in ["ann", "bo"] { _ = act(actor, "cat") }
     see_all(rae)
-    _ = like("cy", "cat")
+    _ = act("cy", "cat")
     path = "/inbox/bundles/{rae.get("/inbox").text_at("bundles.0.id")}"
     first = rae.get("{path}?limit=2")
     expect first.text_at("entries.0.actor.id") == "cy"
@@ -568,23 +500,11 @@ test "a bundle opens to show everyone in it, to its own reader" {
   })
 }
 
-fn bundle_path(client: TestClient, position: Int = 0) -> Text {
-  "/inbox/bundles/{client.get("/inbox").text_at("bundles.{position}.id")}"
-}
-
-// Each thing's id, with its number of people.
-fn things_on(page: Reply) -> List<(Text, Int)> {
-  List.filled_by(
-    page.int_at("things.size"),
-    i => (page.text_at("things.{i}.target.id"), page.int_at("things.{i}.people")),
-  )
-}
-
 test "a bundle lists its things, to its own reader" {
   with_server(() => {
     _ = define_like()
     rae = reader("rae")
-    _ = [like("ann", "cat"), like("bo", "cat"), like("ann", "dog"), like("ann", "owl")]
+    _ = [act("ann", "cat"), act("bo", "cat"), act("ann", "dog"), act("ann", "owl")]
     (spree, crowd) = ("{bundle_path(rae, 0)}/things", "{bundle_path(rae, 1)}/things")
     expect things_on(rae.get(crowd)) == [("cat", 2)] and rae.get(crowd).json_at("next") == "null"
     first = rae.get("{spree}?limit=1")
@@ -602,10 +522,6 @@ test "a bundle lists its things, to its own reader" {
 
 // ## Whom a bundle names
 
-fn set_closeness(person: Str, closeness: Int) -> Reply {
-  app().put("/readers/rae/ties/{person}", json.object().put("closeness", closeness).finish())
-}
-
 test "the closest are named, then those whom the reader has acted on, and then the newest" {
   // With ten more, Rae has more ties than the bundle has people.
   other_ties = each(0, 10)
@@ -613,18 +529,18 @@ test "the closest are named, then those whom the reader has acted on, and then t
     _ = define_like()
     rae = reader("rae")
     for i in 0..other_ties { _ = set_closeness("friend{i}", 100) }
-    for actor in ["ann", "bo", "cy", "di", "ed"] { _ = like(actor, "cat") }
+    for actor in ["ann", "bo", "cy", "di", "ed"] { _ = act(actor, "cat") }
     see_all(rae)
     expect sentences(rae) == ["ED, DI and 3 others liked CAT"]
 
     // Bo has liked the cat, but it's Rae's own like that shows whom she knows.
-    _ = app().put("/actions/1", action_json("rae", "hat", recipient: "bo"))
+    _ = act("rae", "hat", id: "1", recipient: "bo")
     expect sentences(rae) == ["BO, ED and 3 others liked CAT"]
     expect set_closeness("ann", 1).status() == 204
     expect sentences(rae) == ["ANN, BO and 3 others liked CAT"]
     _ = set_closeness("ed", 2)
     expect sentences(rae) == ["ED, ANN and 3 others liked CAT"]
-    _ = [set_closeness("ann", 0), app().delete("/actions/1")]
+    _ = [set_closeness("ann", 0), undo("1")]
     expect sentences(rae) == ["ED, DI and 3 others liked CAT"]
     expect badge_of(rae) == 0
     expect set_closeness("ann", 101).status() == 400
@@ -633,27 +549,17 @@ test "the closest are named, then those whom the reader has acted on, and then t
 
 // ## The badge
 
-fn badge_of(client: TestClient) -> Int { client.get("/inbox/badge").int_at("badge") }
-
-fn see_through(client: TestClient, mark: Int) -> Reply {
-  client.put("/inbox/seen", json.object().put("mark", mark).finish())
-}
-
-fn see_all(client: TestClient) {
-  expect see_through(client, client.get("/inbox").int_at("mark")).int_at("badge") == 0
-}
-
 test "the badge counts unseen bundles, and a new action lights a seen one" {
   with_server(() => {
     _ = define_like()
     (rae, sam) = (reader("rae"), reader("sam"))
-    _ = [like("ann", "cat"), like("bo", "cat"), like("cy", "dog")]
-    _ = app().put("/actions/1", action_json("ann", "cat", recipient: "sam"))
+    _ = [act("ann", "cat"), act("bo", "cat"), act("cy", "dog")]
+    _ = act("ann", "cat", id: "1", recipient: "sam")
     expect badge_of(rae) == 2 and badge_of(sam) == 1
     see_all(rae)
-    expect like("bo", "cat").status() == 200
+    expect act("bo", "cat").status() == 200
     expect badge_of(rae) == 0 and badge_of(sam) == 1
-    _ = like("di", "cat")
+    _ = act("di", "cat")
     page = rae.get("/inbox")
     expect page.int_at("badge") == 1
     expect page.json_at("bundles.0.unseen") == "true"
@@ -665,15 +571,15 @@ test "an undo never lights the badge, and can put it out" {
   with_server(() => {
     _ = define_like()
     rae = reader("rae")
-    _ = [like("ann", "cat"), like("bo", "cat"), like("cy", "dog")]
+    _ = [act("ann", "cat"), act("bo", "cat"), act("cy", "dog")]
     see_all(rae)
     seen = rae.get("/inbox").json_at("bundles")
-    _ = [like("di", "cat"), unlike("di", "cat")]
+    _ = [act("di", "cat"), undo("di-cat")]
     expect badge_of(rae) == 0 and rae.get("/inbox").json_at("bundles") == seen
 
     // The first of these undos makes a new bundle, for Ann alone.
     for (actor, target) in [("bo", "cat"), ("ann", "cat"), ("cy", "dog")] {
-      expect unlike(actor, target).status() == 204 and badge_of(rae) == 0
+      expect undo("{actor}-{target}").status() == 204 and badge_of(rae) == 0
     }
   })
 }
@@ -682,9 +588,9 @@ test "a mark covers only what had arrived, and never goes back" {
   with_server(() => {
     _ = define_like()
     rae = reader("rae")
-    _ = like("ann", "cat")
+    _ = act("ann", "cat")
     mark = rae.get("/inbox").int_at("mark")
-    _ = like("bo", "dog")
+    _ = act("bo", "dog")
     expect see_through(rae, mark).int_at("badge") == 1
     expect see_through(rae, mark + 2).text_at("error") == "unknown_mark"
     expect see_through(rae, -1).status() == 400
@@ -697,9 +603,9 @@ test "a like that arrives between two pages is on neither, so it stays unseen" {
   with_server(() => {
     _ = define_like("separate")
     rae = reader("rae")
-    for target in ["cat", "dog"] { _ = like("ann", target) }
+    for target in ["cat", "dog"] { _ = act("ann", target) }
     first = rae.get("/inbox?limit=1")
-    _ = like("bo", "owl")
+    _ = act("bo", "owl")
     second = rae.get("/inbox?from={first.text_at("next")}")
     expect second.int_at("bundles.size") == 1
       and second.text_at("bundles.0.text") == "ANN liked CAT"
@@ -712,7 +618,7 @@ test "a reader's idempotency keys aren't kept" {
   with_server(() => {
     _ = define_like()
     rae = reader("rae").with_header("idempotency-key", "same")
-    _ = [like("ann", "cat"), like("bo", "dog")]
+    _ = [act("ann", "cat"), act("bo", "dog")]
     expect see_through(rae, 1).int_at("badge") == 1
     expect see_through(rae, 2).int_at("badge") == 0
     for _ in 0..2 {
@@ -726,31 +632,17 @@ test "a reader's idempotency keys aren't kept" {
 
 // ## Collections
 
-fn like_in(collection: Str, actor: Str, target: Str) {
-  expect act_in(collection, "{actor}-{target}", actor, target).status() == 201
-}
-
-// Each of the inbox's notifications has its JSON for this field.
-fn fields(client: TestClient, field: Str) -> List<Text> {
-  page = client.get("/inbox")
-  List.filled_by(page.int_at("bundles.size"), i => page.json_at("bundles.{i}.{field}"))
-}
-
-fn things_in(client: TestClient, position: Int = 0) -> Reply {
-  client.get("{bundle_path(client, position)}/things")
-}
-
 test "two people's likes of a whole album are one notification" {
   with_server(() => {
     _ = define_like(collections: true)
     rae = reader("rae")
-    for i in 1..=30 { like_in(lisbon, "ann", "p{i}") }
+    for i in 1..=30 { expect act("ann", "p{i}", lisbon).status() == 201 }
     expect sentences(rae) == ["ANN liked 30 of your photos in Lisbon"]
-    for i in 1..=30 { like_in(lisbon, "bo", "p{i}") }
+    for i in 1..=30 { expect act("bo", "p{i}", lisbon).status() == 201 }
     expect sentences(rae) == ["BO and ANN liked 30 of your photos in Lisbon"] and badge_of(rae) == 1
     expect ["people", "things", "actions", "target", "collection"].flat_map(
       name => fields(rae, name)
-    ) == ["2", "30", "60", "null", lisbon]
+    ) == ["2", "30", "60", "null", lisbon.json()]
     expect rae.get("{bundle_path(rae)}?limit=100").int_at("entries.size") == 60
 
     first = things_in(rae)
@@ -765,13 +657,13 @@ test "a lone person's likes in an album leave their bundle for company, and go b
   with_server(() => {
     _ = define_like(collections: true)
     rae = reader("rae")
-    for target in ["p1", "p2"] { like_in(lisbon, "ann", target) }
-    _ = like("ann", "cat")
+    for target in ["p1", "p2"] { expect act("ann", target, lisbon).status() == 201 }
+    _ = act("ann", "cat")
     expect sentences(rae) == ["ANN liked 3 of your photos"]
       and fields(rae, "collection") == ["null"]
     see_all(rae)
 
-    like_in(lisbon, "bo", "p3")
+    expect act("bo", "p3", lisbon).status() == 201
     expect sentences(rae) == ["BO and ANN liked 3 of your photos in Lisbon", "ANN liked CAT"]
     expect fields(rae, "unseen") == ["true", "false"] and badge_of(rae) == 1
     things = things_in(rae)
@@ -779,7 +671,7 @@ test "a lone person's likes in an album leave their bundle for company, and go b
     expect [0, 1, 2].map(i => things.json_at("things.{i}.unseen")) == ["true", "false", "false"]
 
     album = bundle_path(rae)
-    _ = unlike("bo", "p3")
+    _ = undo("bo-p3")
     expect sentences(rae) == ["ANN liked 3 of your photos"] and badge_of(rae) == 0
     expect rae.get(album).status() == 404 and rae.get("{album}/things").status() == 404
   })
@@ -790,11 +682,11 @@ test "a lone person's likes in several albums come in pages, by their own cursor
     _ = define_like(collections: true)
     rae = reader("rae")
     for i in 1..=4 {
-      like_in(if i % 2 == 0 { lisbon } else { porto }, "ann", "p{i}")
+      expect act("ann", "p{i}", if i % 2 == 0 { lisbon } else { porto }).status() == 201
     }
 
-    _ = [like("ann", "cat"), act_in(lisbon, "again", "ann", "p1")]
-    for target in ["dog", "owl"] { _ = like("bo", target) }
+    _ = [act("ann", "cat"), act("ann", "p1", lisbon, id: "again")]
+    for target in ["dog", "owl"] { _ = act("bo", target) }
     (lines, things) = (bundle_path(rae, 1), "{bundle_path(rae, 1)}/things")
     first = rae.get("{things}?limit=2")
     expect things_on(first) == [("p1", 1), ("cat", 1)]
@@ -808,38 +700,30 @@ test "a lone person's likes in several albums come in pages, by their own cursor
   })
 }
 
-// Each line's thing and collection, with its number of actions.
-fn lines_on(page: Reply) -> List<(Text, Text, Int)> {
-  List.filled_by(
-    page.int_at("entries.size"),
-    i => (
-      page.text_at("entries.{i}.target.id"),
-      page.json_at("entries.{i}.collection"),
-      page.int_at("entries.{i}.actions"),
-    ),
-  )
-}
-
 test "a lone person's lines are as new as their newest standing likes, in any album" {
   with_server(() => {
     _ = define_like(collections: true)
     rae = reader("rae")
-    like_in(lisbon, "ann", "p1")
-    like_in(porto, "ann", "p2")
-    _ = like("ann", "cat")
-    _ = [act_in(lisbon, "again", "ann", "p1"), act_in(porto, "moved", "ann", "p1")]
+    expect act("ann", "p1", lisbon).status() == 201
+    expect act("ann", "p2", porto).status() == 201
+    _ = act("ann", "cat")
+    _ = [act("ann", "p1", lisbon, id: "again"), act("ann", "p1", porto, id: "moved")]
     expect sentences(rae) == ["ANN liked 3 of your photos"] and fields(rae, "actions") == ["5"]
 
     first = rae.get("{bundle_path(rae)}?limit=2")
-    expect lines_on(first) == [("p1", porto, 1), ("p1", lisbon, 2)]
+    expect lines_on(first) == [("p1", porto.json(), 1), ("p1", lisbon.json(), 2)]
     second = rae.get("{bundle_path(rae)}?limit=2&from={first.text_at("next")}")
-    expect lines_on(second) == [("cat", "null", 1), ("p2", porto, 1)]
+    expect lines_on(second) == [("cat", "null", 1), ("p2", porto.json(), 1)]
     expect second.json_at("next") == "null"
     expect things_on(things_in(rae)) == [("p1", 1), ("cat", 1), ("p2", 1)]
 
-    expect app().delete("/actions/again").status() == 204
-    expect lines_on(rae.get(bundle_path(rae)))
-      == [("p1", porto, 1), ("cat", "null", 1), ("p2", porto, 1), ("p1", lisbon, 1)]
+    expect undo("again").status() == 204
+    expect lines_on(rae.get(bundle_path(rae))) == [
+      ("p1", porto.json(), 1),
+      ("cat", "null", 1),
+      ("p2", porto.json(), 1),
+      ("p1", lisbon.json(), 1),
+    ]
     expect things_on(things_in(rae)) == [("p1", 1), ("cat", 1), ("p2", 1)]
   })
 }
@@ -848,19 +732,19 @@ test "a photo in two albums is counted where its likes stand, as those are undon
   with_server(() => {
     _ = define_like(collections: true)
     rae = reader("rae")
-    for target in ["p1", "p2"] { like_in(lisbon, "ann", target) }
-    _ = act_in(porto, "moved", "ann", "p2")
-    like_in(porto, "ann", "p3")
-    like_in(lisbon, "bo", "p9")
+    for target in ["p1", "p2"] { expect act("ann", target, lisbon).status() == 201 }
+    _ = act("ann", "p2", porto, id: "moved")
+    expect act("ann", "p3", porto).status() == 201
+    expect act("bo", "p9", lisbon).status() == 201
     shared = "BO and ANN liked 3 of your photos in Lisbon"
     expect sentences(rae) == [shared, "ANN liked 2 of your photos in Porto"]
 
-    _ = app().delete("/actions/moved")
+    _ = undo("moved")
     expect sentences(rae) == [shared, "ANN liked P3"]
-    _ = unlike("bo", "p9")
+    _ = undo("bo-p9")
     expect sentences(rae) == ["ANN liked 3 of your photos"]
     expect fields(rae, "collection") == ["null"]
-    _ = unlike("ann", "p3")
+    _ = undo("ann-p3")
     expect sentences(rae) == ["ANN liked 2 of your photos in Lisbon"]
   })
 }
@@ -869,18 +753,18 @@ test "an album's bundle names each person once, and has its newest action's name
   with_server(() => {
     _ = define_like(collections: true)
     rae = reader("rae")
-    for actor in ["ann", "bo"] { like_in(lisbon, actor, "p1") }
+    for actor in ["ann", "bo"] { expect act(actor, "p1", lisbon).status() == 201 }
     expect sentences(rae) == ["BO and ANN liked P1"]
-    expect fields(rae, "target.id") == [`"p1"`] and fields(rae, "collection") == [lisbon]
+    expect fields(rae, "target.id") == [`"p1"`] and fields(rae, "collection") == [lisbon.json()]
 
-    like_in(lisbon, "cy", "p2")
-    like_in(lisbon, "di", "p1")
-    like_in(collection_json("lisbon", "Lisbon 2027"), "ann", "p2")
+    expect act("cy", "p2", lisbon).status() == 201
+    expect act("di", "p1", lisbon).status() == 201
+    expect act("ann", "p2", Album { id: "lisbon", name: "Lisbon 2027" }).status() == 201
     expect sentences(rae) == ["ANN, DI and 2 others liked 2 of your photos in Lisbon 2027"]
     expect fields(rae, "people") == ["4"] and fields(rae, "actions") == ["5"]
     expect things_on(things_in(rae)) == [("p2", 2), ("p1", 3)]
 
-    _ = [set_closeness("bo", 90), unlike("ann", "p2")]
+    _ = [set_closeness("bo", 90), undo("ann-p2")]
     expect sentences(rae) == ["BO, DI and 2 others liked 2 of your photos in Lisbon"]
     expect things_on(things_in(rae)) == [("p1", 3), ("p2", 1)]
   })
@@ -890,20 +774,20 @@ test "each like of a moved photo goes by its own album, and an album isn't a thi
   with_server(() => {
     _ = define_like(collections: true)
     rae = reader("rae")
-    _ = [act_in(lisbon, "a1", "ann", "p1"), act_in(porto, "a2", "ann", "p1")]
+    _ = [act("ann", "p1", lisbon, id: "a1"), act("ann", "p1", porto, id: "a2")]
     expect sentences(rae) == ["ANN liked P1"]
     expect ["things", "actions", "collection"].flat_map(name => fields(rae, name))
       == ["1", "2", "null"]
     lines = rae.get(bundle_path(rae))
     expect lines.int_at("entries.size") == 2
-    expect [0, 1].map(i => lines.json_at("entries.{i}.collection")) == [porto, lisbon]
+    expect [0, 1].map(i => lines.json_at("entries.{i}.collection")) == [porto.json(), lisbon.json()]
     expect things_on(things_in(rae)) == [("p1", 1)]
 
-    like_in(porto, "bo", "p1")
+    expect act("bo", "p1", porto).status() == 201
     expect sentences(rae) == ["BO and ANN liked P1", "ANN liked P1"]
-    expect fields(rae, "collection") == [porto, lisbon]
+    expect fields(rae, "collection") == [porto.json(), lisbon.json()]
 
-    _ = like("cy", "porto")
+    _ = act("cy", "porto")
     expect sentences(rae) == ["CY liked PORTO", "BO and ANN liked P1", "ANN liked P1"]
     expect badge_of(rae) == 3
   })
@@ -913,17 +797,23 @@ test "an inbox ignores collections until the verb allows them" {
   with_server(() => {
     _ = admin().put("/verbs/reply", reply_verb)
     rae = reader("rae")
-    _ = [act_in(lisbon, "a1", "ann", "p1", "reply"), act_in(lisbon, "a2", "bo", "p2", "reply")]
+    _ = [
+      act("ann", "p1", lisbon, id: "a1", verb: "reply"),
+      act("bo", "p2", lisbon, id: "a2", verb: "reply"),
+    ]
     expect sentences(rae) == ["BO replied to P2", "ANN replied to P1"]
     expect fields(rae, "collection") == ["null", "null"]
     expect rae.get(bundle_path(rae)).json_at("entries.0.collection") == "null"
     for id in ["a1", "a2"] {
-      expect app().get("/actions/{id}").json_at("action.collection") == lisbon
+      expect app().get("/actions/{id}").json_at("action.collection") == lisbon.json()
     }
 
     before = rae.get("/inbox")
     _ = admin().put("/verbs/reply", reply_verb.replace("}", `,"collections":true}`))
-    _ = [act_in(lisbon, "a3", "ann", "p3", "reply"), act_in(lisbon, "a4", "ann", "p4", "reply")]
+    _ = [
+      act("ann", "p3", lisbon, id: "a3", verb: "reply"),
+      act("ann", "p4", lisbon, id: "a4", verb: "reply"),
+    ]
     after = rae.get("/inbox")
     expect after.int_at("bundles.size") == 3
     expect after.text_at("bundles.0.text") == "ANN replied to 2 of your photos in Lisbon"
@@ -937,9 +827,9 @@ test "a repeat doesn't rename an album, and only its reader may list its things"
   with_server(() => {
     _ = define_like(collections: true)
     rae = reader("rae")
-    _ = act_in(lisbon, "a1", "ann", "p1")
-    expect act_in(collection_json("lisbon", "Lisboa"), "a1", "ann", "p1").status() == 200
-    expect fields(rae, "collection") == [lisbon]
+    _ = act("ann", "p1", lisbon, id: "a1")
+    expect act("ann", "p1", Album { id: "lisbon", name: "Lisboa" }, id: "a1").status() == 200
+    expect fields(rae, "collection") == [lisbon.json()]
 
     path = "{bundle_path(rae)}/things"
     expect [rae, reader("sam"), app(), anonymous()].map(client => client.get(path).status())
@@ -949,24 +839,11 @@ test "a repeat doesn't rename an album, and only its reader may list its things"
 
 // ## Muting
 
-fn mute_for(client: TestClient, thing: Str) {
-  expect client.put("/inbox/muted/{thing}", "").status() == 204
-}
-
-fn unmute_for(client: TestClient, thing: Str) {
-  expect client.delete("/inbox/muted/{thing}").status() == 204
-}
-
-fn muted_by(client: TestClient) -> List<Text> {
-  list = client.get("/inbox/muted")
-  List.filled_by(list.int_at("things.size"), i => list.text_at("things.{i}"))
-}
-
 test "a muted photo's likes are still shown, and count toward the badge once it's unmuted" {
   with_server(() => {
     _ = define_like(collections: true)
     rae = reader("rae")
-    for actor in ["ann", "bo"] { _ = like(actor, "cat") }
+    for actor in ["ann", "bo"] { _ = act(actor, "cat") }
     expect sentences(rae) == ["BO and ANN liked CAT"]
     expect fields(rae, "muted") == ["false"] and badge_of(rae) == 1
 
@@ -974,7 +851,7 @@ test "a muted photo's likes are still shown, and count toward the badge once it'
     expect fields(rae, "muted") == ["true"] and fields(rae, "unseen") == ["true"]
     expect rae.get("/inbox").int_at("badge") == 0 and badge_of(rae) == 0
 
-    _ = [like("cy", "dog"), like("di", "cat")]
+    _ = [act("cy", "dog"), act("di", "cat")]
     expect sentences(rae) == ["DI, BO and ANN liked CAT", "CY liked DOG"]
     expect fields(rae, "muted") == ["true", "false"] and badge_of(rae) == 1
     unmute_for(rae, "cat")
@@ -987,17 +864,17 @@ test "a photo can be muted before it's liked, and its likes can be seen meanwhil
     _ = define_like(collections: true)
     rae = reader("rae")
     mute_for(rae, "cat")
-    _ = like("ann", "cat")
+    _ = act("ann", "cat")
     expect sentences(rae) == ["ANN liked CAT"] and badge_of(rae) == 0
     expect fields(rae, "muted") == ["true"] and fields(rae, "unseen") == ["true"]
-    _ = like("bo", "cat")
+    _ = act("bo", "cat")
     expect badge_of(rae) == 0
 
     _ = see_through(rae, 2)
     unmute_for(rae, "cat")
     expect sentences(rae) == ["BO and ANN liked CAT"] and badge_of(rae) == 0
     expect fields(rae, "muted") == ["false"] and fields(rae, "unseen") == ["false"]
-    _ = like("cy", "cat")
+    _ = act("cy", "cat")
     expect badge_of(rae) == 1
   })
 }
@@ -1008,8 +885,8 @@ test "a mute covers every verb and round" {
     _ = admin().put("/verbs/reply", verb_json("separate", "replied to", "posts", 86_400))
     rae = reader("rae")
     mute_for(rae, "cat")
-    _ = [act_in("null", "a1", "ann", "cat", "reply"), act_in("null", "a2", "bo", "cat", "reply")]
-    _ = [like("cy", "cat"), act_in("null", "a3", "di", "dog", "reply")]
+    _ = [act("ann", "cat", id: "a1", verb: "reply"), act("bo", "cat", id: "a2", verb: "reply")]
+    _ = [act("cy", "cat"), act("di", "dog", id: "a3", verb: "reply")]
     expect sentences(rae)
       == ["DI replied to DOG", "CY liked CAT", "BO replied to CAT", "ANN replied to CAT"]
     expect fields(rae, "unseen") == ["true", "true", "true", "true"]
@@ -1020,7 +897,7 @@ test "a mute covers every verb and round" {
 
     mute_for(rae, "cat")
     move_clock(24h)
-    expect like("ed", "cat").text_at("bundle") == "5~ed~" and badge_of(rae) == 1
+    expect act("ed", "cat").text_at("bundle") == "5~ed~" and badge_of(rae) == 1
   })
 }
 
@@ -1029,18 +906,18 @@ test "an album's notification is muted only while it's about one muted photo" {
     _ = define_like(collections: true)
     rae = reader("rae")
     for thing in ["p1", "lisbon"] { mute_for(rae, thing) }
-    for actor in ["ann", "bo"] { like_in(lisbon, actor, "p1") }
+    for actor in ["ann", "bo"] { expect act(actor, "p1", lisbon).status() == 201 }
     expect sentences(rae) == ["BO and ANN liked P1"]
     expect fields(rae, "muted") == ["true"] and badge_of(rae) == 0
 
-    like_in(lisbon, "cy", "p2")
+    expect act("cy", "p2", lisbon).status() == 201
     expect sentences(rae) == ["CY, BO and ANN liked 2 of your photos in Lisbon"]
     expect fields(rae, "muted") == ["false"] and badge_of(rae) == 1
     things = things_in(rae)
     expect things_on(things) == [("p2", 1), ("p1", 2)]
     expect [0, 1].map(i => things.json_at("things.{i}.unseen")) == ["true", "true"]
 
-    _ = unlike("cy", "p2")
+    _ = undo("cy-p2")
     expect fields(rae, "muted") == ["true"] and badge_of(rae) == 0
   })
 }
@@ -1049,7 +926,7 @@ test "a reader's mutes are their own, are listed in byte order, and survive a cr
   with_server(() => {
     _ = define_like(collections: true)
     (rae, sam) = (reader("rae"), reader("sam"))
-    _ = [like("ann", "cat"), like_for_sam("ann", "cat")]
+    _ = [act("ann", "cat"), act("ann", "cat", recipient: "sam")]
     for thing in ["dog", "cat", "Owl"] { mute_for(rae, thing) }
     unmute_for(sam, "cat")
     for _ in 0..2 {
@@ -1096,12 +973,12 @@ fn with_hushed_bundle(scene: fn(TestClient)) {
   with_server(() => {
     _ = define_like(collections: true)
     rae = reader("rae")
-    _ = like("ann", "dog")
+    _ = act("ann", "dog")
     see_all(rae)
     mute_for(rae, "cat")
-    _ = [like("bo", "cat"), like("ann", "cat")]
+    _ = [act("bo", "cat"), act("ann", "cat")]
     expect sentences(rae) == ["ANN and BO liked CAT", "ANN liked DOG"] and badge_of(rae) == 0
-    expect unlike("bo", "cat").status() == 204
+    expect undo("bo-cat").status() == 204
     scene(rae)
   })
 }
@@ -1114,7 +991,7 @@ test "an undo that joins a muted notification to another doesn't light the badge
     expect fields(rae, "unseen") == ["true"] and fields(rae, "muted") == ["false"]
     mute_for(rae, "dog")
     unmute_for(rae, "dog")
-    _ = [like("cy", "cat"), unlike("cy", "cat")]
+    _ = [act("cy", "cat"), undo("cy-cat")]
     expect badge_of(rae) == 0
   })
 }
@@ -1122,7 +999,7 @@ test "an undo that joins a muted notification to another doesn't light the badge
 test "a hushed notification counts again once it has news, or its thing is unmuted" {
   has_news = each(true, false)
   with_hushed_bundle(rae => {
-    if has_news { _ = like("ann", "owl") } else { unmute_for(rae, "cat") }
+    if has_news { _ = act("ann", "owl") } else { unmute_for(rae, "cat") }
     expect badge_of(rae) == 1
     for thing in ["cat", "dog", "owl"] { mute_for(rae, thing) }
     expect badge_of(rae) == 1
@@ -1157,7 +1034,7 @@ test "data from before collections has the same bundles, ids, badge, mark and to
     expect admin().get("/verbs").json_at("verbs.like.collections") == "false"
     expect things_on(things_in(rae)) == [("cat", 2)]
 
-    expect like("cy", "cat").text_at("bundle") == "1~~cat"
+    expect act("cy", "cat").text_at("bundle") == "1~~cat"
     expect sentences(rae) == ["CY, BO and ANN liked CAT"] and badge_of(rae) == 1
   })
 }
@@ -1176,9 +1053,12 @@ test "cursors from before collections go on from where they were" {
 test "every kind of list gives the cursors that it always has" {
   with_server(() => {
     _ = define_like()
-    _ = [like("ann", "cat"), like("ann", "dog"), define_like(collections: true)]
-    for (actor, target) in [("ann", "p1"), ("bo", "p2")] { like_in(lisbon, actor, target) }
-    for target in ["p3", "p4"] { like_in(porto, "cy", target) }
+    _ = [act("ann", "cat"), act("ann", "dog"), define_like(collections: true)]
+    for (actor, target) in [("ann", "p1"), ("bo", "p2")] {
+      expect act(actor, target, lisbon).status() == 201
+    }
+
+    for target in ["p3", "p4"] { expect act("cy", target, porto).status() == 201 }
     rae = reader("rae")
     for (path, cursor) in [
       ("/inbox", "6.P2J1uKEGgHJhZQChA2N5AA"),
@@ -1231,13 +1111,11 @@ test "data from before tallies has the same counts, which follow as company come
     rest = rae.get("/inbox/bundles/1~~.rome?from=NlMHiqEIgHJhZQChAS5yb21lAHA0AGJv")
     expect rest.int_at("entries.size") == 1 and rest.text_at("entries.0.actor.id") == "ann"
 
-    like_in(porto, "cy", "p3")
+    expect act("cy", "p3", porto).status() == 201
     expect sentences(rae)[3] == "ANN liked 3 of your photos"
-    for id in ["cy-p3", "bo-p4-rome", "di-dog"] {
-      expect app().delete("/actions/{id}").status() == 204
-    }
+    for id in ["cy-p3", "bo-p4-rome", "di-dog"] { expect undo(id).status() == 204 }
 
-    _ = like("di", "owl")
+    _ = act("di", "owl")
     for _ in 0..2 {
       expect sentences(rae) == ["DI liked OWL", "ANN liked 4 of your photos"]
       expect things_on(things_in(rae, 1)) == [("p1", 1), ("cat", 1), ("p3", 1), ("p2", 1)]
@@ -1246,10 +1124,10 @@ test "data from before tallies has the same counts, which follow as company come
     }
 
     for id in ["p1-lisbon", "p2-lisbon", "p2-porto", "p3-porto", "cat", "p1-rome"] {
-      expect app().delete("/actions/ann-{id}").status() == 204
+      expect undo("ann-{id}").status() == 204
     }
 
-    expect unlike("di", "owl").status() == 204 and stored_rows("things").is_empty()
+    expect undo("di-owl").status() == 204 and stored_rows("things").is_empty()
   })
 }
 
@@ -1258,7 +1136,7 @@ test "data from before tallies has the same counts, which follow as company come
 test "a reader's token opens their inbox alone, until it's revoked" {
   with_server(() => {
     _ = define_like()
-    _ = like("ann", "cat")
+    _ = act("ann", "cat")
     (phone, laptop, ray) = (reader("rae"), reader("rae"), reader("ra"))
     expect sentences(phone).size == 1 and sentences(laptop).size == 1 and sentences(ray).is_empty()
     expect app().delete("/readers/rae/tokens").status() == 204
@@ -1279,7 +1157,7 @@ test "a reader has at most 1,000 tokens" {
 test "revoking all 1,000 tokens makes room for more, and leaves the inbox and the mutes" {
   set_time_limit(120s)
   with_server(() => {
-    _ = [define_like(collections: true), like("ann", "dog")]
+    _ = [define_like(collections: true), act("ann", "dog")]
     first = reader("rae")
     see_all(first)
     mute_for(first, "cat")
@@ -1328,10 +1206,6 @@ test "each route is for one role" {
 
 // ## Privacy
 
-fn like_for_sam(actor: Str, target: Str) -> Reply {
-  app().put("/actions/sam-{actor}-{target}", action_json(actor, target, recipient: "sam"))
-}
-
 fn second_pages(client: TestClient) -> List<Text> {
   first_pages = ["/inbox?limit=1", "/inbox/bundles/1~~cat?limit=1"]
   first_pages.map(path => "{path}&from={client.get(path).text_at("next")}")
@@ -1346,23 +1220,23 @@ test "no reply tells a reader what happened in another inbox" {
     _ = define_like()
     (rae, sam) = (reader("rae"), reader("sam"))
     for (actor, target) in [("ann", "cat"), ("bo", "cat"), ("cy", "dog")] {
-      _ = [like(actor, target), like_for_sam(actor, target)]
+      _ = [act(actor, target), act(actor, target, recipient: "sam")]
     }
 
     sams_pages = second_pages(sam)
     _ = worlds.secretly(owner: sam, outsiders: [rae, anonymous()], () => match secret {
       :likes => {
-        _ = [like_for_sam("di", "owl"), like_for_sam("ann", "dog")]
-        like_for_sam("cy", "cat")
+        _ = [act("di", "owl", recipient: "sam"), act("ann", "dog", recipient: "sam")]
+        act("cy", "cat", recipient: "sam")
       }
-      :undo => app().delete("/actions/sam-bo-cat")
+      :undo => undo("sam-bo-cat")
       :mark => see_through(sam, 3)
       :closeness => app().put("/readers/sam/ties/ann", `{"closeness":9}`)
       :mute => sam.put("/inbox/muted/cat", "")
     })
 
     // Rae's next number, and the marks that she may send, follow only her own inbox.
-    _ = like("di", "cat")
+    _ = act("di", "cat")
     for mark in [5, 6, 7, 8, 1] { _ = see_through(rae, mark) }
 
     // She tries Sam's cursors as well as her own, and the ids that his bundles may have.
@@ -1378,10 +1252,10 @@ test "likes, a retry and an undo at the same time come out the same in any order
   with_server(() => {
     _ = define_like()
     rae = reader("rae")
-    _ = [like("ann", "cat"), like("bo", "cat")]
+    _ = [act("ann", "cat"), act("bo", "cat")]
     statuses = simulate(only: [], () => tasks.map_index(4, i => match i {
-      0 | 1 => like("cy", "cat").status()
-      else => unlike("bo", "cat").status()
+      0 | 1 => act("cy", "cat").status()
+      else => undo("bo-cat").status()
     }))
 
     expect statuses.sorted() == [200, 201, 204, 404]
@@ -1393,7 +1267,7 @@ test "a like that arrives while the reader looks is either shown or left unseen"
   with_server(() => {
     _ = define_like()
     rae = reader("rae")
-    _ = like("ann", "cat")
+    _ = act("ann", "cat")
     (page, _) = simulate(
       only: [],
       () => tasks.all(
@@ -1402,7 +1276,7 @@ test "a like that arrives while the reader looks is either shown or left unseen"
           _ = see_through(rae, shown.int_at("mark"))
           shown
         },
-        () => like("bo", "cat"),
+        () => act("bo", "cat"),
       ),
     )
 
@@ -1414,15 +1288,14 @@ test "whatever fails, what was acknowledged is kept, and a retry counts once" {
   with_server(() => {
     _ = define_like()
     rae = reader("rae")
-    _ = [like("ann", "cat"), like("ann", "dog"), like("bo", "dog")]
-    (seen, liked, unliked) =
-      simulate(() => (see_through(rae, 3), like("cy", "cat"), unlike("bo", "dog")))
+    _ = [act("ann", "cat"), act("ann", "dog"), act("bo", "dog")]
+    (seen, liked, unliked) = simulate(() => (see_through(rae, 3), act("cy", "cat"), undo("bo-dog")))
 
-    if liked.end is :status(201) { expect bundle_of("cy", "cat") == "1~~cat" }
-    if unliked.end is :status(204) { expect bundle_of("ann", "dog") == "1~ann~" }
+    if liked.end is :status(201) { expect bundle_of("cy-cat") == "1~~cat" }
+    if unliked.end is :status(204) { expect bundle_of("ann-dog") == "1~ann~" }
 
     // A client that got no reply can't tell what was saved, so it tries again.
-    _ = [like("cy", "cat"), unlike("bo", "dog")]
+    _ = [act("cy", "cat"), undo("bo-dog")]
     if seen.end is not :status(200) { _ = see_through(rae, 3) }
     power_loss()
     start([])
@@ -1436,12 +1309,12 @@ test "an album's company may come and go at the same time, in any order" {
     _ = define_like(collections: true)
     rae = reader("rae")
     for (actor, target) in [("ann", "p1"), ("ann", "p2"), ("bo", "p1")] {
-      like_in(lisbon, actor, target)
+      expect act(actor, target, lisbon).status() == 201
     }
 
     _ = simulate(only: [], () => tasks.map_index(3, i => match i {
-      0 => expect unlike("bo", "p1").status() == 204
-      1 => like_in(lisbon, "cy", "p2")
+      0 => expect undo("bo-p1").status() == 204
+      1 => expect act("cy", "p2", lisbon).status() == 201
       else => expect fields(rae, "things") == ["2"]
     }))
 
@@ -1454,9 +1327,9 @@ test "whatever fails, an album's likes move all together or not at all" {
   with_server(() => {
     _ = define_like(collections: true)
     rae = reader("rae")
-    _ = like("ann", "cat")
-    for target in ["p1", "p2"] { like_in(lisbon, "ann", target) }
-    liked = simulate(() => act_in(lisbon, "bo-p1", "bo", "p1"))
+    _ = act("ann", "cat")
+    for target in ["p1", "p2"] { expect act("ann", target, lisbon).status() == 201 }
+    liked = simulate(() => act("bo", "p1", lisbon))
     power_loss()
     start([])
     if app().get("/actions/bo-p1").status() == 200 {
@@ -1475,10 +1348,10 @@ test "mutes, a like and an undo at the same time keep to the limit, and light no
     _ = define_like()
     rae = reader("rae")
     for i in 1..=99 { mute_for(rae, "t{i}") }
-    _ = [like("ann", "t1"), like("bo", "t1"), like("ann", "t2")]
+    _ = [act("ann", "t1"), act("bo", "t1"), act("ann", "t2")]
     statuses = simulate(only: [], () => tasks.map_index(4, i => match i {
-      0 => like("cy", "t1").status()
-      1 => unlike("bo", "t1").status()
+      0 => act("cy", "t1").status()
+      1 => undo("bo-t1").status()
       else => rae.put("/inbox/muted/last{i}", "").status()
     }))
 
@@ -1492,9 +1365,9 @@ test "an unmute that races with a joining undo leaves nothing hushed" {
     _ = define_like()
     rae = reader("rae")
     for thing in ["cat", "dog"] { mute_for(rae, thing) }
-    _ = [like("ann", "cat"), like("bo", "cat"), like("ann", "dog")]
+    _ = [act("ann", "cat"), act("bo", "cat"), act("ann", "dog")]
     _ = simulate(only: [], () => tasks.map_index(2, i => match i {
-      0 => expect unlike("bo", "cat").status() == 204
+      0 => expect undo("bo-cat").status() == 204
       else => unmute_for(rae, "cat")
     }))
 
@@ -1518,7 +1391,7 @@ test "whatever fails, an acknowledged mute or unmute is kept, and the badge foll
 fn set_up_reader(name: Str) -> Customer {
   _ = define_like()
   for actor in ["ann", "bo"] {
-    _ = app().put("/actions/{name}-{actor}", action_json(actor, "{name}-cat", recipient: name))
+    _ = act(actor, "{name}-cat", id: "{name}-{actor}", recipient: name)
   }
 
   _ = app().put("/readers/{name}/ties/ann", `{"closeness":1}`)
