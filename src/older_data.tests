@@ -82,14 +82,17 @@ test "bundles with no tallies get the right ones, and agree with the model meanw
   }
 }
 
+// Each fan has a bundle. Under `by_actor` its key doesn't name the cat, so the badge looks into it.
 test "a mute doesn't make the badge need memory for each bundle that has no label" {
-  var world = World.new(:separate, 1)
-  for i in 0..2000 { submit_like(edit world.state, "{i}", "fan{i}", "cat") }
+  (rule, unlabeled) = each((Rule.by_actor, 2000), (Rule.separate, 0))
+  var state = World.new(rule, 1).state
+  for i in 0..2000 { submit_like(edit state, "{i}", "fan{i}", "cat") }
+  drop_labels(edit state)
+  expect state.bundles.all_by(it => it.unlabeled).count() == unlabeled
 
-  drop_labels(edit world.state)
   (thing, expected) = each(("dog", 2000), ("cat", 0))
-  muting.mute(edit world.state, "rae", thing)
-  expect in_little_memory(() => badge.count(world.state, "rae")) == expected
+  muting.mute(edit state, "rae", thing)
+  expect in_little_memory(() => badge.count(state, "rae")) == expected
 }
 
 test "an inbox with no labels is read right in little memory, whatever is muted" {
