@@ -102,7 +102,6 @@ pub fn page(state: State, reader: Str, cursor: Str, limit: Int) -> Page {
   Cursor { mark, place } = Cursor.decode(cursor, state.inbox(reader).last_number)
   newest_first = state.bundles.all_by(it => it.in_inbox).under(reader).reversed()
   found = newest_first.page<(BundleKey, Bundle)>(place, limit, (key, bundle) => (key, bundle))
-  prove every row in found.items { state.bundles.row(row.0) == row.1 }
   bundles = found.items.map(((key, bundle)) => describe(state, reader, key, bundle))
 
   Page {

@@ -109,8 +109,6 @@ proof fn an_entry_goes_to_the_heir(
   prove is_placed(before.entries, key, grouping)
   a_round_is_placed_alike(before, before, id, standing, other)
   a_round_is_placed_alike(before, after, id, standing, other)
-  prove after.entries.count_in(:under(key.0))
-    == before.entries.count_in(:under(key.0)) - Int(before.entries.row(key)?.actions == 1)
 }
 
 proof fn a_round_is_placed_alike(

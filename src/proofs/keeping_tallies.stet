@@ -2,6 +2,18 @@
 // in the things of at most one personal bundle, which is the one that `tallies.effect_of` finds.
 part of bundling
 
+// An entry's bundle is its actor's or a crowd, and in this action's round it goes by that grouping.
+proof fn an_entry_is_placed(state: State, id: Text, standing: Standing, key: EntryKey) {
+  require state.is_valid_but_for_tallies(), state.actions.row(id) == standing
+  claim state.entries.row(standing.entry_key()) is not none
+  claim if key.0 == standing.entry_key().0 {
+    is_placed(state.entries, key, standing.round.grouping)
+  }
+
+  prove entry_matches(state.actions, key, state.entries.row(key))
+  prove entry_matches(state.actions, standing.entry_key(), state.entries.row(standing.entry_key()))
+}
+
 // Whether this entry is alone without the action, and is in a crowd with it.
 spec fn gains_company(without: State, standing: Standing, other: EntryKey) -> Bool {
   key = standing.entry_key()
@@ -134,6 +146,8 @@ proof fn an_action_has_its_effect(
       tallies.equal_sets(one.with_key(standing.action.target.id), two)
     } else {
       lone: EntryKey = (key.0, bundle.actor)
+
+      // The bundle keeps the things of all its other entries.
       things_stay(without, having, id, standing, bundle, lone)
       tallies.equal_sets(tallied(without.actions, without.entries, bundle, lone), two)
     }
@@ -156,6 +170,7 @@ proof fn an_action_has_its_effect(
       only_company_moves_an_entry(without, having, id, standing, other)
     }
 
+    // No entry comes to the bundle or leaves it, so neither does a thing.
     things_stay(without, having, id, standing, bundle, none)
     tallies.equal_sets(one, two)
   }

@@ -1,6 +1,6 @@
 // What the steps of a submit or an undo do, and why the first two leave all valid but the tallies.
-// The keeping_ files have the lemmas for each table. All of them call the state `before` at the
-// start, `recounted` after the first step and `regrouped` after the second.
+// The keeping_ files have the lemmas for each table. The state is `before` at the start,
+// `recounted` after the first step and `regrouped` after the second.
 part of bundling
 
 // This action has been added or removed, and no other has.
@@ -123,17 +123,8 @@ proof fn keeping_all_but_tallies(
   keeping_labels(before, regrouped, id, standing)
   only_its_actor_comes_or_goes(before.entries, recounted.entries, regrouped.entries, key)
   prove regrouped.is_valid_but_for_tallies()
-  an_entry_is_placed(if has_come { regrouped } else { before }, id, standing, key)
   prove entry_matches(regrouped.actions, key, regrouped.entries.row(key))
-  prove is_placed(regrouped.entries, key, standing.round.grouping)
   prove regrouped.entries.row(key)?.bundle == recounted.entries.row(key)?.bundle
-  prove every each: BundleKey {
-    if is_untouched(before.entries, regrouped.entries, each) {
-      regrouped.bundles.row(each) == before.bundles.row(each)
-    }
-  } by {
-    prove is_untouched(recounted.entries, regrouped.entries, each)
-  }
 }
 
 proof fn only_its_actor_comes_or_goes(
@@ -151,16 +142,4 @@ proof fn only_its_actor_comes_or_goes(
     regrouped.count_in(:under(topic))
       == before.count_in(:under(topic)) + if topic == key.0 { change } else { 0 }
   }
-}
-
-// An entry's bundle is its actor's or a crowd, and in this action's round it goes by that grouping.
-proof fn an_entry_is_placed(state: State, id: Text, standing: Standing, key: EntryKey) {
-  require state.is_valid_but_for_tallies(), state.actions.row(id) == standing
-  claim state.entries.row(standing.entry_key()) is not none
-  claim if key.0 == standing.entry_key().0 {
-    is_placed(state.entries, key, standing.round.grouping)
-  }
-
-  prove entry_matches(state.actions, key, state.entries.row(key))
-  prove entry_matches(state.actions, standing.entry_key(), state.entries.row(standing.entry_key()))
 }
