@@ -108,7 +108,8 @@ pub fn undo(edit state: State, id: Str) -> Bool {
   standing = state.actions.get(id) else return false
   key = standing.entry_key()
 
-  // These are read first, since rewriting the two bundles may remove either.
+  // The action is in `source`, and the rest of that bundle will be in `heir`. Rewriting may remove
+  // either, so their mutes and the old tally are read first.
   (source, heir) = (state.entry(key).bundle, heir_of(state, key, standing.round.grouping))
   (mutes, tally) = (muting.mutes_over_both(state, source, heir), state.tally(heir))
 
@@ -135,6 +136,7 @@ pub fn undo(edit state: State, id: Str) -> Bool {
   true
 }
 
+// The first step of a submit.
 fn add_action(edit state: State, id: Str, standing: Standing) {
   Action { actor, recipient, .. } = standing.action
   state.actions.insert(id, standing)
@@ -146,6 +148,7 @@ fn add_action(edit state: State, id: Str, standing: Standing) {
   lines.add_action(edit state, standing)
 }
 
+// The first step of an undo.
 fn remove_action(edit state: State, id: Str, standing: Standing) {
   Action { actor, recipient, .. } = standing.action
   state.actions.remove(id)

@@ -1,5 +1,5 @@
 // Plays each history twice, once without what other people did outside Rae's inbox, and checks that
-// she can't tell the two apart. main.tests does the same over HTTP, for a few histories.
+// she can't tell the two apart. scenes/access.tests does the same over HTTP, for a few.
 import random
 import ./action { Action }
 import ./bundling
